@@ -1,0 +1,24 @@
+# Notes
+
+## Open questions
+SPEC.md is a brief, and leaves these to the owner. Each says what the program does for now.
+
+1. **Does a locked rate below the final one count as absorbed overhead?** No. The locked rate is
+   the award's proper rate, so only what the ceiling keeps from being billed is absorbed.
+2. **Can one subcontract span two awards?** No. A subcontract's name is local to its award, so the
+   same name under two awards gets two first portions. Enter a multi-year award as one award.
+3. **What was billed before?** It's worked out again from the expenses as booked, the provisional
+   rates and the ceiling. Actual invoices aren't an input, and may have been rounded differently.
+4. **What if a date has no final rate yet?** It keeps its provisional rate, and the report says so.
+5. **Which rate does a refund take?** That of its own date. So a refund in a year with a higher
+   rate gives back more overhead than its charge earned, and an award's overhead or its billing can
+   fall below zero. To undo a charge at the charge's rate, give the refund the charge's date.
+
+## Rules that must always hold
+1. No sponsor is billed beyond its award's ceiling.
+2. What's billed and what's absorbed add up, to the cent, to the award's expenses and overhead.
+3. An award with a locked rate keeps that rate.
+4. A subcontract's chargeable first portion is used only once across all years.
+5. No overhead is charged on an excluded expense.
+6. Every other expense bears the rate of its own date: the final one, if there is one.
+7. A reclassification never creates or loses money.
