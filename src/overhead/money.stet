@@ -1,0 +1,29 @@
+// Exact amounts and percentages. Arithmetic that doesn't fit fails, and never wraps or panics.
+
+pub type Money = Decimal(2)
+pub type Limit = Money where it >= 0
+
+// 54.5 means 54.5%.
+pub type Percent = Decimal(4) where it >= 0
+
+// 100%, in a Percent's units.
+pub const whole = 1_000_000
+
+// A result is beyond Money's range, which is about 92 quadrillion either way.
+pub data TooLarge {}
+
+pub fn add(a: Money, b: Money) -> Money { a.checked_add(b) else fail TooLarge {} }
+
+pub fn subtract(a: Money, b: Money) -> Money { a.checked_sub(b) else fail TooLarge {} }
+
+// Whether `overhead` is `percent` of `base`, to the nearest cent.
+pub spec fn is_percent_of(overhead: Money, percent: Percent, base: Money) -> Bool {
+  -whole <= 2 * (overhead.units * whole - base.units * percent.units) <= whole
+}
+
+// Half a cent rounds away from zero, so that a refund mirrors its charge.
+pub fn percent_of(percent: Percent, base: Money) -> Money {
+  claim if succeeds { is_percent_of(result, percent, base) }
+
+  base.mul_div(percent.units, whole, :half_up) else fail TooLarge {}
+}
