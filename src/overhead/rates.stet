@@ -1,0 +1,90 @@
+// Finds the overhead rate that applies on a date.
+
+import time { Date }
+import ./money { Percent }
+
+// A rate for one activity, such as "on-campus research". It applies on both of its dates and
+// between them. With no `through`, it applies until further notice.
+pub data Rate { activity: Text, from: Date, through: Date? = none, percent: Percent }
+
+// An award either follows the university's rates for an activity, or has its own for life.
+pub type AwardRate = activity(Text) | locked(Percent)
+
+// Before the final rates and the reclassifications, or after them.
+pub type Stage = provisional | final
+
+// The rate that an expense bears, and where it came from. `from` tells one period from another.
+pub type Applied = locked(Percent) | negotiated(stage: Stage, from: Date, percent: Percent)
+
+pub type RateProblem =
+  | ends_before_start(stage: Stage, rate: Rate)
+  | overlap(stage: Stage, earlier: Rate, later: Rate)
+  | never_provisional(Rate)
+
+// Each activity's rates, in order of date.
+pub type Schedule { provisional: Map<Text, List<Rate>>, final: Map<Text, List<Rate>> }
+
+pub fn Applied.percent(self) -> Percent {
+  match self {
+    :locked(percent) | :negotiated(_, _, percent) => percent
+  }
+}
+
+fn Rate.covers(self, date: Date) -> Bool { @from <= date <= (@through else date) }
+
+// The rates may come in any order, and the two sets needn't have the same periods.
+pub fn Schedule.new(provisional: [Rate], final: [Rate]) -> Schedule {
+  schedule = Schedule {
+    provisional: by_activity(provisional, :provisional),
+    final: by_activity(final, :final),
+  }
+
+  // A misspelled activity would otherwise leave its awards at their provisional rates.
+  if final.first_where(rate => not schedule.provisional.has(rate.activity)) is some(rate) {
+    fail RateProblem.never_provisional(rate)
+  }
+
+  schedule
+}
+
+fn by_activity(rates: [Rate], stage: Stage) -> Map<Text, List<Rate>> {
+  var groups = Map<Text, List<Rate>>()
+  for rate in rates.sorted_by(rate => rate.from) {
+    if not rate.covers(rate.from) { fail RateProblem.ends_before_start(stage, rate) }
+
+    edit group = groups.get_or_insert(rate.activity, [])
+    if group.last() is some(earlier) and earlier.covers(rate.from) {
+      fail RateProblem.overlap(stage, earlier, rate)
+    }
+
+    group.push(rate)
+  }
+
+  groups
+}
+
+// Returns none if no rate covers the date. At the final stage, a date that has no final rate yet
+// keeps its provisional one.
+pub fn Schedule.rate_on(self, award_rate: AwardRate, stage: Stage, date: Date) -> Applied? {
+  // An award with a locked rate keeps that rate.
+  claim if award_rate is :locked(percent) { result == :locked(percent) }
+
+  match award_rate {
+    :locked(percent) => :locked(percent)
+    :activity(activity) => {
+      if stage == :final and covering(@final, activity, date) is some(rate) {
+        return :negotiated(:final, rate.from, rate.percent)
+      }
+
+      rate = try covering(@provisional, activity, date)
+      :negotiated(:provisional, rate.from, rate.percent)
+    }
+  }
+}
+
+fn covering(rates: Map<Text, List<Rate>>, activity: Str, date: Date) -> read Rate? {
+  periods = try rates.get(activity)
+  started = periods.partition_point(rate => rate.from <= date)
+  latest = try periods[..started].last()
+  if latest.covers(date) { latest } else { none }
+}
