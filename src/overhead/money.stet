@@ -27,3 +27,16 @@ pub fn percent_of(percent: Percent, base: Money) -> Money {
 
   base.mul_div(percent.units, whole, :half_up) else fail TooLarge {}
 }
+
+pub fn total<T>(items: [T], amount: pure fn(T) -> Money) -> Money {
+  claim if succeeds { result == items.sum(item => amount(item)) }
+
+  var sum: Money = 0
+  for at, item in items {
+    invariant sum == items[..at].sum(each_item => amount(each_item))
+
+    sum = add(sum, amount(item))
+  }
+
+  sum
+}

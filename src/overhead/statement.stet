@@ -1,0 +1,82 @@
+// Prices an award's costs, at one stage: their base, their overhead and who pays.
+
+import time { Date }
+import ./base { Charge, Cost }
+import ./billing { Billing }
+import ./money { Limit, Money }
+import ./rates { Applied }
+
+// A run of costs that bear one rate. Overhead is rounded once for each line, and not for each cost,
+// so it doesn't depend on how finely the ledger is kept.
+pub data Line {
+  from: Date,     // The date of its first cost.
+  through: Date,  // The date of its last.
+  rate: Applied,
+  direct: Money = 0,
+  base: Money = 0,
+  overhead: Money = 0,
+}
+
+pub data Statement { charges: List<Charge>, lines: List<Line>, base: Money, billing: Billing }
+
+// Whether the lines hold all of the base, each part of it under the rate that its cost bears.
+pub spec fn groups_by_rate(lines: [Line], charges: [Charge]) -> Bool {
+  every rate: Applied {
+    lines.sum(line => if line.rate == rate { line.base.units } else { 0 })
+      == charges.sum(charge => if charge.cost.rate == rate { charge.chargeable.units } else { 0 })
+  }
+}
+
+pub spec fn is_priced(line: Line) -> Bool {
+  money.is_percent_of(line.overhead, line.rate.percent(), line.base)
+}
+
+// Whether each figure follows from the charges, and those from the rules.
+pub spec fn is_sound(statement: Statement, ceiling: Limit, first_portion: Limit) -> Bool {
+  base.follows_rules(statement.charges, first_portion)
+    and groups_by_rate(statement.lines, statement.charges)
+    and (every line in statement.lines { is_priced(line) })
+    and statement.base == statement.charges.sum(charge => charge.chargeable)
+    and statement.billing.direct == statement.charges.sum(charge => charge.cost.amount)
+    and statement.billing.overhead == statement.lines.sum(line => line.overhead)
+    and statement.billing.ceiling == ceiling
+}
+
+pub fn Statement.new(take costs: List<Cost>, ceiling: Limit, first_portion: Limit) -> Statement {
+  claim if succeeds {
+    is_permutation(result.charges.map(charge => charge.cost), old costs)
+  }
+
+  claim if succeeds { is_sound(result, ceiling, first_portion) }
+
+  charges = base.charges_for(costs, first_portion)
+  lines = lines_for(charges)
+  direct = money.total(charges, charge => charge.cost.amount)
+  overhead = money.total(lines, line => line.overhead)
+  chargeable = money.total(charges, charge => charge.chargeable)
+  Statement { charges, lines, base: chargeable, billing: Billing(ceiling, direct, overhead) }
+}
+
+fn lines_for(charges: [Charge]) -> List<Line> {
+  claim if succeeds { groups_by_rate(result, charges) }
+  claim if succeeds {
+    every line in result { is_priced(line) }
+  }
+
+  var lines = List<Line>()
+  for at, charge in charges {
+    invariant groups_by_rate(lines, charges[..at])
+
+    cost = charge.cost
+    if lines.last()?.rate != cost.rate {
+      lines.push(Line { from: cost.date, through: cost.date, rate: cost.rate })
+    }
+
+    edit line = lines[lines.size - 1]
+    line.through = cost.date
+    line.direct = money.add(line.direct, cost.amount)
+    line.base = money.add(line.base, charge.chargeable)
+  }
+
+  lines.map(line => Line { ..line, overhead: money.percent_of(line.rate.percent(), line.base) })
+}
