@@ -23,7 +23,7 @@ pub type Billing {
   claim @absorbed_overhead <= max(@overhead, 0)
   claim @absorbed_direct == 0 or @absorbed_overhead == max(@overhead, 0)
 
-pub fn Billing.new(ceiling: Limit, direct: Money, overhead: Money) -> Billing {
+internal fn Billing.new(ceiling: Limit, direct: Money, overhead: Money) -> Billing {
   claim if succeeds {
     result.ceiling == ceiling and result.direct == direct and result.overhead == overhead
   }

@@ -21,10 +21,13 @@ pub data Statement { charges: List<Charge>, lines: List<Line>, base: Money, bill
 
 // Whether the lines hold all of the base, each part of it under the rate that its cost bears.
 pub spec fn groups_by_rate(lines: [Line], charges: [Charge]) -> Bool {
-  every rate: Applied {
-    lines.sum(line => if line.rate == rate { line.base.units } else { 0 })
-      == charges.sum(charge => if charge.cost.rate == rate { charge.chargeable.units } else { 0 })
-  }
+  (every line in lines {
+    any charge in charges { charge.cost.rate == line.rate }
+  })
+    and every rate: Applied {
+      lines.sum(line => if line.rate == rate { line.base.units } else { 0 })
+        == charges.sum(charge => if charge.cost.rate == rate { charge.chargeable.units } else { 0 })
+    }
 }
 
 pub spec fn is_priced(line: Line) -> Bool {
@@ -42,14 +45,22 @@ pub spec fn is_sound(statement: Statement, ceiling: Limit, first_portion: Limit)
     and statement.billing.ceiling == ceiling
 }
 
-pub fn Statement.new(take costs: List<Cost>, ceiling: Limit, first_portion: Limit) -> Statement {
+internal fn Statement.new(
+  take costs: List<Cost>,
+  ceiling: Limit,
+  first_portion: Limit,
+) -> Statement {
   claim if succeeds {
     is_permutation(result.charges.map(charge => charge.cost), old costs)
   }
 
   claim if succeeds { is_sound(result, ceiling, first_portion) }
+  claim if succeeds {
+    result.billing.direct == (old costs).sum(cost => cost.amount)
+  }
 
   charges = base.charges_for(costs, first_portion)
+  proof permutation_sum(charges.map(charge => charge.cost), old costs, cost => cost.amount.units)
   lines = lines_for(charges)
   direct = money.total(charges, charge => charge.cost.amount)
   overhead = money.total(lines, line => line.overhead)

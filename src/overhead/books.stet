@@ -1,0 +1,86 @@
+// What a university gives the library, and the mistakes in it that are refused.
+
+import time { Date }
+import ./base { Treatment }
+import ./money { Limit, Money }
+import ./rates { AwardRate, Rate }
+
+// An export that writes "" for "no subcontract" would otherwise make one of all such expenses.
+pub type Name = Text where not it.is_blank(), "can't be blank"
+
+pub data Books {
+  rules: Rules,
+  provisional_rates: List<Rate> = [],
+  final_rates: List<Rate> = [],
+  awards: List<Award>,
+  expenses: List<Expense>,
+}
+
+// Every category has to be listed, so that a misspelled "equipment" isn't charged overhead.
+pub data Rules { categories: Map<Text, CategoryRule>, first_portion: Limit }
+
+// An expense in a `subcontract` category has to name its subcontract.
+pub type CategoryRule = charged | excluded | subcontract
+
+pub data Award {
+  id: Name,
+  ceiling: Limit,  // The most that the sponsor pays over the award's life, overhead included.
+  rate: AwardRate,
+  // They're listed so that a misspelled one doesn't get a second first portion.
+  subcontracts: List<Name> = [],
+  first_portion: Limit? = none,  // In place of the one in the rules.
+}
+
+// A refund has a negative amount.
+pub data Expense {
+  id: Name,
+  award: Name,
+  date: Date,
+  amount: Money,
+  category: Name,
+  subcontract: Name? = none,
+}
+
+pub type Mistake =
+  | repeated_award(award: Text)
+  | repeated_expense(expense: Text)
+  | unknown_award(expense: Text, award: Text)
+  | unknown_category(expense: Text, category: Text)
+  | unknown_subcontract(expense: Text, subcontract: Text)
+  | unnamed_subcontract(expense: Text)
+  | no_rate(expense: Text, date: Date)
+  | too_large(award: Text)
+
+// Checks that no id is used twice, and that each one that's referred to exists.
+internal fn Books.check_ids(self) {
+  var awards = Set<Text>(), expenses = Set<Text>()
+  for award in @awards {
+    if not awards.add(award.id) { fail Mistake.repeated_award(award.id) }
+  }
+
+  for expense in @expenses {
+    if not expenses.add(expense.id) { fail Mistake.repeated_expense(expense.id) }
+    if not awards.has(expense.award) { fail Mistake.unknown_award(expense.id, expense.award) }
+  }
+}
+
+internal fn Rules.first_portion_for(self, award: Award) -> Limit {
+  award.first_portion else @first_portion
+}
+
+// An expense that names a subcontract counts toward its first portion in any category that isn't
+// excluded, so the choice of a category can't get around that limit.
+internal fn Rules.treatment(self, award: Award, expense: Expense) -> Treatment {
+  rule = @categories.get(expense.category)
+    else fail Mistake.unknown_category(expense.id, expense.category)
+  if expense.subcontract is some(name) and not award.subcontracts.has(name) {
+    fail Mistake.unknown_subcontract(expense.id, name)
+  }
+
+  match (rule, expense.subcontract) {
+    (:excluded, _) => :excluded
+    (:charged | :subcontract, some(name)) => :subcontract(name)
+    (:charged, none) => :charged
+    (:subcontract, none) => fail Mistake.unnamed_subcontract(expense.id)
+  }
+}

@@ -1,0 +1,119 @@
+// Replaces a university's provisional overhead rates with final ones. This is the module to import:
+// fill in a `Books`, and pass it to `finalize`.
+
+pub module
+
+import ./base
+import ./billing
+import ./books
+import ./money
+import ./rates { Schedule }
+import ./statement
+
+pub type Money = money.Money
+pub type Limit = money.Limit
+pub type Percent = money.Percent
+
+// What goes in.
+pub type Books = books.Books
+pub type Name = books.Name
+pub type Rules = books.Rules
+pub type CategoryRule = books.CategoryRule
+pub type Rate = rates.Rate
+pub type Award = books.Award
+pub type AwardRate = rates.AwardRate
+pub type Expense = books.Expense
+
+// What comes out.
+pub type Statement = statement.Statement
+pub type Billing = billing.Billing
+pub type Line = statement.Line
+pub type Charge = base.Charge
+pub type Cost = base.Cost
+pub type Treatment = base.Treatment
+pub type Applied = rates.Applied
+pub type Stage = rates.Stage
+
+// What's refused.
+pub type Mistake = books.Mistake
+pub type RateProblem = rates.RateProblem
+
+pub data Settlement {
+  award: Text,
+  provisional: Statement,
+  final: Statement,
+  adjustment: Money,  // What to bill the sponsor now. If it's negative, what to pay back.
+}
+
+// Whether a statement accounts for all that an award spent, on that award's own terms.
+spec fn is_statement_for(sheet: Statement, award: Award, rules: Rules, spent: Int) -> Bool {
+  statement.is_sound(sheet, award.ceiling, award.first_portion else rules.first_portion)
+    and sheet.billing.direct.units == spent
+    and (if award.rate is :locked(percent) {
+      every line in sheet.lines { line.rate == :locked(percent) }
+    })
+}
+
+spec fn settles(settlement: Settlement, award: Award, rules: Rules, spent: Int) -> Bool {
+  settlement.award == award.id
+    and is_statement_for(settlement.provisional, award, rules, spent)
+    and is_statement_for(settlement.final, award, rules, spent)
+    and settlement.provisional.billing.billed + settlement.adjustment
+      == settlement.final.billing.billed
+}
+
+spec fn total_of(expenses: [Expense]) -> Int { expenses.sum(expense => expense.amount.units) }
+
+// Returns a settlement for each award, in the awards' order. If the books have a mistake anywhere,
+// it fails with the first that it finds, and settles nothing.
+pub fn finalize(input: Books) -> List<Settlement> fails Mistake | RateProblem {
+  claim if succeeds {
+    result.size == input.awards.size and every i, award in input.awards {
+      settles(
+        result[i],
+        award,
+        input.rules,
+        total_of(input.expenses.filter(expense => expense.award == award.id)),
+      )
+    }
+  }
+
+  schedule = Schedule(input.provisional_rates, input.final_rates)
+  input.check_ids()
+  by_award = input.expenses.group_by(expense => expense.award)
+  input.awards.map(award => {
+    settle(award, by_award.get(award.id) else [], input.rules, schedule) catch money.TooLarge {} {
+      fail Mistake.too_large(award.id)
+    }
+  })
+}
+
+fn settle(award: Award, expenses: [Expense], rules: Rules, schedule: Schedule) -> Settlement {
+  claim if succeeds { settles(result, award, rules, total_of(expenses)) }
+
+  provisional = statement_at(:provisional, award, expenses, rules, schedule)
+  final = statement_at(:final, award, expenses, rules, schedule)
+  adjustment = money.subtract(final.billing.billed, provisional.billing.billed)
+  Settlement { award: award.id, provisional, final, adjustment }
+}
+
+fn statement_at(
+  stage: Stage,
+  award: Award,
+  expenses: [Expense],
+  rules: Rules,
+  schedule: Schedule,
+) -> Statement {
+  claim if succeeds { is_statement_for(result, award, rules, total_of(expenses)) }
+
+  costs = expenses.map(expense => Cost {
+    expense: expense.id,
+    date: expense.date,
+    amount: expense.amount,
+    treatment: rules.treatment(award, expense),
+    rate: schedule.rate_on(award.rate, stage, expense.date)
+      else fail Mistake.no_rate(expense.id, expense.date),
+  })
+
+  Statement(costs, award.ceiling, rules.first_portion_for(award))
+}

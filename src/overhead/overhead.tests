@@ -1,0 +1,124 @@
+import ./helpers { day, research }
+
+fn expense(id: Str, date: Str, amount: Money, category: Str, subcontract: Str? = none) -> Expense {
+  Expense { id, award: "A", date: day(date), amount, category, subcontract }
+}
+
+// The provisional base is 120,000 in 2023 and 55,000 in 2024, and the expenses are 240,000.
+fn sample() -> Books {
+  Books {
+    rules: Rules {
+      categories: Map.of_pairs([
+        ("pay", :charged),
+        ("equipment", :excluded),
+        ("sub", :subcontract),
+      ]),
+      first_portion: 25_000,
+    },
+    provisional_rates: [research("2023-01-01", "", 50)],
+    final_rates: [
+      research("2023-01-01", "2023-12-31", 55),
+      research("2024-01-01", "2024-12-31", 48),
+    ],
+    awards: [
+      Award { id: "A", ceiling: 400_000, rate: :activity("research"), subcontracts: ["lab"] },
+    ],
+    expenses: [
+      expense("1", "2023-03-01", 100_000, "pay"),
+      expense("2", "2023-04-01", 40_000, "equipment"),
+      expense("3", "2023-05-01", 20_000, "sub", "lab"),
+      expense("4", "2024-05-01", 30_000, "sub", "lab"),
+      expense("5", "2024-06-01", 50_000, "pay"),
+    ],
+  }
+}
+
+// Returns the first award's adjustment, its remaining budget and the overhead that's absorbed.
+fn outcome(input: Books) -> List<Money> {
+  settlement = finalize(input)[0]
+  [
+    settlement.adjustment,
+    settlement.final.billing.remaining,
+    settlement.final.billing.absorbed_overhead,
+  ]
+}
+
+test "each year's final rate replaces the provisional one" {
+  expect outcome(sample()) == [4900, 67_600, 0]
+}
+
+test "a lower final rate pays the sponsor back" {
+  expect outcome(Books { ..sample(), final_rates: [research("2023-01-01", "", 40)] })
+    == [-17_500, 90_000, 0]
+}
+
+test "with no final rates, nothing changes" {
+  expect outcome(Books { ..sample(), final_rates: [] }) == [0, 72_500, 0]
+}
+
+test "a ceiling limits the adjustment" {
+  var input = sample()
+  input.awards[0].ceiling = 330_000
+  expect outcome(input) == [2500, 0, 2400]
+}
+
+test "a lower rate shrinks what's absorbed before it pays the sponsor back" {
+  var input = Books { ..sample(), final_rates: [research("2023-01-01", "", 40)] }
+  input.awards[0].ceiling = 315_000
+  expect outcome(input) == [-5000, 5000, 0]
+}
+
+test "a locked rate is kept, whether the final one is higher or lower" {
+  var input = sample()
+  input.awards[0].rate = :locked(52)
+  expect outcome(input) == [0, 69_000, 0]
+}
+
+test "an award can have its own first portion" {
+  var input = sample()
+  input.awards[0].first_portion = 50_000
+  expect finalize(input)[0].final.base == 200_000
+}
+
+test "a subcontract's expenses share its first portion in any category that isn't excluded" {
+  var input = sample()
+  input.expenses[3].category = "pay"
+  expect finalize(input)[0].final.base == 175_000
+  input.expenses[2].category = "equipment"
+  expect finalize(input)[0].final.lines.map(line => line.base) == [100_000, 75_000]
+}
+
+fn finalize_with(extra: Expense) -> List<Settlement> {
+  var input = sample()
+  input.expenses.push(extra)
+  finalize(input)
+}
+
+test "a mistake in an expense is refused" {
+  good = expense("6", "2023-01-01", 1, "pay")
+  expect finalize_with(good).size == 1
+  expect finalize_with(Expense { ..good, id: "5" }) fails Mistake.repeated_expense("5")
+  expect finalize_with(Expense { ..good, award: "B" }) fails Mistake.unknown_award("6", "B")
+  expect finalize_with(Expense { ..good, category: "Pay" }) fails Mistake.unknown_category(
+    "6",
+    "Pay",
+  )
+  expect finalize_with(Expense { ..good, category: "sub" }) fails Mistake.unnamed_subcontract("6")
+  expect finalize_with(Expense { ..good, subcontract: "Lab" }) fails Mistake.unknown_subcontract(
+    "6",
+    "Lab",
+  )
+  expect finalize_with(Expense { ..good, date: day("2022-12-31") }) fails Mistake.no_rate("6", _)
+  expect finalize_with(Expense {
+    ..good,
+    amount: Money.units(Int.max_value()),
+  }) fails Mistake.too_large("A")
+}
+
+test "an award that's listed twice is refused" {
+  input = sample()
+  expect finalize(Books {
+    ..input,
+    awards: input.awards + input.awards,
+  }) fails Mistake.repeated_award("A")
+}
