@@ -14,6 +14,7 @@ pub data Books {
   final_rates: List<Rate> = [],
   awards: List<Award>,
   expenses: List<Expense>,
+  reclassifications: List<Reclassification> = [],
 }
 
 // Every category has to be listed, so that a misspelled "equipment" isn't charged overhead.
@@ -41,6 +42,16 @@ pub data Expense {
   subcontract: Name? = none,
 }
 
+// Moves an expense, or a part of it, to another category and subcontract, or to no subcontract.
+pub data Reclassification {
+  expense: Name,
+  amount: Money? = none,  // How much to move, if not all. A part of a refund is negative.
+  category: Name,
+  subcontract: Name? = none,
+}
+
+pub spec fn total_of(expenses: [Expense]) -> Int { expenses.sum(expense => expense.amount.units) }
+
 pub type Mistake =
   | repeated_award(award: Text)
   | repeated_expense(expense: Text)
@@ -49,6 +60,8 @@ pub type Mistake =
   | unknown_subcontract(expense: Text, subcontract: Text)
   | unnamed_subcontract(expense: Text)
   | no_rate(expense: Text, date: Date)
+  | unknown_expense(expense: Text)
+  | moves_too_much(expense: Text)
   | too_large(award: Text)
 
 // Checks that no id is used twice, and that each one that's referred to exists.
@@ -61,6 +74,10 @@ internal fn Books.check_ids(self) {
   for expense in @expenses {
     if not expenses.add(expense.id) { fail Mistake.repeated_expense(expense.id) }
     if not awards.has(expense.award) { fail Mistake.unknown_award(expense.id, expense.award) }
+  }
+
+  for change in @reclassifications {
+    if not expenses.has(change.expense) { fail Mistake.unknown_expense(change.expense) }
   }
 }
 

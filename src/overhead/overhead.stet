@@ -5,9 +5,10 @@ pub module
 
 import ./base
 import ./billing
-import ./books
+import ./books { total_of }
 import ./money
 import ./rates { Schedule }
+import ./reclassify
 import ./statement
 
 pub type Money = money.Money
@@ -23,6 +24,7 @@ pub type Rate = rates.Rate
 pub type Award = books.Award
 pub type AwardRate = rates.AwardRate
 pub type Expense = books.Expense
+pub type Reclassification = books.Reclassification
 
 // What comes out.
 pub type Statement = statement.Statement
@@ -40,9 +42,9 @@ pub type RateProblem = rates.RateProblem
 
 pub data Settlement {
   award: Text,
-  provisional: Statement,
-  final: Statement,
-  adjustment: Money,  // What to bill the sponsor now. If it's negative, what to pay back.
+  provisional: Statement,  // The expenses as they were booked, at the provisional rates.
+  final: Statement,        // The expenses as they're reclassified, at the final rates.
+  adjustment: Money,       // What to bill the sponsor now. If it's negative, what to pay back.
 }
 
 // Whether a statement accounts for all that an award spent, on that award's own terms.
@@ -62,8 +64,6 @@ spec fn settles(settlement: Settlement, award: Award, rules: Rules, spent: Int) 
       == settlement.final.billing.billed
 }
 
-spec fn total_of(expenses: [Expense]) -> Int { expenses.sum(expense => expense.amount.units) }
-
 // Returns a settlement for each award, in the awards' order. If the books have a mistake anywhere,
 // it fails with the first that it finds, and settles nothing.
 pub fn finalize(input: Books) -> List<Settlement> fails Mistake | RateProblem {
@@ -81,18 +81,27 @@ pub fn finalize(input: Books) -> List<Settlement> fails Mistake | RateProblem {
   schedule = Schedule(input.provisional_rates, input.final_rates)
   input.check_ids()
   by_award = input.expenses.group_by(expense => expense.award)
+  changes = input.reclassifications.group_by(change => change.expense)
   input.awards.map(award => {
-    settle(award, by_award.get(award.id) else [], input.rules, schedule) catch money.TooLarge {} {
+    booked: [Expense] = by_award.get(award.id) else []
+    settle(award, booked, changes, input.rules, schedule) catch money.TooLarge {} {
       fail Mistake.too_large(award.id)
     }
   })
 }
 
-fn settle(award: Award, expenses: [Expense], rules: Rules, schedule: Schedule) -> Settlement {
-  claim if succeeds { settles(result, award, rules, total_of(expenses)) }
+fn settle(
+  award: Award,
+  booked: [Expense],
+  changes: Map<Name, List<Reclassification>>,
+  rules: Rules,
+  schedule: Schedule,
+) -> Settlement {
+  claim if succeeds { settles(result, award, rules, total_of(booked)) }
 
-  provisional = statement_at(:provisional, award, expenses, rules, schedule)
-  final = statement_at(:final, award, expenses, rules, schedule)
+  restated = reclassify.restate(booked, changes)
+  provisional = statement_at(:provisional, award, booked, rules, schedule)
+  final = statement_at(:final, award, restated, rules, schedule)
   adjustment = money.subtract(final.billing.billed, provisional.billing.billed)
   Settlement { award: award.id, provisional, final, adjustment }
 }

@@ -122,3 +122,52 @@ test "an award that's listed twice is refused" {
     awards: input.awards + input.awards,
   }) fails Mistake.repeated_award("A")
 }
+
+fn reclassified(changes: [Reclassification]) -> Books {
+  Books { ..sample(), reclassifications: changes }
+}
+
+test "a reclassification changes the final base, and not what was billed before" {
+  input = reclassified([Reclassification { expense: "2", category: "pay" }])
+  expect finalize(input)[0].provisional == finalize(sample())[0].provisional
+  expect outcome(input) == [26_900, 45_600, 0]
+}
+
+test "an expense can be split between categories" {
+  input = reclassified([
+    Reclassification { expense: "1", amount: 8000, category: "equipment" },
+    Reclassification { expense: "1", amount: 3000, category: "sub", subcontract: "lab" },
+  ])
+
+  expect finalize(input)[0].final.lines.map(line => line.base) == [112_000, 52_000]
+}
+
+test "taking an expense out of a subcontract passes its first portion on to a later year" {
+  input = reclassified([Reclassification { expense: "3", category: "equipment" }])
+  expect finalize(input)[0].final.lines.map(line => line.base) == [100_000, 75_000]
+}
+
+test "a locked rate applies to the rebuilt base" {
+  var input = reclassified([Reclassification { expense: "5", category: "equipment" }])
+  input.awards[0].rate = :locked(10)
+  expect outcome(input) == [-5000, 147_500, 0]
+}
+
+test "no more can be moved than an expense has" {
+  all = Reclassification { expense: "2", category: "pay" }
+  cent = Reclassification { ..all, amount: 0.01 }
+  expect finalize(reclassified([all, cent])) fails Mistake.moves_too_much("2")
+  expect finalize(reclassified([cent, all])) fails Mistake.moves_too_much("2")
+  expect finalize(reclassified([
+    Reclassification { ..all, amount: each(40_000.01, -0.01) },
+  ])) fails Mistake.moves_too_much("2")
+}
+
+test "a reclassification has to name a known expense and category" {
+  expect finalize(reclassified([
+    Reclassification { expense: "9", category: "pay" },
+  ])) fails Mistake.unknown_expense("9")
+  expect finalize(reclassified([
+    Reclassification { expense: "2", category: "toys" },
+  ])) fails Mistake.unknown_category("2", "toys")
+}
