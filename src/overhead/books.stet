@@ -55,6 +55,7 @@ pub spec fn total_of(expenses: [Expense]) -> Int { expenses.sum(expense => expen
 pub type Mistake =
   | repeated_award(award: Text)
   | repeated_expense(expense: Text)
+  | unknown_activity(award: Text)
   | unknown_award(expense: Text, award: Text)
   | unknown_category(expense: Text, category: Text)
   | unknown_subcontract(expense: Text, subcontract: Text)

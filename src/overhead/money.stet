@@ -28,6 +28,18 @@ pub fn percent_of(percent: Percent, base: Money) -> Money {
   base.mul_div(percent.units, whole, :half_up) else fail TooLarge {}
 }
 
+// Whether `spending` is the most that fits in `budget` with `percent` on top of it.
+pub spec fn is_most_within(spending: Money, percent: Percent, budget: Limit) -> Bool {
+  with_overhead = whole + percent.units
+  spending.units * with_overhead <= budget.units * whole < (spending.units + 1) * with_overhead
+}
+
+pub fn most_within(percent: Percent, budget: Limit) -> Money {
+  claim is_most_within(result, percent, budget)
+
+  Money.units(Int(i128(budget.units) * whole / (i128(percent.units) + whole)))
+}
+
 pub fn total<T>(items: [T], amount: pure fn(T) -> Money) -> Money {
   claim if succeeds { result == items.sum(item => amount(item)) }
 

@@ -13,6 +13,12 @@ test "half a cent rounds away from zero" {
   expect percent_of(50, -0.05) == -0.03
 }
 
+test "spending leaves room for its overhead" {
+  expect most_within(50, 150) == 100
+  expect most_within(50, 149.99) == 99.99
+  expect most_within(0, largest) == largest
+}
+
 test "only a result that doesn't fit is refused" {
   expect percent_of(100, largest) == largest
   expect percent_of(100.0001, largest) fails TooLarge {}

@@ -42,9 +42,15 @@ pub type RateProblem = rates.RateProblem
 
 pub data Settlement {
   award: Text,
-  provisional: Statement,  // The expenses as they were booked, at the provisional rates.
-  final: Statement,        // The expenses as they're reclassified, at the final rates.
-  adjustment: Money,       // What to bill the sponsor now. If it's negative, what to pay back.
+  provisional: Statement,    // The expenses as they were booked, at the provisional rates.
+  final: Statement,          // The expenses as they're reclassified, at the final rates.
+  adjustment: Money,         // What to bill the sponsor now. If it's negative, what to pay back.
+  awaits_final_rates: Bool,  // Some of its expenses are still at a provisional rate.
+
+  // What the remaining budget buys if all of it bears overhead at `latest_percent`, which is the
+  // award's locked rate, or else the last one for its activity.
+  left_for_research: Money,
+  latest_percent: Percent,
 }
 
 // Whether a statement accounts for all that an award spent, on that award's own terms.
@@ -62,6 +68,10 @@ spec fn settles(settlement: Settlement, award: Award, rules: Rules, spent: Int) 
     and is_statement_for(settlement.final, award, rules, spent)
     and settlement.provisional.billing.billed + settlement.adjustment
       == settlement.final.billing.billed
+    and money.is_most_within(
+      settlement.left_for_research, settlement.latest_percent, settlement.final.billing.remaining,
+    )
+    and (if award.rate is :locked(percent) { settlement.latest_percent == percent })
 }
 
 // Returns a settlement for each award, in the awards' order. If the books have a mistake anywhere,
@@ -99,11 +109,19 @@ fn settle(
 ) -> Settlement {
   claim if succeeds { settles(result, award, rules, total_of(booked)) }
 
+  latest_percent = schedule.latest_percent(award.rate) else fail Mistake.unknown_activity(award.id)
   restated = reclassify.restate(booked, changes)
   provisional = statement_at(:provisional, award, booked, rules, schedule)
   final = statement_at(:final, award, restated, rules, schedule)
-  adjustment = money.subtract(final.billing.billed, provisional.billing.billed)
-  Settlement { award: award.id, provisional, final, adjustment }
+  Settlement {
+    award: award.id,
+    adjustment: money.subtract(final.billing.billed, provisional.billing.billed),
+    awaits_final_rates: final.lines.any(line => line.rate is :negotiated(:provisional, _, _)),
+    left_for_research: money.most_within(latest_percent, final.billing.remaining),
+    latest_percent,
+    provisional,
+    final,
+  }
 }
 
 fn statement_at(

@@ -56,6 +56,20 @@ test "with no final rates, nothing changes" {
   expect outcome(Books { ..sample(), final_rates: [] }) == [0, 72_500, 0]
 }
 
+test "a settlement says whether it still rests on a provisional rate" {
+  var input = sample()
+  expect not finalize(input)[0].awaits_final_rates
+  input.final_rates.truncate(1)
+  expect finalize(input)[0].awaits_final_rates
+}
+
+test "what's left for research leaves room for overhead at the latest rate" {
+  var input = sample()
+  expect finalize(input)[0].left_for_research == 45_066.66
+  input.expenses.push(expense("6", "2025-01-01", 45_066.66, "pay"))
+  expect outcome(input) == [4900, 0.01, 0]
+}
+
 test "a ceiling limits the adjustment" {
   var input = sample()
   input.awards[0].ceiling = 330_000
@@ -113,6 +127,12 @@ test "a mistake in an expense is refused" {
     ..good,
     amount: Money.units(Int.max_value()),
   }) fails Mistake.too_large("A")
+}
+
+test "an unknown activity is refused, even before anything is spent" {
+  var input = Books { ..sample(), expenses: [] }
+  input.awards[0].rate = :activity("reserch")
+  expect finalize(input) fails Mistake.unknown_activity("A")
 }
 
 test "an award that's listed twice is refused" {

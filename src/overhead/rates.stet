@@ -32,6 +32,12 @@ pub fn Applied.percent(self) -> Percent {
 
 fn Rate.covers(self, date: Date) -> Bool { @from <= date <= (@through else date) }
 
+fn Rate.outlasts(self, other: Rate) -> Bool {
+  other_end = other.through else return false
+  end = @through else return true
+  end > other_end
+}
+
 // The rates may come in any order, and the two sets needn't have the same periods.
 pub fn Schedule.new(provisional: [Rate], final: [Rate]) -> Schedule {
   schedule = Schedule {
@@ -78,6 +84,25 @@ pub fn Schedule.rate_on(self, award_rate: AwardRate, stage: Stage, date: Date) -
 
       rate = try covering(@provisional, activity, date)
       :negotiated(:provisional, rate.from, rate.percent)
+    }
+  }
+}
+
+// Returns the rate on the last day that has one, or none for an unknown activity.
+pub fn Schedule.latest_percent(self, award_rate: AwardRate) -> Percent? {
+  claim if award_rate is :locked(percent) { result == percent }
+
+  match award_rate {
+    :locked(percent) => percent
+    :activity(activity) => {
+      provisional = try (try @provisional.get(activity)).last()
+      if @final.get(activity) is some(finals)
+          and finals.last() is some(final)
+          and not provisional.outlasts(final) {
+        return final.percent
+      }
+
+      provisional.percent
     }
   }
 }
