@@ -2,9 +2,10 @@ import ./helpers { day }
 
 // Returns what's chargeable of each cost, in order of date, with a first portion of 25,000.
 fn chargeable(costs: [(Str, Money, Treatment)]) -> List<Money> {
+  rate = Applied { source: :locked, percent: 50 }
   charges = charges_for(
     costs.map(((date, amount, treatment)) => {
-      Cost { expense: "E", date: day(date), amount, treatment, rate: :locked(50) }
+      Cost { expense: "E", date: day(date), amount, treatment, rate }
     }),
     25_000,
   )

@@ -34,11 +34,12 @@ pub type Charge = base.Charge
 pub type Cost = base.Cost
 pub type Treatment = base.Treatment
 pub type Applied = rates.Applied
-pub type Stage = rates.Stage
+pub type Source = rates.Source
 
 // What's refused.
 pub type Mistake = books.Mistake
 pub type RateProblem = rates.RateProblem
+pub type Stage = rates.Stage
 
 pub data Settlement {
   award: Text,
@@ -58,7 +59,7 @@ spec fn is_statement_for(sheet: Statement, award: Award, rules: Rules, spent: In
   statement.is_sound(sheet, award.ceiling, award.first_portion else rules.first_portion)
     and sheet.billing.direct.units == spent
     and (if award.rate is :locked(percent) {
-      every line in sheet.lines { line.rate == :locked(percent) }
+      every line in sheet.lines { line.rate == Applied { source: :locked, percent } }
     })
 }
 
@@ -116,7 +117,7 @@ fn settle(
   Settlement {
     award: award.id,
     adjustment: money.subtract(final.billing.billed, provisional.billing.billed),
-    awaits_final_rates: final.lines.any(line => line.rate is :negotiated(:provisional, _, _)),
+    awaits_final_rates: final.lines.any(line => line.rate.source == :provisional),
     left_for_research: money.most_within(latest_percent, final.billing.remaining),
     latest_percent,
     provisional,

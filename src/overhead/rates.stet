@@ -13,8 +13,10 @@ pub type AwardRate = activity(Text) | locked(Percent)
 // Before the final rates and the reclassifications, or after them.
 pub type Stage = provisional | final
 
-// The rate that an expense bears, and where it came from. `from` tells one period from another.
-pub type Applied = locked(Percent) | negotiated(stage: Stage, from: Date, percent: Percent)
+pub type Source = locked | provisional | final
+
+// The rate that an expense bears. `from` is when its period starts, and a locked rate has none.
+pub data Applied { source: Source, percent: Percent, from: Date? = none }
 
 pub type RateProblem =
   | ends_before_start(stage: Stage, rate: Rate)
@@ -23,12 +25,6 @@ pub type RateProblem =
 
 // Each activity's rates, in order of date.
 pub type Schedule { provisional: Map<Text, List<Rate>>, final: Map<Text, List<Rate>> }
-
-pub fn Applied.percent(self) -> Percent {
-  match self {
-    :locked(percent) | :negotiated(_, _, percent) => percent
-  }
-}
 
 fn Rate.covers(self, date: Date) -> Bool { @from <= date <= (@through else date) }
 
@@ -73,17 +69,17 @@ fn by_activity(rates: [Rate], stage: Stage) -> Map<Text, List<Rate>> {
 // keeps its provisional one.
 pub fn Schedule.rate_on(self, award_rate: AwardRate, stage: Stage, date: Date) -> Applied? {
   // An award with a locked rate keeps that rate.
-  claim if award_rate is :locked(percent) { result == :locked(percent) }
+  claim if award_rate is :locked(percent) { result == Applied { source: :locked, percent } }
 
   match award_rate {
-    :locked(percent) => :locked(percent)
+    :locked(percent) => Applied { source: :locked, percent }
     :activity(activity) => {
       if stage == :final and covering(@final, activity, date) is some(rate) {
-        return :negotiated(:final, rate.from, rate.percent)
+        return Applied { source: :final, percent: rate.percent, from: rate.from }
       }
 
       rate = try covering(@provisional, activity, date)
-      :negotiated(:provisional, rate.from, rate.percent)
+      Applied { source: :provisional, percent: rate.percent, from: rate.from }
     }
   }
 }

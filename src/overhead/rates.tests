@@ -11,7 +11,7 @@ fn percent_on(stage: Stage, date: Str, award_rate: AwardRate = :activity("resear
     [research("2023-01-01", "2023-06-30", 55)],
   )
 
-  schedule.rate_on(award_rate, stage, day(date)).map(rate => rate.percent())
+  schedule.rate_on(award_rate, stage, day(date)).map(rate => rate.percent)
 }
 
 test "a rate covers both of its dates, and none outside them" {

@@ -31,7 +31,7 @@ pub spec fn groups_by_rate(lines: [Line], charges: [Charge]) -> Bool {
 }
 
 pub spec fn is_priced(line: Line) -> Bool {
-  money.is_percent_of(line.overhead, line.rate.percent(), line.base)
+  money.is_percent_of(line.overhead, line.rate.percent, line.base)
 }
 
 // Whether each figure follows from the charges, and those from the rules.
@@ -89,5 +89,5 @@ fn lines_for(charges: [Charge]) -> List<Line> {
     line.base = money.add(line.base, charge.chargeable)
   }
 
-  lines.map(line => Line { ..line, overhead: money.percent_of(line.rate.percent(), line.base) })
+  lines.map(line => Line { ..line, overhead: money.percent_of(line.rate.percent, line.base) })
 }

@@ -1,8 +1,8 @@
 import ./base { Treatment }
 import ./helpers { day }
 
-const rate_2023: Applied = :negotiated(:final, day("2023-01-01"), 50)
-const rate_2024: Applied = :negotiated(:provisional, day("2024-01-01"), 60)
+const rate_2023 = Applied { source: :final, percent: 50, from: day("2023-01-01") }
+const rate_2024 = Applied { source: :provisional, percent: 60, from: day("2024-01-01") }
 
 fn cost(date: Str, amount: Money, treatment: Treatment = :charged) -> Cost {
   rate = if date.starts_with("2023") { rate_2023 } else { rate_2024 }
