@@ -1,5 +1,6 @@
 // Divides an award's costs between its sponsor and the university.
 
+import json { Json }
 import ./money { Limit, Money }
 
 pub type Billing {
@@ -22,6 +23,8 @@ pub type Billing {
   // It gives up all of its overhead, and no more, before it pays for any research.
   claim @absorbed_overhead <= max(@overhead, 0)
   claim @absorbed_direct == 0 or @absorbed_overhead == max(@overhead, 0)
+
+pub Billing is Json
 
 internal fn Billing.new(ceiling: Limit, direct: Money, overhead: Money) -> Billing {
   claim if succeeds {

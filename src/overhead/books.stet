@@ -1,5 +1,6 @@
 // What a university gives the library, and the mistakes in it that are refused.
 
+import json { Json }
 import time { Date }
 import ./base { Treatment }
 import ./money { Limit, Money }
@@ -16,6 +17,8 @@ pub data Books {
   expenses: List<Expense>,
   reclassifications: List<Reclassification> = [],
 }
+
+pub Books is Json
 
 // Every category has to be listed, so that a misspelled "equipment" isn't charged overhead.
 pub data Rules { categories: Map<Text, CategoryRule>, first_portion: Limit }
@@ -64,6 +67,26 @@ pub type Mistake =
   | unknown_expense(expense: Text)
   | moves_too_much(expense: Text)
   | too_large(award: Text)
+
+Mistake is Shown {
+  fn text(self) -> Text {
+    match self {
+      :repeated_award(award) => "award {award} is listed twice"
+      :repeated_expense(expense) => "expense {expense} is listed twice"
+      :unknown_activity(award) => "award {award}: its activity has no provisional rate"
+      :unknown_award(expense, award) => "expense {expense}: there's no award {award}"
+      :unknown_category(expense, category) =>
+        "expense {expense}: the rules have no category {category}"
+      :unknown_subcontract(expense, name) =>
+        "expense {expense}: its award has no subcontract {name}"
+      :unnamed_subcontract(expense) => "expense {expense}: its category needs a subcontract"
+      :no_rate(expense, date) => "expense {expense}: no provisional rate covers {date}"
+      :unknown_expense(expense) => "there's no expense {expense} to reclassify"
+      :moves_too_much(expense) => "expense {expense}: its reclassifications need the same sign as it, and can't add up to more"
+      :too_large(award) => "award {award}: its amounts are too large to add up"
+    }
+  }
+}
 
 // Checks that no id is used twice, and that each one that's referred to exists.
 internal fn Books.check_ids(self) {

@@ -3,6 +3,7 @@
 
 pub module
 
+import json { Json }
 import ./base
 import ./billing
 import ./books { total_of }
@@ -53,6 +54,8 @@ pub data Settlement {
   left_for_research: Money,
   latest_percent: Percent,
 }
+
+pub Settlement is Json
 
 // Whether a statement accounts for all that an award spent, on that award's own terms.
 spec fn is_statement_for(sheet: Statement, award: Award, rules: Rules, spent: Int) -> Bool {

@@ -1,5 +1,6 @@
 // Finds the overhead rate that applies on a date.
 
+import json { Json }
 import time { Date }
 import ./money { Percent }
 
@@ -9,6 +10,8 @@ pub data Rate { activity: Text, from: Date, through: Date? = none, percent: Perc
 
 // An award either follows the university's rates for an activity, or has its own for life.
 pub type AwardRate = activity(Text) | locked(Percent)
+
+pub AwardRate is Json { locked as "locked_percent" }
 
 // Before the final rates and the reclassifications, or after them.
 pub type Stage = provisional | final
@@ -22,6 +25,17 @@ pub type RateProblem =
   | ends_before_start(stage: Stage, rate: Rate)
   | overlap(stage: Stage, earlier: Rate, later: Rate)
   | never_provisional(Rate)
+
+RateProblem is Shown {
+  fn text(self) -> Text {
+    match self {
+      :ends_before_start(stage, rate) =>
+        "the {stage.name} rate for {rate.activity} from {rate.from} ends before it starts"
+      :overlap(stage, _, later) => "two {stage.name} rates for {later.activity} cover {later.from}"
+      :never_provisional(rate) => "{rate.activity} has a final rate, but no provisional one"
+    }
+  }
+}
 
 // Each activity's rates, in order of date.
 pub type Schedule { provisional: Map<Text, List<Rate>>, final: Map<Text, List<Rate>> }
