@@ -8,16 +8,20 @@ import io
 import json
 import system
 import ./overhead/overhead { Books }
+import ./report
 
 // Replaces provisional overhead rates with final ones. Reads the books from FILE or standard input.
-data Options { file: cli.File? }
+data Options {
+  file: cli.File? = none,
+  json: Bool = false,  // print every figure and each expense's charge, as JSON
+}
 
 Options is cli.Cli { file as "FILE" }
 
-fn output_for(input: [u8]) -> Text {
+fn output_for(input: [u8], options: Options) -> Text {
   // A misspelled field, such as "reclasifications", mustn't be skipped.
   settlements = overhead.finalize(json.decode_strict<Books>(input))
-  json.encode(settlements) + "\n"
+  if options.json { json.encode(settlements) + "\n" } else { report.summary(settlements) }
 }
 
 fn report_error(exit_code: u8, message: Str) -> u8 {
@@ -30,7 +34,7 @@ fn main() -> u8 {
     return report_error(2, "{e}")
   }
 
-  output = output_for(input) catch e { return report_error(1, "{e}") }
+  output = output_for(input, options) catch e { return report_error(1, "{e}") }
   io.with_stdout(add => add(output)) catch e {
     return report_error(3, "the output is incomplete: {e}")
   }

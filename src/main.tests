@@ -16,11 +16,37 @@ fn expect_refusal(original: Str, changed: Str, message: Str) {
 
 test "the books come from a file or from standard input" with scenarios {
   with_tool(() => {
-    result = run_command("books.json")
-    expect result == run_command("", input: example)
+    result = run_command("books.json --json")
+    expect result == run_command("--json", input: example)
     expect json.decode<List<overhead.Settlement>>(result.stdout)
         .map(settlement => settlement.adjustment)
       == [4270, 1000, -1200]
+  })
+}
+
+test "the summary has a row for each award" with scenarios {
+  expected = """
+    Award    Final base  Adjustment   Remaining  For research  Absorbed overhead  Absorbed expenses
+    CORAL *  145,000.00    4,270.00  212,330.00    139,690.78               0.00               0.00
+    GLACIER  100,000.00    1,000.00        0.00          0.00           2,500.00               0.00
+    POLLEN    36,799.50   -1,200.00   37,520.55     34,109.59               0.00               0.00
+    Total    281,799.50    4,070.00  249,850.55    173,800.37           2,500.00               0.00
+
+    * Some of its expenses have no final rate yet, and keep the provisional one.
+    """
+
+  with_tool(() => {
+    expect run_command("books.json") == CommandResult { stdout: expected + "\n" }
+  })
+}
+
+test "totals that don't fit are refused" with scenarios {
+  with_tool(() => {
+    expect_refusal(
+      `"ceiling": `,
+      `"ceiling": 50000000000`,
+      "the awards' amounts are too large to add up",
+    )
   })
 }
 
@@ -107,7 +133,7 @@ test "damaged input doesn't crash or hang the program" (position: u16, new_byte:
   if new_byte is some(byte) { input[index] = byte } else { input.truncate(index) }
   _ = tasks.isolated(
     limits: tasks.Limits { cpu: :total(1s), memory: 1 << 28 },
-    () => (output_for(input) catch e { "{e}" }).size,
+    () => (output_for(input, Options {}) catch e { "{e}" }).size,
   )
 }
 

@@ -20,6 +20,9 @@ expect_text() {
 
 books=$(dirname "$0")/../examples/books.json
 expect_exit 0 "$PROGRAM" "$books"
+expect_text out '4,270.00'
+
+expect_exit 0 "$PROGRAM" --json < "$books"
 expect_text out '"adjustment":4270.00'
 
 sed 's/"E2"/"E1"/' "$books" > repeated.json
