@@ -1,7 +1,7 @@
 // Reads a university's books as JSON, and prints each award's settlement.
 //
-// It exits with 1 for a mistake in the books, with 2 for a wrong option or input that can't be
-// read, and with 3 if output was lost.
+// It exits with 1 for a mistake in the books or an award that isn't in them, with 2 for a wrong
+// option or input that can't be read, and with 3 if output was lost.
 
 import cli
 import io
@@ -13,14 +13,27 @@ import ./report
 // Replaces provisional overhead rates with final ones. Reads the books from FILE or standard input.
 data Options {
   file: cli.File? = none,
-  json: Bool = false,  // print every figure and each expense's charge, as JSON
+  award: Text? = none,  // show how this one award's figures were reached
+  json: Bool = false,   // print every figure and each expense's charge, as JSON
 }
 
-Options is cli.Cli { file as "FILE" }
+Options is cli.Cli { file as "FILE", award as "--award ID" }
+
+data NoSuchAward { id: Text }
+
+NoSuchAward is Shown {
+  fn text(self) -> Text { "there's no award {@id}" }
+}
 
 fn output_for(input: [u8], options: Options) -> Text {
   // A misspelled field, such as "reclasifications", mustn't be skipped.
   settlements = overhead.finalize(json.decode_strict<Books>(input))
+  if options.award is some(id) {
+    settlement = settlements.first_where(settlement => settlement.award == id)
+      else fail NoSuchAward { id }
+    return if options.json { json.encode(settlement) + "\n" } else { report.worksheet(settlement) }
+  }
+
   if options.json { json.encode(settlements) + "\n" } else { report.summary(settlements) }
 }
 

@@ -40,6 +40,42 @@ test "the summary has a row for each award" with scenarios {
   })
 }
 
+test "a worksheet shows how an award's figures were reached" with scenarios {
+  expected = """
+    Award CORAL           Provisional       Final
+    Expenses               208,000.00  208,000.00
+    Overhead                75,400.00   79,670.00
+    Absorbed overhead            0.00        0.00
+    Absorbed expenses            0.00        0.00
+    Billed                 283,400.00  287,670.00
+    Ceiling                500,000.00  500,000.00
+    Remaining              216,600.00  212,330.00
+    Adjustment                           4,270.00
+    For research, at 52%               139,690.78
+
+    As booked                 Rate         Percent    Expenses        Base   Overhead
+    2023-10-31 to 2025-09-30  provisional      52%  208,000.00  145,000.00  75,400.00
+
+    As settled                Rate         Percent    Expenses        Base   Overhead
+    2023-10-31 to 2024-05-20  final          55.5%  158,000.00  118,000.00  65,490.00
+    2024-11-04 to 2024-11-04  final            54%   30,000.00    7,000.00   3,780.00
+    2025-09-30 to 2025-09-30  provisional      52%   20,000.00   20,000.00  10,400.00
+    """
+
+  with_tool(() => {
+    expect run_command("books.json --award CORAL") == CommandResult { stdout: expected + "\n" }
+  })
+}
+
+test "one award can be had as JSON, if it exists" with scenarios {
+  with_tool(() => {
+    output = run_command("books.json --award GLACIER --json").stdout
+    expect json.decode<overhead.Settlement>(output).final.billing.absorbed_overhead == 2500
+    expect run_command("books.json --award ICE")
+      == CommandResult { exit_code: 1, stderr: "overhead: there's no award ICE\n" }
+  })
+}
+
 test "totals that don't fit are refused" with scenarios {
   with_tool(() => {
     expect_refusal(
