@@ -31,7 +31,7 @@ pub data Award {
   ceiling: Limit,  // The most that the sponsor pays over the award's life, overhead included.
   rate: AwardRate,
   // They're listed so that a misspelled one doesn't get a second first portion.
-  subcontracts: List<Name> = [],
+  subcontracts: Set<Name> = Set(),
   first_portion: Limit? = none,  // In place of the one in the rules.
 }
 

@@ -3,7 +3,7 @@
 
 import random
 import time { Date }
-import ./overhead { Award, Books, Expense, Money, Percent, Rate, Reclassification, Rules }
+import ./overhead { Award, Books, Expense, Money, Name, Percent, Rate, Reclassification, Rules }
 
 type Day = Int where 1 <= it <= 6
 type Cents = Int where -60 <= it <= 120
@@ -63,7 +63,7 @@ fn World.books(self) -> Books {
       id: "A{i}",
       ceiling: Money.units(terms.ceiling),
       rate: :activity("research"),
-      subcontracts: ["lab", "clinic"],
+      subcontracts: Set<Name>.of(["lab", "clinic"]),
     }
 
     if terms.locked is some(points) { award.rate = :locked(Percent(points)) }

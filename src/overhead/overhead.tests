@@ -21,7 +21,12 @@ fn sample() -> Books {
       research("2024-01-01", "2024-12-31", 48),
     ],
     awards: [
-      Award { id: "A", ceiling: 400_000, rate: :activity("research"), subcontracts: ["lab"] },
+      Award {
+        id: "A",
+        ceiling: 400_000,
+        rate: :activity("research"),
+        subcontracts: Set<Name>.of(["lab"]),
+      },
     ],
     expenses: [
       expense("1", "2023-03-01", 100_000, "pay"),

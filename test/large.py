@@ -1,0 +1,52 @@
+#!/usr/bin/env python3
+"""Settles a large university's books with the built program, $PROGRAM, and checks the totals.
+
+Half of the expenses are on one award, and every expense has a subcontract of its own or is
+reclassified, so any step that's quadratic in those would take far too long.
+"""
+import json
+import os
+import subprocess
+import sys
+
+EXPENSES = int(sys.argv[1]) if len(sys.argv) > 1 else 400_000
+AWARDS = 5000
+YEARS = range(2000, 2025)
+
+awards = [
+    {"id": f"A{n}", "ceiling": 10**10, "rate": {"activity": "research"}, "subcontracts": []}
+    for n in range(AWARDS)
+]
+expenses, reclassifications = [], []
+for n in range(EXPENSES):
+    award = awards[0 if n < EXPENSES // 2 else n % AWARDS]
+    date = f"{YEARS[n % len(YEARS)]}-{n % 12 + 1:02}-{n % 28 + 1:02}"
+    expense = {"id": f"E{n}", "award": award["id"], "date": date, "amount": 1000, "category": "pay"}
+    if n % 2:
+        expense["subcontract"] = f"S{n}"
+        award["subcontracts"].append(f"S{n}")
+    else:
+        reclassifications.append({"expense": f"E{n}", "amount": 400, "category": "equipment"})
+    expenses.append(expense)
+
+books = {
+    "rules": {"categories": {"pay": "charged", "equipment": "excluded"}, "first_portion": 200},
+    "provisional_rates": [{"activity": "research", "from": "2000-01-01", "percent": 50}],
+    "final_rates": [
+        {"activity": "research", "from": f"{year}-01-01", "through": f"{year}-12-31", "percent": 60}
+        for year in YEARS
+    ],
+    "awards": awards,
+    "expenses": expenses,
+    "reclassifications": reclassifications,
+}
+with open("books.json", "w") as file:
+    json.dump(books, file)
+
+output = subprocess.check_output([os.environ["PROGRAM"], "books.json"], text=True, timeout=60)
+totals = output.splitlines()[-1].split()
+
+# Each pair of expenses has a base of 1,200 at 50% before, and of 800 at 60% after.
+pairs = EXPENSES // 2
+expected = ["Total", f"{pairs * 800:,}.00", f"{pairs * (480 - 600):,}.00"]
+assert totals[:3] == expected, f"expected {expected}, but got {totals}"
