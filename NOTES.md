@@ -22,3 +22,23 @@ SPEC.md is a brief, and leaves these to the owner. Each says what the program do
 5. No overhead is charged on an excluded expense.
 6. Every other expense bears the rate of its own date: the final one, if there is one.
 7. A reclassification never creates or loses money.
+
+## Other rules
+- A ceiling covers an award's whole life, so the books need all of its expenses since it began.
+- Overhead is rounded once for each line, which is a run of an award's expenses under one rate
+  period. Half a cent rounds away from zero. So if the final periods are cut differently from the
+  provisional ones, equal rates can still give an adjustment of a few cents.
+- Exclusion goes by category alone. There's no price above which a purchase becomes equipment.
+- An expense that names a subcontract counts toward its first portion, unless its category is
+  excluded. One in a `subcontract` category has to name one.
+- A subcontract's refund comes out of its later part first. Any first portion that it frees can be
+  used by later costs. Costs on one day use the portion in the books' order, which changes no total.
+- A reclassification keeps the expense's award and date, and applies to locked awards too. If it
+  names no subcontract, the amount is no longer part of one.
+- Several reclassifications of one expense each take a part of it as it was booked. The parts need
+  its sign, and can't add up to more than it.
+- Unless an award's rate is locked, each of its expenses needs a provisional rate for its date.
+- An activity's latest rate is the one that ends last, and the final one if they end together.
+- Names are compared exactly. An unknown name or field, a blank or repeated id, or two rates for one
+  activity and day in the same set, is refused. Then no award is settled, and only the first
+  mistake is named.
