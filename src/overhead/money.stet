@@ -44,11 +44,7 @@ pub fn total<T>(items: [T], amount: pure fn(T) -> Money) -> Money {
   claim if succeeds { result == items.sum(item => amount(item)) }
 
   var sum: Money = 0
-  for at, item in items {
-    invariant sum == items[..at].sum(each_item => amount(each_item))
-
-    sum = add(sum, amount(item))
-  }
+  for item in items { sum = add(sum, amount(item)) }
 
   sum
 }

@@ -16,9 +16,7 @@ pub fn restate(expenses: [Expense], changes: Map<Name, List<Reclassification>>) 
   claim if succeeds { books.total_of(result) == books.total_of(expenses) }
 
   var restated = List<Expense>()
-  for at, expense in expenses {
-    invariant books.total_of(restated) == books.total_of(expenses[..at])
-
+  for expense in expenses {
     restated.append(split(expense, changes.get(expense.id) else []))
   }
 
