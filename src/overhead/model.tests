@@ -1,141 +1,77 @@
-// Compares `finalize` with a slow model, in whole cents, that shares none of its code. The world is
-// small, so that dates tie, refunds cross a first portion and ceilings are reached.
+// Compares `finalize` with a slow model, in whole cents, that shares none of its code.
 
 import random
-import time { Date }
-import ./overhead { Award, Books, Expense, Money, Name, Percent, Rate, Reclassification, Rules }
+import ./overhead { Applied, Books, Line, Money, Percent }
+import ./worlds { Kind, Period, Terms, World, date, last_day }
 
-type Day = Int where 1 <= it <= 6
-type Cents = Int where -60 <= it <= 120
-type Cap = Int where 0 <= it <= 600
-type Points = Int where 0 <= it <= 80
-type Share = Int where 0 <= it <= 100
+// An expense, or a part of one.
+data Piece { day: Int, cents: Int, kind: Kind }
 
-table Kind      | category: Str | subcontract: Str? {
-  pay           | "pay"         | none
-  equipment     | "equipment"   | none
-  lab           | "sub"         | "lab"
-  lab_pay       | "pay"         | "lab"
-  lab_equipment | "equipment"   | "lab"
-  clinic        | "sub"         | "clinic"
-}
+// An award's pieces, by day, and within a day in the books' order.
+fn pieces_of(world: World, award: Int, is_final: Bool) -> List<Piece> {
+  var pieces = List<Piece>()
+  for entry in world.entries {
+    if entry.award() != award { continue }
+    day = world.day_of(entry)
+    moved: List<(Int, Kind)> = if is_final { entry.moved_cents() } else { [] }
+    for (cents, kind) in moved { pieces.push(Piece { day, cents, kind }) }
 
-// `moved` is a percentage of the amount, and the kind that it's moved to.
-data Entry { is_first_award: Bool, day: Day, cents: Cents, kind: Kind, moved: (Share, Kind)? }
-data Terms { ceiling: Cap, locked: Points?, first_portion: Share? }
-
-// The provisional periods are days 1 to 3 and 4 to 6. The final ones are 1 to 2, 3 to 4 and 5 to 6.
-data World {
-  provisional: [Points; 2],
-  final: [Points?; 3],
-  first_portion: Share,
-  terms: [Terms; 2],
-  entries: List<Entry>,
-}
-
-fn date(day: Int) -> Date { Date.of(2024, 1, day) else panic("a day is in January") }
-
-fn rate(from: Int, through: Int, points: Points) -> Rate {
-  Rate { activity: "research", from: date(from), through: date(through), percent: Percent(points) }
-}
-
-fn World.books(self) -> Books {
-  var books = Books {
-    rules: Rules {
-      categories: Map.of_pairs([
-        ("pay", :charged),
-        ("equipment", :excluded),
-        ("sub", :subcontract),
-      ]),
-      first_portion: Money.units(@first_portion),
-    },
-    provisional_rates: [rate(4, 6, @provisional[1]), rate(1, 3, @provisional[0])],
-    awards: [],
-    expenses: [],
+    rest = entry.cents - moved.sum(move => move.0)
+    if moved.is_empty() or rest != 0 { pieces.push(Piece { day, cents: rest, kind: entry.kind }) }
   }
 
-  for i, settled in @final {
-    if settled is some(points) { books.final_rates.push(rate(2 * i + 1, 2 * i + 2, points)) }
-  }
-
-  for i, terms in @terms {
-    var award = Award {
-      id: "A{i}",
-      ceiling: Money.units(terms.ceiling),
-      rate: :activity("research"),
-      subcontracts: Set<Name>.of(["lab", "clinic"]),
-    }
-
-    if terms.locked is some(points) { award.rate = :locked(Percent(points)) }
-    if terms.first_portion is some(cents) { award.first_portion = Money.units(cents) }
-    books.awards.push(award)
-  }
-
-  for i, entry in @entries {
-    books.expenses.push(Expense {
-      id: "E{i}",
-      award: if entry.is_first_award { "A0" } else { "A1" },
-      date: date(entry.day),
-      amount: Money.units(entry.cents),
-      category: entry.kind.category,
-      subcontract: entry.kind.subcontract,
-    })
-
-    (share, kind) = entry.moved else continue
-    books.reclassifications.push(Reclassification {
-      expense: "E{i}",
-      amount: if share == 100 { none } else { Money.units(entry.cents * share / 100) },
-      category: kind.category,
-      subcontract: kind.subcontract,
-    })
-  }
-
-  books
+  pieces.sorted_by(piece => piece.day)
 }
 
-fn Entry.cents_in(self, kinds: [Kind], is_final: Bool) -> Int {
-  (share, new_kind) = @moved else (0, @kind)
-  moved = if is_final { @cents * share / 100 } else { 0 }
-  (if kinds.has(new_kind) { moved } else { 0 })
-    + (if kinds.has(@kind) { @cents - moved } else { 0 })
+fn cents_in(pieces: [Piece], kinds: [Kind]) -> Int {
+  pieces.filter(piece => kinds.has(piece.kind)).sum(piece => piece.cents)
 }
 
-// The whole base at the end of a day, worked out from nothing.
-fn base_by(day: Int, entries: [Entry], first_portion: Int, is_final: Bool) -> Int {
-  so_far = entries.filter(entry => entry.day <= day)
-  lab = so_far.sum(entry => entry.cents_in([:lab, :lab_pay], is_final))
-  clinic = so_far.sum(entry => entry.cents_in([:clinic], is_final))
-  so_far.sum(entry => entry.cents_in([:pay], is_final))
-    + max(0, min(lab, first_portion))
-    + max(0, min(clinic, first_portion))
+// The whole base of some pieces, worked out from nothing.
+fn base_of(pieces: [Piece], first_portion: Int) -> Int {
+  cents_in(pieces, [:pay])
+    + max(0, min(cents_in(pieces, [:lab, :lab_pay]), first_portion))
+    + max(0, min(cents_in(pieces, [:clinic]), first_portion))
 }
 
-// Returns a name for the day's period, and its rate.
-fn World.period(self, terms: Terms, day: Int, is_final: Bool) -> (Text, Int) {
-  if terms.locked is some(points) { return ("locked", points) }
-  if is_final and @final[(day - 1) / 2] is some(points) { return ("final {(day - 1) / 2}", points) }
-  ("provisional {(day - 1) / 3}", @provisional[(day - 1) / 3])
+fn Period.applied(self, source: overhead.Source) -> Applied {
+  Applied { source, percent: Percent.units(@units), from: date(@from) }
+}
+
+fn rate_on(world: World, terms: Terms, day: Int, is_final: Bool) -> Applied {
+  if terms.locked is some(percentage) {
+    return Applied { source: :locked, percent: Percent.units(percentage.units()) }
+  }
+
+  calendars = world.calendars[Int(terms.activity)]
+  if is_final and calendars.final is some(final) and final.period_on(day) is some(period) {
+    return period.applied(:final)
+  }
+
+  period = calendars.provisional.period_on(day) else panic("a world only spends on open days")
+  period.applied(:provisional)
 }
 
 data Figures { base: Int, overhead: Int, billed: Int, absorbed: Int, remaining: Int }
 
-fn World.figures(self, award: Int, is_final: Bool) -> Figures {
-  terms = @terms[award]
-  entries = @entries.filter(entry => entry.is_first_award == (award == 0))
-  first_portion = terms.first_portion else @first_portion
-  var hundredths = Map<Text, Int>()
-  for day in 1..=6 {
-    (name, points) = @period(terms, day, is_final)
-    growth = base_by(day, entries, first_portion, is_final)
-      - base_by(day - 1, entries, first_portion, is_final)
-    hundredths.get_or_insert(name, 0) += growth * points
+fn figures(world: World, award: Int, is_final: Bool) -> Figures {
+  terms = world.terms[award]
+  pieces = pieces_of(world, award, is_final)
+  first_portion = terms.first_portion else world.first_portion
+  var overhead = 0, done = 0
+  for run in pieces.chunks_by(piece => rate_on(world, terms, piece.day, is_final)) {
+    rate = rate_on(world, terms, run[0].day, is_final)
+    base =
+      base_of(pieces[..done + run.size], first_portion) - base_of(pieces[..done], first_portion)
+    done += run.size
+    millionths = base * rate.percent.units
+    overhead += millionths.sign() * ((millionths.abs() + 500_000) / 1_000_000)
   }
 
-  overhead = hundredths.values().sum(exact => exact.sign() * ((exact.abs() + 50) / 100))
-  cost = entries.sum(entry => entry.cents) + overhead
+  cost = cents_in(pieces, Kind.all) + overhead
   excess = max(0, cost - terms.ceiling)
   Figures {
-    base: base_by(6, entries, first_portion, is_final),
+    base: base_of(pieces, first_portion),
     overhead,
     billed: cost - excess,
     absorbed: max(0, min(excess, overhead)),
@@ -155,8 +91,8 @@ fn figures_of(statement: overhead.Statement) -> Figures {
 
 test "every settlement matches the model" (world: World) {
   for i, settlement in overhead.finalize(world.books()) {
-    before = world.figures(i, is_final: false)
-    after = world.figures(i, is_final: true)
+    before = figures(world, i, is_final: false)
+    after = figures(world, i, is_final: true)
     expect figures_of(settlement.provisional) == before
     expect figures_of(settlement.final) == after
     expect settlement.adjustment.units == after.billed - before.billed
@@ -167,6 +103,7 @@ test "the order of the books changes no line and no bill" (world: World, seed: u
   var shuffled = world.books(), rng = random.new(seed)
   rng.shuffle(edit shuffled.expenses)
   rng.shuffle(edit shuffled.reclassifications)
+  rng.shuffle(edit shuffled.provisional_rates)
   rng.shuffle(edit shuffled.final_rates)
 
   expected = overhead.finalize(world.books())
