@@ -1,23 +1,31 @@
 // Compares `finalize` with a slow model, in whole cents, that shares none of its code.
 
 import random
-import ./overhead { Applied, Books, Line, Money, Percent }
-import ./worlds { Kind, Period, Terms, World, date, last_day }
+import ./overhead {
+  Applied, Books, Charge, Cost, Expense, Line, Mistake, Money, Percent, Treatment,
+}
+import ./worlds { Entry, Kind, Period, Terms, World, date, last_day }
 
 // An expense, or a part of one.
-data Piece { day: Int, cents: Int, kind: Kind }
+data Piece { expense: Text, day: Int, cents: Int, kind: Kind }
 
 // An award's pieces, by day, and within a day in the books' order.
 fn pieces_of(world: World, award: Int, is_final: Bool) -> List<Piece> {
   var pieces = List<Piece>()
-  for entry in world.entries {
+  for i, entry in world.entries {
     if entry.award() != award { continue }
-    day = world.day_of(entry)
+    whole = Piece {
+      expense: "E{i}",
+      day: world.day_of(entry),
+      cents: entry.cents,
+      kind: entry.kind,
+    }
+
     moved: List<(Int, Kind)> = if is_final { entry.moved_cents() } else { [] }
-    for (cents, kind) in moved { pieces.push(Piece { day, cents, kind }) }
+    for (cents, kind) in moved { pieces.push(Piece { ..whole, cents, kind }) }
 
     rest = entry.cents - moved.sum(move => move.0)
-    if moved.is_empty() or rest != 0 { pieces.push(Piece { day, cents: rest, kind: entry.kind }) }
+    if moved.is_empty() or rest != 0 { pieces.push(Piece { ..whole, cents: rest }) }
   }
 
   pieces.sorted_by(piece => piece.day)
@@ -52,50 +60,154 @@ fn rate_on(world: World, terms: Terms, day: Int, is_final: Bool) -> Applied {
   period.applied(:provisional)
 }
 
-data Figures { base: Int, overhead: Int, billed: Int, absorbed: Int, remaining: Int }
+// The rate on the last day that has one. An open period outlasts even the last day.
+fn latest_units(world: World, terms: Terms) -> Int {
+  if terms.locked is some(percentage) { return percentage.units() }
 
-fn figures(world: World, award: Int, is_final: Bool) -> Figures {
-  terms = world.terms[award]
-  pieces = pieces_of(world, award, is_final)
-  first_portion = terms.first_portion else world.first_portion
-  var overhead = 0, done = 0
-  for run in pieces.chunks_by(piece => rate_on(world, terms, piece.day, is_final)) {
-    rate = rate_on(world, terms, run[0].day, is_final)
-    base =
-      base_of(pieces[..done + run.size], first_portion) - base_of(pieces[..done], first_portion)
-    done += run.size
-    millionths = base * rate.percent.units
-    overhead += millionths.sign() * ((millionths.abs() + 500_000) / 1_000_000)
+  calendars = world.calendars[Int(terms.activity)]
+  finals: List<Period> = calendars.final?.periods() else []
+  for day in reverse 0..=last_day + 1 {
+    for period in finals + calendars.provisional.periods() {
+      if (period.through else last_day + 1) == day { return period.units }
+    }
   }
 
-  cost = cents_in(pieces, Kind.all) + overhead
-  excess = max(0, cost - terms.ceiling)
+  panic("an activity has a provisional period")
+}
+
+table treatment_of(kind: Kind) -> Treatment {
+  :pay                         => :charged
+  :equipment or :lab_equipment => :excluded
+  :lab or :lab_pay             => :subcontract("lab")
+  :clinic                      => :subcontract("clinic")
+}
+
+fn charges_of(world: World, award: Int, is_final: Bool) -> List<Charge> {
+  terms = world.terms[award]
+  first_portion = terms.first_portion else world.first_portion
+  pieces = pieces_of(world, award, is_final)
+  List.filled_by(pieces.size, i => Charge {
+    cost: Cost {
+      expense: pieces[i].expense,
+      date: date(pieces[i].day),
+      amount: Money.units(pieces[i].cents),
+      treatment: treatment_of(pieces[i].kind),
+      rate: rate_on(world, terms, pieces[i].day, is_final),
+    },
+    chargeable: Money.units(
+      base_of(pieces[..i + 1], first_portion) - base_of(pieces[..i], first_portion)
+    ),
+  })
+}
+
+fn line_of(run: [Charge]) -> Line {
+  base = run.sum(charge => charge.chargeable.units)
+  millionths = base * run[0].cost.rate.percent.units
+  Line {
+    from: run[0].cost.date,
+    through: run[run.size - 1].cost.date,
+    rate: run[0].cost.rate,
+    direct: Money.units(run.sum(charge => charge.cost.amount.units)),
+    base: Money.units(base),
+    overhead: Money.units(millionths.sign() * ((millionths.abs() + 500_000) / 1_000_000)),
+  }
+}
+
+data Figures {
+  charges: List<Charge>,
+  lines: List<Line>,
+  base: Int,
+  direct: Int,
+  overhead: Int,
+  billed: Int,
+  absorbed_overhead: Int,
+  absorbed_direct: Int,
+  remaining: Int,
+}
+
+fn figures(world: World, award: Int, is_final: Bool) -> Figures {
+  ceiling = world.terms[award].ceiling
+  charges = charges_of(world, award, is_final)
+  lines = charges.chunks_by(charge => charge.cost.rate).map(line_of)
+  direct = world.entries.filter(entry => entry.award() == award).sum(entry => entry.cents)
+  overhead = lines.sum(line => line.overhead.units)
+  excess = max(0, direct + overhead - ceiling)
   Figures {
-    base: base_of(pieces, first_portion),
+    charges,
+    lines,
+    base: lines.sum(line => line.base.units),
+    direct,
     overhead,
-    billed: cost - excess,
-    absorbed: max(0, min(excess, overhead)),
-    remaining: max(0, terms.ceiling - cost),
+    billed: direct + overhead - excess,
+    absorbed_overhead: max(0, min(excess, overhead)),
+    absorbed_direct: max(0, direct + min(overhead, 0) - ceiling),
+    remaining: max(0, ceiling - direct - overhead),
   }
 }
 
 fn figures_of(statement: overhead.Statement) -> Figures {
   Figures {
+    charges: statement.charges,
+    lines: statement.lines,
     base: statement.base.units,
+    direct: statement.billing.direct.units,
     overhead: statement.billing.overhead.units,
     billed: statement.billing.billed.units,
-    absorbed: statement.billing.absorbed_overhead.units,
+    absorbed_overhead: statement.billing.absorbed_overhead.units,
+    absorbed_direct: statement.billing.absorbed_direct.units,
     remaining: statement.billing.remaining.units,
   }
 }
 
-test "every settlement matches the model" (world: World) {
-  for i, settlement in overhead.finalize(world.books()) {
+fn expect_model(world: World) {
+  settlements = overhead.finalize(world.books())
+  expect settlements.map(settlement => settlement.award) == ["A0", "A1"]
+  for i, settlement in settlements {
     before = figures(world, i, is_final: false)
     after = figures(world, i, is_final: true)
     expect figures_of(settlement.provisional) == before
     expect figures_of(settlement.final) == after
     expect settlement.adjustment.units == after.billed - before.billed
+    expect settlement.awaits_final_rates
+      == after.charges.any(charge => charge.cost.rate.source == :provisional)
+
+    latest = latest_units(world, world.terms[i])
+    expect settlement.latest_percent.units == latest
+    var spending = after.remaining
+    while spending * (1_000_000 + latest) > after.remaining * 1_000_000 { spending -= 1 }
+    expect settlement.left_for_research.units == spending
+  }
+}
+
+test "every settlement matches the model" (world: World) { expect_model(world) }
+
+// Generated worlds seldom spend on many days, so this has one award spend on all of them.
+test "an award that spends every day matches the model" (world: World, entries: [Entry; 12]) {
+  var busy = world
+  busy.terms[0].locked = none
+  for day, entry in entries {
+    busy.entries.push(Entry { ..entry, is_first_award: true, day })
+  }
+
+  expect_model(busy)
+}
+
+test "an expense is refused on just the days that have no provisional rate" (world: World) {
+  for day in 0..=last_day {
+    var books = world.books()
+    books.expenses.push(Expense {
+      id: "extra",
+      award: "A0",
+      date: date(day),
+      amount: 1,
+      category: "pay",
+    })
+
+    if world.open_days(0).has(day) {
+      expect overhead.finalize(books) succeeds
+    } else {
+      expect overhead.finalize(books) fails Mistake.no_rate("extra", date(day))
+    }
   }
 }
 
