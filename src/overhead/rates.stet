@@ -1,5 +1,7 @@
 // Finds the overhead rate that applies on a date.
 
+part proofs/rates
+
 import json { Json }
 import time { Date }
 import ./money { Percent }
@@ -37,8 +39,49 @@ RateProblem is Shown {
   }
 }
 
-// Each activity's rates, in order of date.
-pub type Schedule { provisional: Map<Text, List<Rate>>, final: Map<Text, List<Rate>> }
+pub spec fn applies(rate: Rate, activity: Text, date: Date) -> Bool {
+  rate.activity == activity and rate.from <= date and (if rate.through is some(end) { date <= end })
+}
+
+// The rate that an award's expense should bear, going by the rates as the books list them.
+pub spec fn proper_rate(
+  provisional: [Rate],
+  final: [Rate],
+  award_rate: AwardRate,
+  stage: Stage,
+  date: Date,
+) -> Applied? {
+  match award_rate {
+    :locked(percent) => Applied { source: :locked, percent }
+    :activity(activity) => {
+      settled = final.first_where(rate => applies(rate, activity, date))
+      agreed = provisional.first_where(rate => applies(rate, activity, date))
+      match (stage, settled, agreed) {
+        (:final, some(rate), _) => Applied {
+          source: :final,
+          percent: rate.percent,
+          from: rate.from,
+        }
+        (_, _, some(rate)) => Applied {
+          source: :provisional,
+          percent: rate.percent,
+          from: rate.from,
+        }
+        else => none
+      }
+    }
+  }
+}
+
+// Each activity's rates, in order of date. Claims also need the lists that they came from.
+pub type Schedule {
+  provisional: Map<Text, List<Rate>>,
+  final: Map<Text, List<Rate>>,
+  pub readonly listed_provisional: ProofOnly<List<Rate>>,
+  pub readonly listed_final: ProofOnly<List<Rate>>,
+}
+  claim is_index_of(@provisional, @listed_provisional)
+  claim is_index_of(@final, @listed_final)
 
 fn Rate.covers(self, date: Date) -> Bool { @from <= date <= (@through else date) }
 
@@ -50,9 +93,15 @@ fn Rate.outlasts(self, other: Rate) -> Bool {
 
 // The rates may come in any order, and the two sets needn't have the same periods.
 pub fn Schedule.new(provisional: [Rate], final: [Rate]) -> Schedule {
+  claim if succeeds {
+    result.listed_provisional == provisional and result.listed_final == final
+  }
+
   schedule = Schedule {
     provisional: by_activity(provisional, :provisional),
     final: by_activity(final, :final),
+    listed_provisional: proof_only(provisional),
+    listed_final: proof_only(final),
   }
 
   // A misspelled activity would otherwise leave its awards at their provisional rates.
@@ -64,8 +113,13 @@ pub fn Schedule.new(provisional: [Rate], final: [Rate]) -> Schedule {
 }
 
 fn by_activity(rates: [Rate], stage: Stage) -> Map<Text, List<Rate>> {
+  claim if succeeds { is_index_of(result, rates) }
+
   var groups = Map<Text, List<Rate>>()
-  for rate in rates.sorted_by(rate => rate.from) {
+  sorted = rates.sorted_by(rate => rate.from)
+  for at, rate in sorted {
+    invariant is_index_of(groups, sorted[..at])
+
     if not rate.covers(rate.from) { fail RateProblem.ends_before_start(stage, rate) }
 
     edit group = groups.get_or_insert(rate.activity, [])
@@ -84,15 +138,16 @@ fn by_activity(rates: [Rate], stage: Stage) -> Map<Text, List<Rate>> {
 pub fn Schedule.rate_on(self, award_rate: AwardRate, stage: Stage, date: Date) -> Applied? {
   // An award with a locked rate keeps that rate.
   claim if award_rate is :locked(percent) { result == Applied { source: :locked, percent } }
+  claim result == proper_rate(@listed_provisional, @listed_final, award_rate, stage, date)
 
   match award_rate {
     :locked(percent) => Applied { source: :locked, percent }
     :activity(activity) => {
-      if stage == :final and covering(@final, activity, date) is some(rate) {
+      if stage == :final and covering(@final, @listed_final, activity, date) is some(rate) {
         return Applied { source: :final, percent: rate.percent, from: rate.from }
       }
 
-      rate = try covering(@provisional, activity, date)
+      rate = try covering(@provisional, @listed_provisional, activity, date)
       Applied { source: :provisional, percent: rate.percent, from: rate.from }
     }
   }
@@ -117,7 +172,15 @@ pub fn Schedule.latest_percent(self, award_rate: AwardRate) -> Percent? {
   }
 }
 
-fn covering(rates: Map<Text, List<Rate>>, activity: Str, date: Date) -> read Rate? {
+fn covering(
+  rates: Map<Text, List<Rate>>,
+  listed: ProofOnly<List<Rate>>,
+  activity: Str,
+  date: Date,
+) -> read Rate? {
+  proved require is_index_of(rates, listed)
+  claim result == listed.first_where(rate => applies(rate, activity, date))
+
   periods = try rates.get(activity)
   started = periods.partition_point(rate => rate.from <= date)
   latest = try periods[..started].last()

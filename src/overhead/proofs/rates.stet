@@ -1,0 +1,26 @@
+part of rates
+
+spec fn ends_before(earlier: Rate, later: Rate) -> Bool {
+  earlier.through is some(end) and end < later.from
+}
+
+// Whether each period has at least one day, and is over before the later ones start.
+spec fn is_in_order(periods: [Rate]) -> Bool {
+  (every rate in periods { not ends_before(rate, rate) }) and every j in 0..periods.size {
+    every i in 0..j { ends_before(periods[i], periods[j]) }
+  }
+}
+
+// Whether `groups` has just the listed rates, each under its activity and in order of date.
+spec fn is_index_of(groups: Map<Text, List<Rate>>, listed: [Rate]) -> Bool {
+  (every rate in listed {
+    groups.get(rate.activity) is some(periods) and periods.has(rate)
+  })
+    and every activity: Text {
+      if groups.get(activity) is some(periods) {
+        periods.size > 0
+          and is_in_order(periods)
+          and every rate in periods { rate.activity == activity and listed.has(rate) }
+      }
+    }
+}
