@@ -73,6 +73,55 @@ pub spec fn proper_rate(
   }
 }
 
+spec fn ends_later(rate: Rate, other: Rate) -> Bool {
+  match (rate.through, other.through) {
+    (_, none) => false
+    (none, some(_)) => true
+    (some(end), some(other_end)) => end > other_end
+  }
+}
+
+// Whether `rate` is for the activity, and none of the activity's rates in `listed` ends later.
+spec fn ends_last(rate: Rate, listed: [Rate], activity: Text) -> Bool {
+  rate.activity == activity and every other in listed {
+    if other.activity == activity { not ends_later(other, rate) }
+  }
+}
+
+// Whether `percent` is the locked rate, or else that of the activity's rate that ends last. If a
+// provisional and a final rate end together, it has to be the final one.
+pub spec fn is_latest(
+  percent: Percent,
+  provisional: [Rate],
+  final: [Rate],
+  award_rate: AwardRate,
+) -> Bool {
+  match award_rate {
+    :locked(locked) => percent == locked
+    :activity(activity) => {
+      is_final = any rate in final {
+        rate.percent == percent
+          and ends_last(rate, final, activity)
+          and ends_last(rate, provisional, activity)
+      }
+
+      is_provisional = any rate in provisional {
+        rate.percent == percent
+          and ends_last(rate, provisional, activity)
+          and every other in final {
+            if other.activity == activity { ends_later(rate, other) }
+          }
+      }
+
+      is_final or is_provisional
+    }
+  }
+}
+
+pub spec fn has_activity(listed: [Rate], activity: Text) -> Bool {
+  any rate in listed { rate.activity == activity }
+}
+
 // Each activity's rates, in order of date. Claims also need the lists that they came from.
 pub type Schedule {
   provisional: Map<Text, List<Rate>>,
@@ -156,6 +205,13 @@ pub fn Schedule.rate_on(self, award_rate: AwardRate, stage: Stage, date: Date) -
 // Returns the rate on the last day that has one, or none for an unknown activity.
 pub fn Schedule.latest_percent(self, award_rate: AwardRate) -> Percent? {
   claim if award_rate is :locked(percent) { result == percent }
+  claim if result is some(percent) {
+    is_latest(percent, @listed_provisional, @listed_final, award_rate)
+  }
+
+  claim if award_rate is :activity(activity) {
+    (result is not none) == has_activity(@listed_provisional, activity)
+  }
 
   match award_rate {
     :locked(percent) => percent
