@@ -1,6 +1,7 @@
 // Restates expenses as they should have been booked.
 
 import ./books { Expense, Mistake, Name, Reclassification }
+import ./money { Money }
 
 // Whether `part` could be some or all of `whole`, under any category and subcontract.
 pub spec fn is_part_of(part: Expense, whole: Expense) -> Bool {
@@ -10,10 +11,38 @@ pub spec fn is_part_of(part: Expense, whole: Expense) -> Bool {
     and min(whole.amount, 0) <= part.amount <= max(whole.amount, 0)
 }
 
+pub spec fn moved_part(expense: Expense, change: Reclassification) -> Expense {
+  Expense {
+    id: expense.id,
+    award: expense.award,
+    date: expense.date,
+    amount: change.amount else expense.amount,
+    category: change.category,
+    subcontract: change.subcontract,
+  }
+}
+
+// The part that each of an expense's reclassifications moves, and then any that stays as booked.
+pub spec fn parts_of(expense: Expense, changes: [Reclassification]) -> List<Expense> {
+  if changes.size == 0 { return [expense] }
+
+  moved = changes.map(change => moved_part(expense, change))
+  booked = expense.amount.units
+  rest = booked - books.total_of(moved)
+  if 0 < rest <= booked or booked <= rest < 0 {
+    moved + [Expense { ..expense, amount: Money.units(rest) }]
+  } else {
+    moved
+  }
+}
+
 // `changes` has each expense's reclassifications, by its id.
 pub fn restate(expenses: [Expense], changes: Map<Name, List<Reclassification>>) -> List<Expense> {
   // A reclassification never creates or loses money.
   claim if succeeds { books.total_of(result) == books.total_of(expenses) }
+  claim if succeeds {
+    result == expenses.flat_map(expense => parts_of(expense, changes.get(expense.id) else []))
+  }
 
   var restated = List<Expense>()
   for expense in expenses {
@@ -25,13 +54,16 @@ pub fn restate(expenses: [Expense], changes: Map<Name, List<Reclassification>>) 
 
 // Each change takes its part from the expense as it was booked, so their order doesn't matter.
 fn split(expense: Expense, changes: [Reclassification]) -> List<Expense> {
+  claim if succeeds { result == parts_of(expense, changes) }
   claim if succeeds { books.total_of(result) == expense.amount.units }
   claim if succeeds {
     every part in result { is_part_of(part, expense) }
   }
 
   var parts = List<Expense>(), rest = expense
-  for change in changes {
+  for at, change in changes {
+    invariant parts == changes[..at].map(done => moved_part(expense, done))
+    invariant rest == Expense { ..expense, amount: rest.amount }
     invariant books.total_of(parts) + rest.amount.units == expense.amount.units
     invariant is_part_of(rest, expense) and every part in parts { is_part_of(part, expense) }
 
