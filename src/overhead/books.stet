@@ -109,9 +109,30 @@ internal fn Rules.first_portion_for(self, award: Award) -> Limit {
   award.first_portion else @first_portion
 }
 
+// This is none if the expense's category or subcontract is a mistake.
+pub spec fn proper_treatment(expense: Expense, award: Award, rules: Rules) -> Treatment? {
+  rule = try rules.categories.get(expense.category)
+  if expense.subcontract is some(name) {
+    if not award.subcontracts.has(name) { return none }
+    if rule == :excluded { :excluded } else { :subcontract(name) }
+  } else {
+    match rule {
+      :charged => :charged
+      :excluded => :excluded
+      :subcontract => none
+    }
+  }
+}
+
 // An expense that names a subcontract counts toward its first portion in any category that isn't
 // excluded, so the choice of a category can't get around that limit.
 internal fn Rules.treatment(self, award: Award, expense: Expense) -> Treatment {
+  claim if proper_treatment(expense, award, self) is some(proper) {
+    succeeds and result == proper
+  } else {
+    fails
+  }
+
   rule = @categories.get(expense.category)
     else fail Mistake.unknown_category(expense.id, expense.category)
   if expense.subcontract is some(name) and not award.subcontracts.has(name) {

@@ -3,7 +3,10 @@
 
 pub module
 
+part promises
+
 import json { Json }
+import time { Date }
 import ./base
 import ./billing
 import ./books { total_of }
@@ -57,39 +60,12 @@ pub data Settlement {
 
 pub Settlement is Json
 
-// Whether a statement accounts for all that an award spent, on that award's own terms.
-spec fn is_statement_for(sheet: Statement, award: Award, rules: Rules, spent: Int) -> Bool {
-  statement.is_sound(sheet, award.ceiling, award.first_portion else rules.first_portion)
-    and sheet.billing.direct.units == spent
-    and (if award.rate is :locked(percent) {
-      every line in sheet.lines { line.rate == Applied { source: :locked, percent } }
-    })
-}
-
-spec fn settles(settlement: Settlement, award: Award, rules: Rules, spent: Int) -> Bool {
-  settlement.award == award.id
-    and is_statement_for(settlement.provisional, award, rules, spent)
-    and is_statement_for(settlement.final, award, rules, spent)
-    and settlement.provisional.billing.billed + settlement.adjustment
-      == settlement.final.billing.billed
-    and money.is_most_within(
-      settlement.left_for_research, settlement.latest_percent, settlement.final.billing.remaining,
-    )
-    and (if award.rate is :locked(percent) { settlement.latest_percent == percent })
-}
-
 // Returns a settlement for each award, in the awards' order. If the books have a mistake anywhere,
 // it fails with the first that it finds, and settles nothing.
 pub fn finalize(input: Books) -> List<Settlement> fails Mistake | RateProblem {
   claim if succeeds {
-    result.size == input.awards.size and every i, award in input.awards {
-      settles(
-        result[i],
-        award,
-        input.rules,
-        total_of(input.expenses.filter(expense => expense.award == award.id)),
-      )
-    }
+    result.size == input.awards.size
+      and every i, award in input.awards { settles(result[i], award, input) }
   }
 
   schedule = Schedule(input.provisional_rates, input.final_rates)
@@ -98,7 +74,7 @@ pub fn finalize(input: Books) -> List<Settlement> fails Mistake | RateProblem {
   changes = input.reclassifications.group_by(change => change.expense)
   input.awards.map(award => {
     booked: [Expense] = by_award.get(award.id) else []
-    settle(award, booked, changes, input.rules, schedule) catch money.TooLarge {} {
+    settle(award, booked, changes, input, schedule) catch money.TooLarge {} {
       fail Mistake.too_large(award.id)
     }
   })
@@ -108,15 +84,18 @@ fn settle(
   award: Award,
   booked: [Expense],
   changes: Map<Name, List<Reclassification>>,
-  rules: Rules,
+  input: Books,
   schedule: Schedule,
 ) -> Settlement {
-  claim if succeeds { settles(result, award, rules, total_of(booked)) }
+  proved require booked == expenses_at(:provisional, award, input)
+  proved require every id: Name { (changes.get(id) else []) == changes_to(id, input) }
+  proved require is_schedule_of(schedule, input)
+  claim if succeeds { settles(result, award, input) }
 
   latest_percent = schedule.latest_percent(award.rate) else fail Mistake.unknown_activity(award.id)
   restated = reclassify.restate(booked, changes)
-  provisional = statement_at(:provisional, award, booked, rules, schedule)
-  final = statement_at(:final, award, restated, rules, schedule)
+  provisional = statement_at(:provisional, award, booked, input, schedule)
+  final = statement_at(:final, award, restated, input, schedule)
   Settlement {
     award: award.id,
     adjustment: money.subtract(final.billing.billed, provisional.billing.billed),
@@ -132,19 +111,29 @@ fn statement_at(
   stage: Stage,
   award: Award,
   expenses: [Expense],
-  rules: Rules,
+  input: Books,
   schedule: Schedule,
 ) -> Statement {
-  claim if succeeds { is_statement_for(result, award, rules, total_of(expenses)) }
+  proved require expenses == expenses_at(stage, award, input)
+  proved require is_schedule_of(schedule, input)
+  claim if succeeds { is_statement_for(result, stage, award, input) }
+  claim if succeeds { result.billing.direct.units == total_of(expenses) }
 
   costs = expenses.map(expense => Cost {
     expense: expense.id,
     date: expense.date,
     amount: expense.amount,
-    treatment: rules.treatment(award, expense),
+    treatment: input.rules.treatment(award, expense),
     rate: schedule.rate_on(award.rate, stage, expense.date)
       else fail Mistake.no_rate(expense.id, expense.date),
   })
 
-  Statement(costs, award.ceiling, rules.first_portion_for(award))
+  prove costs.map(cost => some(cost))
+    == expenses.map(expense => proper_cost(expense, stage, award, input))
+  spec unsorted = costs
+  sheet = Statement(costs, award.ceiling, input.rules.first_portion_for(award))
+  proof permutation_map(sheet.charges.map(charge => charge.cost), unsorted, cost => some(cost))
+  prove sheet.charges.map(charge => charge.cost).map(cost => some(cost))
+    == sheet.charges.map(charge => some(charge.cost))
+  sheet
 }

@@ -1,0 +1,63 @@
+// What `finalize` promises, in terms of the books alone. None of this runs, or calls code that
+// does.
+
+part of overhead
+
+spec fn changes_to(id: Name, input: Books) -> List<Reclassification> {
+  input.reclassifications.filter(change => change.expense == id)
+}
+
+// An award's expenses as they were booked, or at the final stage as they're reclassified.
+spec fn expenses_at(stage: Stage, award: Award, input: Books) -> List<Expense> {
+  booked = input.expenses.filter(expense => expense.award == award.id)
+  match stage {
+    :provisional => booked
+    :final =>
+      booked.flat_map(expense => reclassify.parts_of(expense, changes_to(expense.id, input)))
+  }
+}
+
+spec fn rate_at(stage: Stage, date: Date, award: Award, input: Books) -> Applied? {
+  rates.proper_rate(input.provisional_rates, input.final_rates, award.rate, stage, date)
+}
+
+// An expense keeps its id, date and amount, and bears the rate of its own date.
+spec fn proper_cost(expense: Expense, stage: Stage, award: Award, input: Books) -> Cost? {
+  treatment = try books.proper_treatment(expense, award, input.rules)
+  rate = try rate_at(stage, expense.date, award, input)
+  Cost { expense: expense.id, date: expense.date, amount: expense.amount, treatment, rate }
+}
+
+// Whether a statement has one charge for each of an award's expenses, on that award's own terms.
+spec fn is_statement_for(sheet: Statement, stage: Stage, award: Award, input: Books) -> Bool {
+  is_permutation(
+    sheet.charges.map(charge => some(charge.cost)),
+    expenses_at(stage, award, input).map(expense => proper_cost(expense, stage, award, input)),
+  )
+    and statement.is_sound(sheet, award.ceiling, award.first_portion else input.rules.first_portion)
+    and (if award.rate is :locked(percent) {
+      every line in sheet.lines { line.rate == Applied { source: :locked, percent } }
+    })
+}
+
+spec fn settles(settlement: Settlement, award: Award, input: Books) -> Bool {
+  spent = total_of(expenses_at(:provisional, award, input))
+  settlement.award == award.id
+    and is_statement_for(settlement.provisional, :provisional, award, input)
+    and is_statement_for(settlement.final, :final, award, input)
+    and settlement.provisional.billing.direct.units == spent
+    and settlement.final.billing.direct.units == spent
+    and settlement.provisional.billing.billed + settlement.adjustment
+      == settlement.final.billing.billed
+    and money.is_most_within(
+      settlement.left_for_research, settlement.latest_percent, settlement.final.billing.remaining,
+    )
+    and rates.is_latest(
+      settlement.latest_percent, input.provisional_rates, input.final_rates, award.rate,
+    )
+}
+
+spec fn is_schedule_of(schedule: Schedule, input: Books) -> Bool {
+  schedule.listed_provisional == input.provisional_rates
+    and schedule.listed_final == input.final_rates
+}
