@@ -13,6 +13,10 @@ SPEC.md is a brief, and leaves these to the owner. Each says what the program do
 5. **Which rate does a refund take?** That of its own date. So a refund in a year with a higher
    rate gives back more overhead than its charge earned, and an award's overhead or its billing can
    fall below zero. To undo a charge at the charge's rate, give the refund the charge's date.
+6. **Is a provisional period rounded once if a final one cuts it in two?** No. If an award has
+   expenses at a final rate between two at one provisional rate, each side is a line of its own, and
+   is rounded by itself. That can differ by a cent for each cut from rounding once. One line for
+   both sides would span the dates of another.
 
 ## Rules that must always hold
 1. No sponsor is billed beyond its award's ceiling.

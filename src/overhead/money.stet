@@ -16,9 +16,11 @@ pub fn add(a: Money, b: Money) -> Money { a.checked_add(b) else fail TooLarge {}
 
 pub fn subtract(a: Money, b: Money) -> Money { a.checked_sub(b) else fail TooLarge {} }
 
-// Whether `overhead` is `percent` of `base`, to the nearest cent.
+// Whether `overhead` is `percent` of `base`, to the nearest cent. Half a cent rounds away from
+// zero.
 pub spec fn is_percent_of(overhead: Money, percent: Percent, base: Money) -> Bool {
-  -whole <= 2 * (overhead.units * whole - base.units * percent.units) <= whole
+  twice_the_error = 2 * (overhead.units * whole - base.units * percent.units)
+  if base >= 0 { -whole < twice_the_error <= whole } else { -whole <= twice_the_error < whole }
 }
 
 // Half a cent rounds away from zero, so that a refund mirrors its charge.

@@ -3,7 +3,7 @@
 
 pub module
 
-part promises
+part promises, proofs/overhead
 
 import json { Json }
 import time { Date }
@@ -135,5 +135,6 @@ fn statement_at(
   proof permutation_map(sheet.charges.map(charge => charge.cost), unsorted, cost => some(cost))
   prove sheet.charges.map(charge => charge.cost).map(cost => some(cost))
     == sheet.charges.map(charge => some(charge.cost))
+  proof periods_have_one_line(sheet, stage, award, input, schedule)
   sheet
 }

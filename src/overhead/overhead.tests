@@ -75,6 +75,18 @@ test "what's left for research leaves room for overhead at the latest rate" {
   expect outcome(input) == [4900, 0.01, 0]
 }
 
+test "a period is rounded once, unless a final one cuts it in two" {
+  var input = Books {
+    ..sample(),
+    final_rates: [research("2024-01-01", "2024-12-31", 48)],
+    expenses: [expense("1", "2023-12-31", 0.01, "pay"), expense("2", "2025-01-01", 0.01, "pay")],
+  }
+
+  expect finalize(input)[0].final.lines.map(line => line.overhead) == [0.01]
+  input.expenses.push(expense("3", "2024-06-01", 100, "pay"))
+  expect finalize(input)[0].final.lines.map(line => line.overhead) == [0.01, 48, 0.01]
+}
+
 test "a ceiling limits the adjustment" {
   var input = sample()
   input.awards[0].ceiling = 330_000

@@ -28,12 +28,32 @@ spec fn proper_cost(expense: Expense, stage: Stage, award: Award, input: Books) 
   Cost { expense: expense.id, date: expense.date, amount: expense.amount, treatment, rate }
 }
 
-// Whether a statement has one charge for each of an award's expenses, on that award's own terms.
-spec fn is_statement_for(sheet: Statement, stage: Stage, award: Award, input: Books) -> Bool {
+// Whether there's one charge for each of an award's expenses, and no other.
+spec fn has_proper_costs(charges: [Charge], stage: Stage, award: Award, input: Books) -> Bool {
   is_permutation(
-    sheet.charges.map(charge => some(charge.cost)),
+    charges.map(charge => some(charge.cost)),
     expenses_at(stage, award, input).map(expense => proper_cost(expense, stage, award, input)),
   )
+}
+
+// Whether overhead is rounded only once for each rate period, which is to say that it has one line.
+// The exception is a provisional period whose expenses are interrupted by some at a final rate.
+spec fn rounds_once(lines: [Line], stage: Stage) -> Bool {
+  every j in 0..lines.size {
+    every i in 0..j {
+      if lines[i].rate == lines[j].rate {
+        stage == :final
+          and lines[i].rate.source == :provisional
+          and lines[i + 1].rate.source == :final
+      }
+    }
+  }
+}
+
+// Whether a statement accounts for all that an award spent, on that award's own terms.
+spec fn is_statement_for(sheet: Statement, stage: Stage, award: Award, input: Books) -> Bool {
+  has_proper_costs(sheet.charges, stage, award, input)
+    and rounds_once(sheet.lines, stage)
     and statement.is_sound(sheet, award.ceiling, award.first_portion else input.rules.first_portion)
     and (if award.rate is :locked(percent) {
       every line in sheet.lines { line.rate == Applied { source: :locked, percent } }
