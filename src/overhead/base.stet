@@ -28,6 +28,14 @@ pub spec fn portion_used(charges: [Charge], name: Text) -> Int {
   })
 }
 
+pub spec fn outside_subcontracts(charges: [Charge]) -> Int {
+  charges.sum(charge => if charge.cost.treatment is :subcontract(_) {
+    0
+  } else {
+    charge.chargeable.units
+  })
+}
+
 // Whether a charge is all of its cost, none of it or a part of it, as its treatment allows.
 pub spec fn follows_treatment(charge: Charge) -> Bool {
   amount = charge.cost.amount

@@ -135,6 +135,7 @@ fn statement_at(
   proof permutation_map(sheet.charges.map(charge => charge.cost), unsorted, cost => some(cost))
   prove sheet.charges.map(charge => charge.cost).map(cost => some(cost))
     == sheet.charges.map(charge => some(charge.cost))
+  proof base_is_fair(sheet, stage, award, input)
   proof periods_have_one_line(sheet, stage, award, input, schedule)
   sheet
 }

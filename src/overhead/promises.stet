@@ -36,6 +36,33 @@ spec fn has_proper_costs(charges: [Charge], stage: Stage, award: Award, input: B
   )
 }
 
+// The next three say what mustn't happen to a sponsor, without using `proper_treatment`.
+spec fn is_excluded(expense: Expense, rules: Rules) -> Bool {
+  rules.categories.get(expense.category) == :excluded
+}
+
+// What the books show as paid to one subcontract, or to none, in categories that aren't excluded.
+spec fn eligible(expenses: [Expense], subcontract: Text?, rules: Rules) -> Int {
+  expenses.sum(
+    expense => if expense.subcontract == subcontract and not is_excluded(expense, rules) {
+      expense.amount.units
+    } else {
+      0
+    }
+  )
+}
+
+// Whether each of the books' subcontracts has just one first portion in the base, over all years,
+// and the rest of the base is just the other expenses that aren't excluded.
+spec fn has_fair_base(sheet: Statement, stage: Stage, award: Award, input: Books) -> Bool {
+  expenses = expenses_at(stage, award, input)
+  first_portion = award.first_portion else input.rules.first_portion
+  (every name: Text {
+    base.portion_used(sheet.charges, name)
+      == max(0, min(eligible(expenses, name, input.rules), first_portion.units))
+  }) and base.outside_subcontracts(sheet.charges) == eligible(expenses, none, input.rules)
+}
+
 // Whether overhead is rounded only once for each rate period, which is to say that it has one line.
 // The exception is a provisional period whose expenses are interrupted by some at a final rate.
 spec fn rounds_once(lines: [Line], stage: Stage) -> Bool {
@@ -53,6 +80,7 @@ spec fn rounds_once(lines: [Line], stage: Stage) -> Bool {
 // Whether a statement accounts for all that an award spent, on that award's own terms.
 spec fn is_statement_for(sheet: Statement, stage: Stage, award: Award, input: Books) -> Bool {
   has_proper_costs(sheet.charges, stage, award, input)
+    and has_fair_base(sheet, stage, award, input)
     and rounds_once(sheet.lines, stage)
     and statement.is_sound(sheet, award.ceiling, award.first_portion else input.rules.first_portion)
     and (if award.rate is :locked(percent) {
