@@ -97,6 +97,8 @@ spec fn settles(settlement: Settlement, award: Award, input: Books) -> Bool {
     and settlement.final.billing.direct.units == spent
     and settlement.provisional.billing.billed + settlement.adjustment
       == settlement.final.billing.billed
+    and settlement.awaits_final_rates
+      == (any charge in settlement.final.charges { charge.cost.rate.source == :provisional })
     and money.is_most_within(
       settlement.left_for_research, settlement.latest_percent, settlement.final.billing.remaining,
     )
