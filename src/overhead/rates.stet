@@ -122,6 +122,27 @@ pub spec fn has_activity(listed: [Rate], activity: Text) -> Bool {
   any rate in listed { rate.activity == activity }
 }
 
+pub spec fn ends_before(earlier: Rate, later: Rate) -> Bool {
+  earlier.through is some(end) and end < later.from
+}
+
+pub spec fn are_apart(a: Rate, b: Rate) -> Bool {
+  a.activity != b.activity or ends_before(a, b) or ends_before(b, a)
+}
+
+// Whether each rate covers at least one day, and no two cover the same day for one activity.
+pub spec fn is_consistent(listed: [Rate]) -> Bool {
+  (every rate in listed { not ends_before(rate, rate) }) and every j in 0..listed.size {
+    every i in 0..j { are_apart(listed[i], listed[j]) }
+  }
+}
+
+pub spec fn are_valid(provisional: [Rate], final: [Rate]) -> Bool {
+  is_consistent(provisional)
+    and is_consistent(final)
+    and every rate in final { has_activity(provisional, rate.activity) }
+}
+
 // Each activity's rates, in order of date. Claims also need the lists that they came from.
 pub type Schedule {
   provisional: Map<Text, List<Rate>>,
@@ -142,6 +163,7 @@ fn Rate.outlasts(self, other: Rate) -> Bool {
 
 // The rates may come in any order, and the two sets needn't have the same periods.
 pub fn Schedule.new(provisional: [Rate], final: [Rate]) -> Schedule {
+  claim succeeds == are_valid(provisional, final)
   claim if succeeds {
     result.listed_provisional == provisional and result.listed_final == final
   }
@@ -162,11 +184,14 @@ pub fn Schedule.new(provisional: [Rate], final: [Rate]) -> Schedule {
 }
 
 fn by_activity(rates: [Rate], stage: Stage) -> Map<Text, List<Rate>> {
+  claim succeeds == is_consistent(rates)
   claim if succeeds { is_index_of(result, rates) }
 
   var groups = Map<Text, List<Rate>>()
   sorted = rates.sorted_by(rate => rate.from)
+  proof order_is_ignored(sorted, rates)
   for at, rate in sorted {
+    invariant is_consistent(sorted[..at])
     invariant is_index_of(groups, sorted[..at])
 
     if not rate.covers(rate.from) { fail RateProblem.ends_before_start(stage, rate) }

@@ -1,9 +1,5 @@
 part of rates
 
-spec fn ends_before(earlier: Rate, later: Rate) -> Bool {
-  earlier.through is some(end) and end < later.from
-}
-
 // Whether each period has at least one day, and is over before the later ones start.
 spec fn is_in_order(periods: [Rate]) -> Bool {
   (every rate in periods { not ends_before(rate, rate) }) and every j in 0..periods.size {
@@ -49,15 +45,16 @@ pub proof fn period_is_unbroken(
   no_two_overlap(schedule.final, final)
 }
 
-spec fn are_apart(listed: [Rate]) -> Bool {
-  every a in listed {
-    every b in listed {
-      a.activity != b.activity or a == b or ends_before(a, b) or ends_before(b, a)
-    }
+proof fn no_two_overlap(groups: Map<Text, List<Rate>>, listed: [Rate]) {
+  require is_index_of(groups, listed)
+  claim every a in listed {
+    every b in listed { a == b or are_apart(a, b) }
   }
 }
 
-proof fn no_two_overlap(groups: Map<Text, List<Rate>>, listed: [Rate]) {
-  require is_index_of(groups, listed)
-  claim are_apart(listed)
+proof fn order_is_ignored(sorted: [Rate], listed: [Rate]) {
+  require is_permutation(sorted, listed)
+  claim is_consistent(sorted) == is_consistent(listed)
+
+  permutation_all_pairs(sorted, listed, (a, b) => are_apart(a, b))
 }
