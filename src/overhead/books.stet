@@ -88,14 +88,40 @@ Mistake is Shown {
   }
 }
 
+pub spec fn are_distinct(ids: [Text]) -> Bool {
+  every j in 0..ids.size {
+    every i in 0..j { ids[i] != ids[j] }
+  }
+}
+
+pub spec fn has_valid_ids(input: Books) -> Bool {
+  awards = input.awards.map(award => award.id)
+  expenses = input.expenses.map(expense => expense.id)
+  are_distinct(awards)
+    and are_distinct(expenses)
+    and (every expense in input.expenses { awards.has(expense.award) })
+    and (every change in input.reclassifications { expenses.has(change.expense) })
+}
+
 // Checks that no id is used twice, and that each one that's referred to exists.
 internal fn Books.check_ids(self) {
+  claim succeeds == has_valid_ids(self)
+
   var awards = Set<Text>(), expenses = Set<Text>()
-  for award in @awards {
+  spec award_ids = @awards.map(award => award.id)
+  spec expense_ids = @expenses.map(expense => expense.id)
+  for at, award in @awards {
+    invariant are_distinct(award_ids[..at])
+    invariant every id: Name { awards.has(id) == award_ids[..at].has(id) }
+
     if not awards.add(award.id) { fail Mistake.repeated_award(award.id) }
   }
 
-  for expense in @expenses {
+  for at, expense in @expenses {
+    invariant are_distinct(expense_ids[..at])
+    invariant every id: Name { expenses.has(id) == expense_ids[..at].has(id) }
+    invariant every done in @expenses[..at] { award_ids.has(done.award) }
+
     if not expenses.add(expense.id) { fail Mistake.repeated_expense(expense.id) }
     if not awards.has(expense.award) { fail Mistake.unknown_award(expense.id, expense.award) }
   }

@@ -63,6 +63,7 @@ pub Settlement is Json
 // Returns a settlement for each award, in the awards' order. If the books have a mistake anywhere,
 // it fails with the first that it finds, and settles nothing.
 pub fn finalize(input: Books) -> List<Settlement> fails Mistake | RateProblem {
+  claim if are_valid(input) { succeeds or fails Mistake.too_large(_) } else { fails }
   claim if succeeds {
     result.size == input.awards.size
       and every i, award in input.awards { settles(result[i], award, input) }
@@ -72,12 +73,21 @@ pub fn finalize(input: Books) -> List<Settlement> fails Mistake | RateProblem {
   input.check_ids()
   by_award = input.expenses.group_by(expense => expense.award)
   changes = input.reclassifications.group_by(change => change.expense)
-  input.awards.map(award => {
+  var settlements = List<Settlement>()
+  for at, award in input.awards {
+    invariant settlements.size == at
+    invariant every i in 0..at { can_settle(input.awards[i], input) }
+    invariant every i in 0..at { settles(settlements[i], input.awards[i], input) }
+
     booked: [Expense] = by_award.get(award.id) else []
-    settle(award, booked, changes, input, schedule) catch money.TooLarge {} {
+    settlement = settle(award, booked, changes, input, schedule) catch money.TooLarge {} {
       fail Mistake.too_large(award.id)
     }
-  })
+
+    settlements.push(settlement)
+  }
+
+  settlements
 }
 
 fn settle(
@@ -90,6 +100,7 @@ fn settle(
   proved require booked == expenses_at(:provisional, award, input)
   proved require every id: Name { (changes.get(id) else []) == changes_to(id, input) }
   proved require is_schedule_of(schedule, input)
+  claim if can_settle(award, input) { succeeds or fails money.TooLarge {} } else { fails }
   claim if succeeds { settles(result, award, input) }
 
   latest_percent = schedule.latest_percent(award.rate) else fail Mistake.unknown_activity(award.id)
@@ -116,6 +127,12 @@ fn statement_at(
 ) -> Statement {
   proved require expenses == expenses_at(stage, award, input)
   proved require is_schedule_of(schedule, input)
+  claim if has_proper_cost_for_each(stage, award, input) {
+    succeeds or fails money.TooLarge {}
+  } else {
+    fails
+  }
+
   claim if succeeds { is_statement_for(result, stage, award, input) }
   claim if succeeds { result.billing.direct.units == total_of(expenses) }
 

@@ -107,6 +107,28 @@ spec fn settles(settlement: Settlement, award: Award, input: Books) -> Bool {
     )
 }
 
+spec fn has_proper_cost_for_each(stage: Stage, award: Award, input: Books) -> Bool {
+  every expense in expenses_at(stage, award, input) {
+    proper_cost(expense, stage, award, input) is not none
+  }
+}
+
+spec fn can_settle(award: Award, input: Books) -> Bool {
+  (if award.rate is :activity(activity) { rates.has_activity(input.provisional_rates, activity) })
+    and (every expense in expenses_at(:provisional, award, input) {
+      reclassify.can_split(expense, changes_to(expense.id, input))
+    })
+    and has_proper_cost_for_each(:provisional, award, input)
+    and has_proper_cost_for_each(:final, award, input)
+}
+
+// Whether the books have no mistake, unless it's that their amounts are too large to add up.
+spec fn are_valid(input: Books) -> Bool {
+  rates.are_valid(input.provisional_rates, input.final_rates)
+    and books.has_valid_ids(input)
+    and every award in input.awards { can_settle(award, input) }
+}
+
 spec fn is_schedule_of(schedule: Schedule, input: Books) -> Bool {
   schedule.listed_provisional == input.provisional_rates
     and schedule.listed_final == input.final_rates

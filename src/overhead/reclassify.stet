@@ -22,6 +22,13 @@ pub spec fn moved_part(expense: Expense, change: Reclassification) -> Expense {
   }
 }
 
+// Whether the parts that are moved have the expense's sign, and add up to no more than it.
+pub spec fn can_split(expense: Expense, changes: [Reclassification]) -> Bool {
+  moved = changes.map(change => moved_part(expense, change))
+  (every part in moved { is_part_of(part, expense) })
+    and min(expense.amount.units, 0) <= books.total_of(moved) <= max(expense.amount.units, 0)
+}
+
 // The part that each of an expense's reclassifications moves, and then any that stays as booked.
 pub spec fn parts_of(expense: Expense, changes: [Reclassification]) -> List<Expense> {
   if changes.size == 0 { return [expense] }
@@ -38,6 +45,9 @@ pub spec fn parts_of(expense: Expense, changes: [Reclassification]) -> List<Expe
 
 // `changes` has each expense's reclassifications, by its id.
 pub fn restate(expenses: [Expense], changes: Map<Name, List<Reclassification>>) -> List<Expense> {
+  claim succeeds
+    == every expense in expenses { can_split(expense, changes.get(expense.id) else []) }
+
   // A reclassification never creates or loses money.
   claim if succeeds { books.total_of(result) == books.total_of(expenses) }
   claim if succeeds {
@@ -54,6 +64,7 @@ pub fn restate(expenses: [Expense], changes: Map<Name, List<Reclassification>>) 
 
 // Each change takes its part from the expense as it was booked, so their order doesn't matter.
 fn split(expense: Expense, changes: [Reclassification]) -> List<Expense> {
+  claim succeeds == can_split(expense, changes)
   claim if succeeds { result == parts_of(expense, changes) }
   claim if succeeds { books.total_of(result) == expense.amount.units }
   claim if succeeds {
