@@ -63,6 +63,8 @@ pub Settlement is Json
 // Returns a settlement for each award, in the awards' order. If the books have a mistake anywhere,
 // it fails with the first that it finds, and settles nothing.
 pub fn finalize(input: Books) -> List<Settlement> fails Mistake | RateProblem {
+  claim never panics
+  claim terminates
   claim if are_valid(input) { succeeds or fails Mistake.too_large(_) } else { fails }
   claim if succeeds {
     result.size == input.awards.size
