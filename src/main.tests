@@ -1,6 +1,7 @@
 // These tests run the real main on a simulated machine.
 import tasks
 import server/scenarios { CommandResult, run_command, start_command }
+import ./overhead/worlds
 
 const example: Str = embed "../examples/books.json"
 
@@ -65,6 +66,56 @@ test "a worksheet shows how an award's figures were reached" with scenarios {
   with_tool(() => {
     expect run_command("books.json --award CORAL") == CommandResult { stdout: expected + "\n" }
   })
+}
+
+// Its expenses pass the ceiling even without overhead, which none of the example's do.
+const overspent = """
+  \{
+    "rules": \{"categories": \{"pay": "charged", "kit": "excluded"}, "first_portion": 0},
+    "provisional_rates": [\{"activity": "lab", "from": "2023-01-01", "percent": 50}],
+    "final_rates": [\{"activity": "lab", "from": "2023-01-01", "percent": 12.3456}],
+    "awards": [\{"id": "A", "ceiling": 900, "rate": \{"activity": "lab"}}],
+    "expenses": [\{"id": "E", "award": "A", "date": "2023-05-06", "amount": 1000, "category": "pay"}],
+    "reclassifications": [\{"expense": "E", "amount": 200, "category": "kit"}]
+  }
+  """
+
+test "the tables keep absorbed overhead and absorbed expenses apart" with scenarios {
+  summary = """
+    Award  Final base  Adjustment  Remaining  For research  Absorbed overhead  Absorbed expenses
+    A          800.00        0.00       0.00          0.00              98.76             100.00
+    Total      800.00        0.00       0.00          0.00              98.76             100.00
+    """
+
+  worksheet = """
+    Award A                    Provisional     Final
+    Expenses                      1,000.00  1,000.00
+    Overhead                        500.00     98.76
+    Absorbed overhead               500.00     98.76
+    Absorbed expenses               100.00    100.00
+    Billed                          900.00    900.00
+    Ceiling                         900.00    900.00
+    Remaining                         0.00      0.00
+    Adjustment                                  0.00
+    For research, at 12.3456%                   0.00
+
+    As booked                 Rate         Percent  Expenses      Base  Overhead
+    2023-05-06 to 2023-05-06  provisional      50%  1,000.00  1,000.00    500.00
+
+    As settled                Rate    Percent  Expenses    Base  Overhead
+    2023-05-06 to 2023-05-06  final  12.3456%  1,000.00  800.00     98.76
+    """
+
+  with_tool(() => {
+    expect run_command("", input: overspent) == CommandResult { stdout: summary + "\n" }
+    expect run_command("--award A", input: overspent) == CommandResult { stdout: worksheet + "\n" }
+  })
+}
+
+test "the JSON holds all that the library worked out" (world: worlds.World) {
+  books = world.books()
+  output = output_for(json.encode(books).bytes, Options { json: true })
+  expect json.decode_strict<List<overhead.Settlement>>(output) == overhead.finalize(books)
 }
 
 test "one award can be had as JSON, if it exists" with scenarios {

@@ -146,6 +146,22 @@ test "a mistake in an expense is refused" {
   }) fails Mistake.too_large("A")
 }
 
+// The claims on `finalize` allow it to refuse any books as too large.
+test "books are only too large once a total doesn't fit" {
+  largest = Money.units(Int.max_value())
+  var input = Books {
+    ..sample(),
+    expenses: [expense("1", "2023-03-01", 50_000_000_000_000_000, "pay")],
+  }
+
+  input.awards[0].ceiling = largest
+  expect outcome(input) == [2_500_000_000_000_000, largest - 77_500_000_000_000_000, 0]
+  input.expenses.push(expense("2", "2023-03-01", largest - 77_500_000_000_000_000, "equipment"))
+  expect outcome(input) == [2_500_000_000_000_000, 0, 0]
+  input.expenses.push(expense("3", "2023-03-01", 0.01, "equipment"))
+  expect finalize(input) fails Mistake.too_large("A")
+}
+
 test "an unknown activity is refused, even before anything is spent" {
   var input = Books { ..sample(), expenses: [] }
   input.awards[0].rate = :activity("reserch")
