@@ -74,7 +74,6 @@ fn split(expense: Expense, changes: [Reclassification]) -> List<Expense> {
   var parts = List<Expense>(), rest = expense
   for at, change in changes {
     invariant parts == changes[..at].map(done => moved_part(expense, done))
-    invariant rest == Expense { ..expense, amount: rest.amount }
     invariant books.total_of(parts) + rest.amount.units == expense.amount.units
     invariant is_part_of(rest, expense) and every part in parts { is_part_of(part, expense) }
 

@@ -55,6 +55,4 @@ proof fn no_two_overlap(groups: Map<Text, List<Rate>>, listed: [Rate]) {
 proof fn order_is_ignored(sorted: [Rate], listed: [Rate]) {
   require is_permutation(sorted, listed)
   claim is_consistent(sorted) == is_consistent(listed)
-
-  permutation_all_pairs(sorted, listed, (a, b) => are_apart(a, b))
 }

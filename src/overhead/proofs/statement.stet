@@ -41,11 +41,6 @@ proof fn last_line_grows(before: Line, after: Line, done: [Charge], charge: Char
   prove every earlier in done { spans(before, earlier) == spans(after, earlier) }
 }
 
-proof fn last_line_ends_last(lines: [Line], done: [Charge]) {
-  require are_runs_of(lines, done), lines.size > 0
-  claim every charge in done { charge.cost.date <= lines[lines.size - 1].through }
-}
-
 proof fn one_more_charge(before: [Line], after: [Line], done: [Charge], charge: Charge) {
   spec last = after.size - 1
   spec grows = before.size > 0 and before[before.size - 1].rate == charge.cost.rate
@@ -56,12 +51,6 @@ proof fn one_more_charge(before: [Line], after: [Line], done: [Charge], charge: 
   require adds(if grows { before[last] } else { empty_line(charge) }, charge, after[last])
 
   claim are_runs_of(after, done + [charge])
-
-  if before.size > 0 {
-    last_line_ends_last(before, done)
-    prove sums_up(before[before.size - 1], done)
-    prove before[before.size - 1].through <= charge.cost.date
-  }
 
   prove every i in 0..last { before[i].through < after[last].from <= charge.cost.date }
   prove every i in 0..last { sums_up(after[i], done + [charge]) } by {
@@ -77,7 +66,5 @@ proof fn one_more_charge(before: [Line], after: [Line], done: [Charge], charge: 
   prove spans(after[last], charge)
   prove every earlier in done {
     any line in after { spans(line, earlier) }
-  } by {
-    if before.find_where(line => spans(line, earlier)) is some(i) { prove spans(after[i], earlier) }
   }
 }
