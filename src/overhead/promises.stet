@@ -1,5 +1,5 @@
-// What `finalize` promises, in terms of the books alone. None of this runs, or calls code that
-// does.
+// What `finalize` promises, in terms of the books alone: see `settles` and `are_valid`. These
+// mustn't call the code that they judge, or one slip would change both.
 
 part of overhead
 
@@ -36,7 +36,6 @@ spec fn has_proper_costs(charges: [Charge], stage: Stage, award: Award, input: B
   )
 }
 
-// The next three say what mustn't happen to a sponsor, without using `proper_treatment`.
 spec fn is_excluded(expense: Expense, rules: Rules) -> Bool {
   rules.categories.get(expense.category) == :excluded
 }
@@ -53,7 +52,8 @@ spec fn eligible(expenses: [Expense], subcontract: Text?, rules: Rules) -> Int {
 }
 
 // Whether each of the books' subcontracts has just one first portion in the base, over all years,
-// and the rest of the base is just the other expenses that aren't excluded.
+// and the rest of the base is just the other expenses that aren't excluded. It doesn't use
+// `proper_treatment`, so that it would catch a slip there too.
 spec fn has_fair_base(sheet: Statement, stage: Stage, award: Award, input: Books) -> Bool {
   expenses = expenses_at(stage, award, input)
   first_portion = award.first_portion else input.rules.first_portion
@@ -127,9 +127,4 @@ spec fn are_valid(input: Books) -> Bool {
   rates.are_valid(input.provisional_rates, input.final_rates)
     and books.has_valid_ids(input)
     and every award in input.awards { can_settle(award, input) }
-}
-
-spec fn is_schedule_of(schedule: Schedule, input: Books) -> Bool {
-  schedule.listed_provisional == input.provisional_rates
-    and schedule.listed_final == input.final_rates
 }

@@ -1,5 +1,10 @@
 part of overhead
 
+spec fn is_schedule_of(schedule: Schedule, input: Books) -> Bool {
+  schedule.listed_provisional == input.provisional_rates
+    and schedule.listed_final == input.final_rates
+}
+
 proof fn lines_bear_their_dates_rates(sheet: Statement, stage: Stage, award: Award, input: Books) {
   require has_proper_costs(sheet.charges, stage, award, input)
   require statement.are_runs_of(sheet.lines, sheet.charges)
