@@ -54,26 +54,52 @@ or fails with a `Mistake` or a `RateProblem`. [examples/demo.stet](examples/demo
 program that does so.
 
 ## What's proved, and what's tested
-Whenever `finalize` returns, these are proved of every award, both before and after settling:
+The proofs start at the `Books` that `finalize` is given, and stop at what it returns.
+[promises.stet](src/overhead/promises.stet) states them. These are proved of every award that's
+settled, both before and after settling:
 
 - The sponsor isn't billed beyond the ceiling, and nothing is absorbed while any budget remains.
+  Overhead is absorbed before any expenses are.
 - The billed and absorbed amounts add up exactly to the award's expenses and overhead, and
   reclassifications leave the total of those expenses as it was.
-- An award with a locked rate bears no other rate.
-- Each subcontract's chargeable total, over all years, is what it was paid, but at least zero and
-  at most one first portion. Its earliest costs use that portion.
-- An excluded cost adds nothing to the base, and a charged one adds all of its amount.
+- There's one charge for each of the award's expenses in the books, and no other. It has that
+  expense's id, date and amount, and the treatment that its category and subcontract call for. The
+  provisional statement has the expenses as booked, and the final one has their reclassified parts.
+- An award with a locked rate bears no other rate. On any other award, an expense bears the rate
+  that the books list for its activity and date. After settling that's the final one, if it has one.
+- Each of the books' subcontracts is chargeable, over all years, for what it was paid outside
+  excluded categories, but for at least zero and at most one first portion. Its earliest costs use
+  that portion.
+- An excluded expense adds nothing to the base, and any other that's in no subcontract adds all of
+  its amount.
+- Each charge is in just one line. A line runs from its first charge's date to its last one's, and
+  adds up the expenses and the base between them, all of which bear its rate.
 - The overhead is the sum of its lines, each of which is its base times its rate to the nearest
-  cent. The lines hold all of the base.
+  cent, with half a cent going away from zero.
+- A rate period or a locked rate has at most one line, so it's rounded once. The one exception is a
+  provisional period whose expenses are interrupted by some at a final rate (NOTES.md, question 6).
 
-So is that the adjustment is the difference between the two bills, and that the money for research
-is the most that fits in the remaining budget with overhead at the rate reported beside it.
+These are proved of each settlement, and of the call:
 
-These are only tested, by examples and, for the first two, against a slow model on generated books:
+- The adjustment is the difference between the two bills.
+- The award is flagged exactly when a charge in its final statement is at a provisional rate.
+- The latest rate is the locked one, or else the one for the activity that ends last. The money for
+  research is the most that fits in the remaining budget with unrounded overhead at that rate.
+- Books with a mistake in their ids, rates, activities, categories, subcontracts or
+  reclassifications are refused, as are those with an expense that has no rate. Any others are
+  settled, unless they're refused as too large.
+- `finalize` always ends, and doesn't panic. That doesn't cover running out of memory.
 
-- finding an expense's rule, its subcontract and the rate for its date, after any reclassification
-- that valid books are accepted, and where one line ends and the next starts
-- finding an activity's latest rate, and refusing mistakes
-- reading and writing JSON, and the tables with their totals
+Sums are checked at run time, and books whose totals pass about 92 quadrillion are refused. These
+are only tested:
 
-Sums are checked at run time, and books whose totals pass about 92 quadrillion are refused.
+- that smaller books aren't refused as too large
+- which mistake a refusal names, and its wording
+- the order of charges on one day, which decides which of them use a first portion
+- reading and writing JSON, the tables with their totals, and the exit codes
+- speed, on 400,000 expenses
+
+Every figure, line and charge is also compared with a slow model. Its generated books have two
+awards and two activities, twelve dates from 1969 to 9999, rate periods with gaps and open ends,
+fractional percentages, refunds, and up to three reclassifications of an expense. Their amounts are
+small.
