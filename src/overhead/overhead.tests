@@ -87,6 +87,22 @@ test "a period is rounded once, unless a final one cuts it in two" {
   expect finalize(input)[0].final.lines.map(line => line.overhead) == [0.01, 48, 0.01]
 }
 
+test "buying equipment in a year with a final rate adds no overhead to the years around it" {
+  input = Books {
+    ..sample(),
+    final_rates: [research("2024-01-01", "2024-12-31", 48)],
+    expenses: [
+      expense("1", "2023-12-31", 100.01, "pay"),
+      expense("2", "2024-06-01", 5000, "equipment"),
+      expense("3", "2025-01-01", 100.01, "pay"),
+    ],
+  }
+
+  settlement = finalize(input)[0]
+  expect settlement.final.billing.overhead == 100.01
+  expect settlement.adjustment == 0
+}
+
 test "a ceiling limits the adjustment" {
   var input = sample()
   input.awards[0].ceiling = 330_000
