@@ -226,6 +226,32 @@ test "the order of the books changes no line and no bill" (world: World, seed: u
   }
 }
 
+// The award spends on its first and last days, so that the purchase falls between two expenses.
+test "an excluded expense changes no overhead, on any day" (world: World, ends: [Entry; 2]) {
+  var spread = world
+  spread.terms[0].locked = none
+  days = spread.open_days(0)
+  spread.entries.push(Entry { ..ends[0], is_first_award: true, day: 0 })
+  spread.entries.push(Entry { ..ends[1], is_first_award: true, day: days.size - 1 })
+
+  expected = overhead.finalize(spread.books())[0]
+  for day in days {
+    var books = spread.books()
+    books.expenses.push(Expense {
+      id: "extra",
+      award: "A0",
+      date: date(day),
+      amount: 1,
+      category: "equipment",
+      subcontract: if day % 2 == 0 { "lab" } else { none },
+    })
+
+    settlement = overhead.finalize(books)[0]
+    expect settlement.provisional.billing.overhead == expected.provisional.billing.overhead
+    expect settlement.final.billing.overhead == expected.final.billing.overhead
+  }
+}
+
 test "final rates that confirm the provisional ones adjust nothing" (world: World) {
   books = world.books()
   confirmed = Books { ..books, final_rates: books.provisional_rates, reclassifications: [] }

@@ -77,11 +77,24 @@ spec fn rounds_once(lines: [Line], stage: Stage) -> Bool {
   }
 }
 
+// Whether all of a rate period's base is rounded together. Then an expense that adds nothing to the
+// base can't change the overhead, whatever its date.
+spec fn rounds_whole_periods(sheet: Statement) -> Bool {
+  every line in sheet.lines {
+    line.base.units == sheet.charges.sum(charge => if charge.cost.rate == line.rate {
+      charge.chargeable.units
+    } else {
+      0
+    })
+  }
+}
+
 // Whether a statement accounts for all that an award spent, on that award's own terms.
 spec fn is_statement_for(sheet: Statement, stage: Stage, award: Award, input: Books) -> Bool {
   has_proper_costs(sheet.charges, stage, award, input)
     and has_fair_base(sheet, stage, award, input)
     and rounds_once(sheet.lines, stage)
+    and rounds_whole_periods(sheet)
     and statement.is_sound(sheet, award.ceiling, award.first_portion else input.rules.first_portion)
     and (if award.rate is :locked(percent) {
       every line in sheet.lines { line.rate == Applied { source: :locked, percent } }
