@@ -13,10 +13,6 @@ SPEC.md is a brief, and leaves these to the owner. Each says what the program do
 5. **Which rate does a refund take?** That of its own date. So a refund in a year with a higher
    rate gives back more overhead than its charge earned, and an award's overhead or its billing can
    fall below zero. To undo a charge at the charge's rate, give the refund the charge's date.
-6. **Is a provisional period rounded once if a final one cuts it in two?** No. If an award has
-   expenses at a final rate between two at one provisional rate, each side is a line of its own, and
-   is rounded by itself. That can differ by a cent for each cut from rounding once. One line for
-   both sides would span the dates of another.
 
 ## Rules that must always hold
 1. No sponsor is billed beyond its award's ceiling.
@@ -29,9 +25,11 @@ SPEC.md is a brief, and leaves these to the owner. Each says what the program do
 
 ## Other rules
 - A ceiling covers an award's whole life, so the books need all of its expenses since it began.
-- Overhead is rounded once for each line, which is a run of an award's expenses under one rate
-  period. Half a cent rounds away from zero. So if the final periods are cut differently from the
+- Overhead is rounded once for each line, which is all of an award's expenses under one rate period.
+  Half a cent rounds away from zero. So if the final periods are cut differently from the
   provisional ones, equal rates can still give an adjustment of a few cents.
+- Lines are in order of their first dates. If a final period falls inside a provisional one, the
+  provisional line's dates can surround the final line's.
 - Exclusion goes by category alone. There's no price above which a purchase becomes equipment.
 - An expense that names a subcontract counts toward its first portion, unless its category is
   excluded. One in a `subcontract` category has to name one.

@@ -72,12 +72,10 @@ settled, both before and after settling:
   that portion.
 - An excluded expense adds nothing to the base, and any other that's in no subcontract adds all of
   its amount.
-- Each charge is in just one line. A line runs from its first charge's date to its last one's, and
-  adds up the expenses and the base between them, all of which bear its rate.
+- Each charge is in just one line. A line adds up all of the expenses and the base that bear one
+  period's rate, or the locked one, and runs from its first charge's date to its last one's.
 - The overhead is the sum of its lines, each of which is its base times its rate to the nearest
-  cent, with half a cent going away from zero.
-- A rate period or a locked rate has at most one line, so it's rounded once. The one exception is a
-  provisional period whose expenses are interrupted by some at a final rate (NOTES.md, question 6).
+  cent, with half a cent going away from zero. So a rate period is rounded once.
 
 These are proved of each settlement, and of the call:
 

@@ -100,14 +100,15 @@ fn charges_of(world: World, award: Int, is_final: Bool) -> List<Charge> {
   })
 }
 
-fn line_of(run: [Charge]) -> Line {
-  base = run.sum(charge => charge.chargeable.units)
-  millionths = base * run[0].cost.rate.percent.units
+fn line_of(rate: Applied, all: [Charge]) -> Line {
+  charges = all.filter(charge => charge.cost.rate == rate)
+  base = charges.sum(charge => charge.chargeable.units)
+  millionths = base * rate.percent.units
   Line {
-    from: run[0].cost.date,
-    through: run[run.size - 1].cost.date,
-    rate: run[0].cost.rate,
-    direct: Money.units(run.sum(charge => charge.cost.amount.units)),
+    from: charges[0].cost.date,
+    through: charges[charges.size - 1].cost.date,
+    rate,
+    direct: Money.units(charges.sum(charge => charge.cost.amount.units)),
     base: Money.units(base),
     overhead: Money.units(millionths.sign() * ((millionths.abs() + 500_000) / 1_000_000)),
   }
@@ -128,7 +129,9 @@ data Figures {
 fn figures(world: World, award: Int, is_final: Bool) -> Figures {
   ceiling = world.terms[award].ceiling
   charges = charges_of(world, award, is_final)
-  lines = charges.chunks_by(charge => charge.cost.rate).map(line_of)
+  var rates = List<Applied>()
+  for charge in charges { rates.push_unique(charge.cost.rate) }
+  lines = rates.map(rate => line_of(rate, charges))
   direct = world.entries.filter(entry => entry.award() == award).sum(entry => entry.cents)
   overhead = lines.sum(line => line.overhead.units)
   excess = max(0, direct + overhead - ceiling)

@@ -155,6 +155,6 @@ fn statement_at(
   prove sheet.charges.map(charge => charge.cost).map(cost => some(cost))
     == sheet.charges.map(charge => some(charge.cost))
   proof base_is_fair(sheet, stage, award, input)
-  proof periods_have_one_line(sheet, stage, award, input, schedule)
+  proof periods_are_whole(sheet, stage, award, input)
   sheet
 }

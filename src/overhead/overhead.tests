@@ -75,7 +75,7 @@ test "what's left for research leaves room for overhead at the latest rate" {
   expect outcome(input) == [4900, 0.01, 0]
 }
 
-test "a period is rounded once, unless a final one cuts it in two" {
+test "a period is rounded once, even if a final one cuts it in two" {
   var input = Books {
     ..sample(),
     final_rates: [research("2024-01-01", "2024-12-31", 48)],
@@ -84,7 +84,7 @@ test "a period is rounded once, unless a final one cuts it in two" {
 
   expect finalize(input)[0].final.lines.map(line => line.overhead) == [0.01]
   input.expenses.push(expense("3", "2024-06-01", 100, "pay"))
-  expect finalize(input)[0].final.lines.map(line => line.overhead) == [0.01, 48, 0.01]
+  expect finalize(input)[0].final.lines.map(line => line.overhead) == [0.01, 48]
 }
 
 test "buying equipment in a year with a final rate adds no overhead to the years around it" {

@@ -63,20 +63,6 @@ spec fn has_fair_base(sheet: Statement, stage: Stage, award: Award, input: Books
   }) and base.outside_subcontracts(sheet.charges) == eligible(expenses, none, input.rules)
 }
 
-// Whether overhead is rounded only once for each rate period, which is to say that it has one line.
-// The exception is a provisional period whose expenses are interrupted by some at a final rate.
-spec fn rounds_once(lines: [Line], stage: Stage) -> Bool {
-  every j in 0..lines.size {
-    every i in 0..j {
-      if lines[i].rate == lines[j].rate {
-        stage == :final
-          and lines[i].rate.source == :provisional
-          and lines[i + 1].rate.source == :final
-      }
-    }
-  }
-}
-
 // Whether all of a rate period's base is rounded together. Then an expense that adds nothing to the
 // base can't change the overhead, whatever its date.
 spec fn rounds_whole_periods(sheet: Statement) -> Bool {
@@ -93,7 +79,6 @@ spec fn rounds_whole_periods(sheet: Statement) -> Bool {
 spec fn is_statement_for(sheet: Statement, stage: Stage, award: Award, input: Books) -> Bool {
   has_proper_costs(sheet.charges, stage, award, input)
     and has_fair_base(sheet, stage, award, input)
-    and rounds_once(sheet.lines, stage)
     and rounds_whole_periods(sheet)
     and statement.is_sound(sheet, award.ceiling, award.first_portion else input.rules.first_portion)
     and (if award.rate is :locked(percent) {

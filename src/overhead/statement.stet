@@ -8,8 +8,9 @@ import ./billing { Billing }
 import ./money { Limit, Money }
 import ./rates { Applied }
 
-// A run of costs that bear one rate. Overhead is rounded once for each line, and not for each cost,
-// so it doesn't depend on how finely the ledger is kept.
+// All of the costs that bear one period's rate. Overhead is rounded once for each line, and not for
+// each cost, so it doesn't depend on how finely the ledger is kept. A provisional line's dates can
+// surround a final line's.
 pub data Line {
   from: Date,     // The date of its first cost.
   through: Date,  // The date of its last.
@@ -21,54 +22,33 @@ pub data Line {
 
 pub data Statement { charges: List<Charge>, lines: List<Line>, base: Money, billing: Billing }
 
-// Whether the lines hold all of the base, each part of it under the rate that its cost bears.
-pub spec fn groups_by_rate(lines: [Line], charges: [Charge]) -> Bool {
-  (every line in lines {
-    any charge in charges { charge.cost.rate == line.rate }
-  })
-    and every rate: Applied {
-      lines.sum(line => if line.rate == rate { line.base.units } else { 0 })
-        == charges.sum(charge => if charge.cost.rate == rate { charge.chargeable.units } else { 0 })
-    }
-}
+pub spec fn is_in(charge: Charge, line: Line) -> Bool { charge.cost.rate == line.rate }
 
-pub spec fn spans(line: Line, charge: Charge) -> Bool {
-  line.from <= charge.cost.date <= line.through
-}
-
-// Whether a line runs from one charge's date to another's, and adds up the charges on those dates
-// and between them, all of which bear its rate.
+// Whether a line adds up all of the charges that bear its rate, and runs from the first one's date
+// to the last one's.
 pub spec fn sums_up(line: Line, charges: [Charge]) -> Bool {
-  line.from <= line.through
-    and (any charge in charges { charge.cost.date == line.from })
-    and (any charge in charges { charge.cost.date == line.through })
+  (any charge in charges { is_in(charge, line) and charge.cost.date == line.from })
+    and (any charge in charges { is_in(charge, line) and charge.cost.date == line.through })
     and (every charge in charges {
-      if spans(line, charge) { charge.cost.rate == line.rate }
+      if is_in(charge, line) { line.from <= charge.cost.date <= line.through }
     })
     and line.direct.units
-      == charges.sum(charge => if spans(line, charge) { charge.cost.amount.units } else { 0 })
+      == charges.sum(charge => if is_in(charge, line) { charge.cost.amount.units } else { 0 })
     and line.base.units
-      == charges.sum(charge => if spans(line, charge) { charge.chargeable.units } else { 0 })
+      == charges.sum(charge => if is_in(charge, line) { charge.chargeable.units } else { 0 })
 }
 
-// Whether each charge is in just one line, and a new line only starts where the rate changes.
-pub spec fn are_runs_of(lines: [Line], charges: [Charge]) -> Bool {
+// Whether each charge is in just one line, and the lines are in order of their first dates.
+pub spec fn are_lines_of(lines: [Line], charges: [Charge]) -> Bool {
   (every line in lines { sums_up(line, charges) })
     and (every charge in charges {
-      any line in lines { spans(line, charge) }
+      any line in lines { is_in(charge, line) }
     })
-    and (every j in 0..lines.size {
-      every i in 0..j { lines[i].through < lines[j].from }
-    })
-    and (every i in 1..lines.size { lines[i - 1].rate != lines[i].rate })
-}
-
-pub spec fn has_one_rate_a_day(costs: [Cost]) -> Bool {
-  every a in costs {
-    every b in costs {
-      if a.date == b.date { a.rate == b.rate }
+    and every j in 0..lines.size {
+      every i in 0..j {
+        lines[i].rate != lines[j].rate and lines[i].from <= lines[j].from
+      }
     }
-  }
 }
 
 pub spec fn is_priced(line: Line) -> Bool {
@@ -78,8 +58,7 @@ pub spec fn is_priced(line: Line) -> Bool {
 // Whether each figure follows from the charges, and those from the rules.
 pub spec fn is_sound(statement: Statement, ceiling: Limit, first_portion: Limit) -> Bool {
   base.follows_rules(statement.charges, first_portion)
-    and groups_by_rate(statement.lines, statement.charges)
-    and are_runs_of(statement.lines, statement.charges)
+    and are_lines_of(statement.lines, statement.charges)
     and (every line in statement.lines { is_priced(line) })
     and statement.base == statement.charges.sum(charge => charge.chargeable)
     and statement.billing.direct == statement.charges.sum(charge => charge.cost.amount)
@@ -92,7 +71,6 @@ internal fn Statement.new(
   ceiling: Limit,
   first_portion: Limit,
 ) -> Statement {
-  proved require has_one_rate_a_day(costs)
   claim if succeeds {
     is_permutation(result.charges.map(charge => charge.cost), old costs)
   }
@@ -113,36 +91,28 @@ internal fn Statement.new(
 
 fn lines_for(charges: [Charge]) -> List<Line> {
   proved require every i in 1..charges.size { charges[i - 1].cost.date <= charges[i].cost.date }
-  proved require has_one_rate_a_day(charges.map(charge => charge.cost))
-  claim if succeeds { groups_by_rate(result, charges) }
-  claim if succeeds { are_runs_of(result, charges) }
+  claim if succeeds { are_lines_of(result, charges) }
   claim if succeeds {
     every line in result { is_priced(line) }
   }
 
-  var lines = List<Line>()
+  var lines = Map<Applied, Line>()
   for at, charge in charges {
-    invariant groups_by_rate(lines, charges[..at])
-    invariant are_runs_of(lines, charges[..at])
+    invariant every rate, line in lines { line.rate == rate }
+    invariant are_lines_of(lines.values(), charges[..at])
 
     cost = charge.cost
-    spec before = lines
+    spec before = lines.values()
     prove every earlier in charges[..at] { earlier.cost.date <= cost.date }
-    prove every earlier in charges[..at] {
-      if earlier.cost.date == cost.date { earlier.cost.rate == cost.rate }
-    }
-
-    if lines.last()?.rate != cost.rate {
-      lines.push(Line { from: cost.date, through: cost.date, rate: cost.rate })
-    }
-
-    edit line = lines[lines.size - 1]
+    edit line =
+      lines.get_or_insert(cost.rate, Line { from: cost.date, through: cost.date, rate: cost.rate })
     line.through = cost.date
     line.direct = money.add(line.direct, cost.amount)
     line.base = money.add(line.base, charge.chargeable)
-    proof one_more_charge(before, lines, charges[..at], charge)
+    proof one_more_charge(before, lines.values(), charges[..at], charge)
     prove charges[..at] + [charge] == charges[..at + 1]
   }
 
-  lines.map(line => Line { ..line, overhead: money.percent_of(line.rate.percent, line.base) })
+  lines.values()
+    .map(line => Line { ..line, overhead: money.percent_of(line.rate.percent, line.base) })
 }

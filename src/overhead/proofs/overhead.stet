@@ -5,45 +5,11 @@ spec fn is_schedule_of(schedule: Schedule, input: Books) -> Bool {
     and schedule.listed_final == input.final_rates
 }
 
-proof fn lines_bear_their_dates_rates(sheet: Statement, stage: Stage, award: Award, input: Books) {
+proof fn periods_are_whole(sheet: Statement, stage: Stage, award: Award, input: Books) {
   require has_proper_costs(sheet.charges, stage, award, input)
-  require statement.are_runs_of(sheet.lines, sheet.charges)
+  require statement.are_lines_of(sheet.lines, sheet.charges)
+  claim rounds_whole_periods(sheet)
   claim every line in sheet.lines { rate_at(stage, line.from, award, input) == line.rate }
-}
-
-proof fn periods_have_one_line(
-  sheet: Statement,
-  stage: Stage,
-  award: Award,
-  input: Books,
-  schedule: Schedule,
-) {
-  spec lines = sheet.lines
-
-  require has_proper_costs(sheet.charges, stage, award, input)
-  require statement.are_runs_of(lines, sheet.charges), is_schedule_of(schedule, input)
-
-  claim rounds_once(lines, stage)
-
-  lines_bear_their_dates_rates(sheet, stage, award, input)
-  prove every j in 0..lines.size {
-    every i in 0..j {
-      if lines[i].rate == lines[j].rate {
-        stage == :final
-          and lines[i].rate.source == :provisional
-          and lines[i + 1].rate.source == :final
-      }
-    }
-  } by {
-    rates.period_is_unbroken(
-      schedule,
-      award.rate,
-      stage,
-      lines[i].from,
-      lines[i + 1].from,
-      lines[j].from,
-    )
-  }
 }
 
 spec fn amount_under(treatment: Treatment, found: Cost?) -> Int {

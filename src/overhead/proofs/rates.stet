@@ -21,37 +21,6 @@ spec fn is_index_of(groups: Map<Text, List<Rate>>, listed: [Rate]) -> Bool {
     }
 }
 
-// Between two dates that bear one rate, only a final rate can stand in for a provisional one.
-pub proof fn period_is_unbroken(
-  schedule: Schedule,
-  award_rate: AwardRate,
-  stage: Stage,
-  first: Date,
-  middle: Date,
-  last: Date,
-) {
-  spec provisional = schedule.listed_provisional
-  spec final = schedule.listed_final
-  spec outer = proper_rate(provisional, final, award_rate, stage, first)
-  spec inner = proper_rate(provisional, final, award_rate, stage, middle)
-
-  require first <= middle <= last
-  require outer is not none and outer == proper_rate(provisional, final, award_rate, stage, last)
-
-  claim inner == outer
-    or (stage == :final and outer?.source == :provisional and inner?.source == :final)
-
-  no_two_overlap(schedule.provisional, provisional)
-  no_two_overlap(schedule.final, final)
-}
-
-proof fn no_two_overlap(groups: Map<Text, List<Rate>>, listed: [Rate]) {
-  require is_index_of(groups, listed)
-  claim every a in listed {
-    every b in listed { a == b or are_apart(a, b) }
-  }
-}
-
 proof fn order_is_ignored(sorted: [Rate], listed: [Rate]) {
   require is_permutation(sorted, listed)
   claim is_consistent(sorted) == is_consistent(listed)

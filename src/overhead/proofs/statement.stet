@@ -1,13 +1,5 @@
 part of statement
 
-// Whether `charge` can come next after `done`.
-spec fn is_next(charge: Charge, done: [Charge]) -> Bool {
-  every earlier in done {
-    earlier.cost.date <= charge.cost.date
-      and (if earlier.cost.date == charge.cost.date { earlier.cost.rate == charge.cost.rate })
-  }
-}
-
 // Whether `after` is `before` with the charge added to it.
 spec fn adds(before: Line, charge: Charge, after: Line) -> Bool {
   after.from == before.from
@@ -21,50 +13,60 @@ spec fn empty_line(charge: Charge) -> Line {
   Line { from: charge.cost.date, through: charge.cost.date, rate: charge.cost.rate }
 }
 
-proof fn earlier_line_stays(line: Line, done: [Charge], charge: Charge) {
-  require sums_up(line, done), line.through < charge.cost.date
+proof fn other_line_stays(line: Line, done: [Charge], charge: Charge) {
+  require sums_up(line, done), not is_in(charge, line)
   claim sums_up(line, done + [charge])
 }
 
 proof fn new_line_starts(line: Line, done: [Charge], charge: Charge) {
   require adds(empty_line(charge), charge, line)
-  require every earlier in done { earlier.cost.date < charge.cost.date }
+  require every earlier in done { not is_in(earlier, line) }
   claim sums_up(line, done + [charge])
 }
 
-proof fn last_line_grows(before: Line, after: Line, done: [Charge], charge: Charge) {
-  require sums_up(before, done), adds(before, charge, after), before.rate == charge.cost.rate
-  require before.through <= charge.cost.date
-  require every earlier in done { earlier.cost.date <= before.through }
+proof fn line_grows(before: Line, after: Line, done: [Charge], charge: Charge) {
+  require sums_up(before, done), adds(before, charge, after), is_in(charge, before)
+  require every earlier in done { earlier.cost.date <= charge.cost.date }
   claim sums_up(after, done + [charge])
 
-  prove every earlier in done { spans(before, earlier) == spans(after, earlier) }
+  prove every earlier in done { is_in(earlier, before) == is_in(earlier, after) }
+}
+
+// Where a charge's line is, or where it goes if there's none yet.
+spec fn slot_for(charge: Charge, lines: [Line]) -> Int {
+  lines.find_where(line => is_in(charge, line)) else lines.size
 }
 
 proof fn one_more_charge(before: [Line], after: [Line], done: [Charge], charge: Charge) {
-  spec last = after.size - 1
-  spec grows = before.size > 0 and before[before.size - 1].rate == charge.cost.rate
+  spec slot = slot_for(charge, before)
+  spec grows = slot < before.size
 
-  require are_runs_of(before, done), is_next(charge, done)
+  require are_lines_of(before, done)
+  require every earlier in done { earlier.cost.date <= charge.cost.date }
   require after.size == before.size + if grows { 0 } else { 1 }
-  require every i in 0..last { after[i] == before[i] }
-  require adds(if grows { before[last] } else { empty_line(charge) }, charge, after[last])
+  require every i in 0..before.size { i == slot or after[i] == before[i] }
+  require adds(if grows { before[slot] } else { empty_line(charge) }, charge, after[slot])
 
-  claim are_runs_of(after, done + [charge])
+  claim are_lines_of(after, done + [charge])
 
-  prove every i in 0..last { before[i].through < after[last].from <= charge.cost.date }
-  prove every i in 0..last { sums_up(after[i], done + [charge]) } by {
-    earlier_line_stays(before[i], done, charge)
+  prove every i in 0..before.size {
+    if i != slot { sums_up(after[i], done + [charge]) }
+  } by {
+    if i != slot { other_line_stays(before[i], done, charge) }
   }
 
   if grows {
-    last_line_grows(before[last], after[last], done, charge)
+    line_grows(before[slot], after[slot], done, charge)
   } else {
-    new_line_starts(after[last], done, charge)
+    new_line_starts(after[slot], done, charge)
   }
 
-  prove spans(after[last], charge)
+  prove is_in(charge, after[slot])
+  prove every i in 0..before.size {
+    after[i].rate == before[i].rate and before[i].from <= charge.cost.date
+  }
+
   prove every earlier in done {
-    any line in after { spans(line, earlier) }
+    any line in after { is_in(earlier, line) }
   }
 }
