@@ -9,6 +9,10 @@ pub type Percent = Decimal(4) where it >= 0
 // 100%, in a Percent's units.
 pub const whole = 1_000_000
 
+// The claims use `whole` too, so they'd agree with the code even if it were wrong.
+const hundred_percent: Percent = 100
+claim whole == hundred_percent.units
+
 // A result is beyond Money's range, which is about 92 quadrillion either way.
 pub data TooLarge {}
 
