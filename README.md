@@ -86,12 +86,14 @@ These are proved of each settlement, and of the call:
 - Books with a mistake in their ids, rates, activities, categories, subcontracts or
   reclassifications are refused, as are those with an expense that has no rate. Any others are
   settled, unless they're refused as too large.
+- Books aren't refused as too large if no rate is over 1,000%, and neither an award's ceiling nor
+  its expenses are over one quadrillion, with refunds counted as spending.
 - `finalize` always ends, and doesn't panic. That doesn't cover running out of memory.
 
-Sums are checked at run time, and books whose totals pass about 92 quadrillion are refused. These
-are only tested:
+Sums are checked at run time, and books are refused if one passes about 92 quadrillion, even on the
+way to a smaller total. These are only tested:
 
-- that smaller books aren't refused as too large
+- that books between one quadrillion and that limit aren't refused as too large
 - which mistake a refusal names, and its wording
 - the order of charges on one day, which decides which of them use a first portion
 - reading and writing JSON, the tables with their totals, and the exit codes

@@ -12,6 +12,9 @@ pub data Cost { expense: Text, date: Date, amount: Money, treatment: Treatment, 
 
 pub data Charge { cost: Cost, chargeable: Money }
 
+// What the costs come to if refunds are counted as spending. No sum of them can be larger.
+pub spec fn gross_of(costs: [Cost]) -> Int { costs.sum(cost => money.magnitude(cost.amount)) }
+
 pub spec fn paid_to(charges: [Charge], name: Text) -> Int {
   charges.sum(charge => if charge.cost.treatment == :subcontract(name) {
     charge.cost.amount.units
@@ -64,6 +67,7 @@ pub spec fn follows_rules(charges: [Charge], first_portion: Limit) -> Bool {
 pub fn charges_for(take costs: List<Cost>, first_portion: Limit) -> List<Charge> {
   claim if succeeds { is_permutation(result.map(charge => charge.cost), old costs) }
   claim if succeeds { follows_rules(result, first_portion) }
+  claim if gross_of(old costs) <= money.safe_amount.units { succeeds }
 
   costs.sort_by(cost => cost.date)
   var charges = List<Charge>(), paid = Map<Text, Money>()
@@ -71,6 +75,10 @@ pub fn charges_for(take costs: List<Cost>, first_portion: Limit) -> List<Charge>
     invariant charges.map(charge => charge.cost) == costs[..at]
     invariant every charge in charges { follows_treatment(charge) }
     invariant every name: Text { (paid.get(name) else 0).units == paid_to(charges, name) }
+    invariant every name: Text {
+      money.magnitude(paid.get(name) else 0) <= gross_of(costs[..at])
+    }
+
     invariant uses_portions_once(charges, first_portion)
     invariant every n in 0..=charges.size { uses_portions_once(charges[..n], first_portion) }
 

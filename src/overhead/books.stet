@@ -55,6 +55,11 @@ pub data Reclassification {
 
 pub spec fn total_of(expenses: [Expense]) -> Int { expenses.sum(expense => expense.amount.units) }
 
+// What the expenses come to if refunds are counted as spending.
+pub spec fn gross_of(expenses: [Expense]) -> Int {
+  expenses.sum(expense => money.magnitude(expense.amount))
+}
+
 pub type Mistake =
   | repeated_award(award: Text)
   | repeated_expense(expense: Text)

@@ -16,6 +16,13 @@ claim whole == hundred_percent.units
 // A result is beyond Money's range, which is about 92 quadrillion either way.
 pub data TooLarge {}
 
+// Nothing is too large within these bounds, which only claims use. They aren't limits on the books.
+pub const safe_amount: Money = 1_000_000_000_000_000
+pub const safe_percent: Percent = 1000
+
+// An amount in cents, without its sign.
+pub spec fn magnitude(amount: Money) -> Int { max(amount.units, -amount.units) }
+
 pub fn add(a: Money, b: Money) -> Money { a.checked_add(b) else fail TooLarge {} }
 
 pub fn subtract(a: Money, b: Money) -> Money { a.checked_sub(b) else fail TooLarge {} }
@@ -30,6 +37,9 @@ pub spec fn is_percent_of(overhead: Money, percent: Percent, base: Money) -> Boo
 // Half a cent rounds away from zero, so that a refund mirrors its charge.
 pub fn percent_of(percent: Percent, base: Money) -> Money {
   claim if succeeds { is_percent_of(result, percent, base) }
+  claim if percent <= safe_percent and magnitude(base) <= safe_amount.units {
+    succeeds and magnitude(result) <= 10 * magnitude(base)
+  }
 
   base.mul_div(percent.units, whole, :half_up) else fail TooLarge {}
 }
@@ -48,9 +58,16 @@ pub fn most_within(percent: Percent, budget: Limit) -> Money {
 
 pub fn total<T>(items: [T], amount: pure fn(T) -> Money) -> Money {
   claim if succeeds { result == items.sum(item => amount(item)) }
+  claim if items.sum(item => magnitude(amount(item))) <= Int.max_value() {
+    succeeds and magnitude(result) <= items.sum(item => magnitude(amount(item)))
+  }
 
   var sum: Money = 0
-  for item in items { sum = add(sum, amount(item)) }
+  for at, item in items {
+    invariant magnitude(sum) <= items[..at].sum(done => magnitude(amount(done)))
+
+    sum = add(sum, amount(item))
+  }
 
   sum
 }

@@ -66,6 +66,10 @@ pub fn finalize(input: Books) -> List<Settlement> fails Mistake | RateProblem {
   claim never panics
   claim terminates
   claim if are_valid(input) { succeeds or fails Mistake.too_large(_) } else { fails }
+  claim if are_valid(input) and (every award in input.awards { is_modest(award, input) }) {
+    succeeds
+  }
+
   claim if succeeds {
     result.size == input.awards.size
       and every i, award in input.awards { settles(result[i], award, input) }
@@ -103,6 +107,7 @@ fn settle(
   proved require every id: Name { (changes.get(id) else []) == changes_to(id, input) }
   proved require is_schedule_of(schedule, input)
   claim if can_settle(award, input) { succeeds or fails money.TooLarge {} } else { fails }
+  claim if can_settle(award, input) and is_modest(award, input) { succeeds }
   claim if succeeds { settles(result, award, input) }
 
   latest_percent = schedule.latest_percent(award.rate) else fail Mistake.unknown_activity(award.id)
@@ -133,6 +138,12 @@ fn statement_at(
     succeeds or fails money.TooLarge {}
   } else {
     fails
+  }
+
+  claim if has_proper_cost_for_each(stage, award, input)
+      and is_modest(award, input)
+      and books.gross_of(expenses) <= money.safe_amount.units {
+    succeeds and money.magnitude(result.billing.billed) <= 11 * money.safe_amount.units
   }
 
   claim if succeeds { is_statement_for(result, stage, award, input) }

@@ -1,5 +1,5 @@
-// What `finalize` promises, in terms of the books alone: see `settles` and `are_valid`. These
-// mustn't call the code that they judge, or one slip would change both.
+// What `finalize` promises, in terms of the books alone: see `settles`, `are_valid` and
+// `is_modest`. These mustn't call the code that they judge, or one slip would change both.
 
 part of overhead
 
@@ -118,6 +118,15 @@ spec fn can_settle(award: Award, input: Books) -> Bool {
     })
     and has_proper_cost_for_each(:provisional, award, input)
     and has_proper_cost_for_each(:final, award, input)
+}
+
+// Whether an award is far too small to overflow: see `money.safe_amount` and `safe_percent`.
+spec fn is_modest(award: Award, input: Books) -> Bool {
+  award.ceiling <= money.safe_amount
+    and books.gross_of(expenses_at(:provisional, award, input)) <= money.safe_amount.units
+    and (if award.rate is :locked(percent) { percent <= money.safe_percent })
+    and (every rate in input.provisional_rates { rate.percent <= money.safe_percent })
+    and (every rate in input.final_rates { rate.percent <= money.safe_percent })
 }
 
 // Whether the books have no mistake, unless it's that their amounts are too large to add up.

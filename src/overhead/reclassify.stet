@@ -50,6 +50,7 @@ pub fn restate(expenses: [Expense], changes: Map<Name, List<Reclassification>>) 
 
   // A reclassification never creates or loses money.
   claim if succeeds { books.total_of(result) == books.total_of(expenses) }
+  claim if succeeds { books.gross_of(result) == books.gross_of(expenses) }
   claim if succeeds {
     result == expenses.flat_map(expense => parts_of(expense, changes.get(expense.id) else []))
   }
@@ -67,6 +68,7 @@ fn split(expense: Expense, changes: [Reclassification]) -> List<Expense> {
   claim succeeds == can_split(expense, changes)
   claim if succeeds { result == parts_of(expense, changes) }
   claim if succeeds { books.total_of(result) == expense.amount.units }
+  claim if succeeds { books.gross_of(result) == money.magnitude(expense.amount) }
   claim if succeeds {
     every part in result { is_part_of(part, expense) }
   }
@@ -75,6 +77,8 @@ fn split(expense: Expense, changes: [Reclassification]) -> List<Expense> {
   for at, change in changes {
     invariant parts == changes[..at].map(done => moved_part(expense, done))
     invariant books.total_of(parts) + rest.amount.units == expense.amount.units
+    invariant books.gross_of(parts) + money.magnitude(rest.amount)
+      == money.magnitude(expense.amount)
     invariant is_part_of(rest, expense) and every part in parts { is_part_of(part, expense) }
 
     amount = change.amount else expense.amount

@@ -5,7 +5,7 @@ part proofs/statement
 import time { Date }
 import ./base { Charge, Cost }
 import ./billing { Billing }
-import ./money { Limit, Money }
+import ./money { Limit, Money, magnitude, safe_amount }
 import ./rates { Applied }
 
 // All of the costs that bear one period's rate. Overhead is rounded once for each line, and not for
@@ -66,6 +66,12 @@ pub spec fn is_sound(statement: Statement, ceiling: Limit, first_portion: Limit)
     and statement.billing.ceiling == ceiling
 }
 
+// Whether the costs and their rates are too small for any sum or product to overflow.
+pub spec fn are_modest(costs: [Cost]) -> Bool {
+  base.gross_of(costs) <= safe_amount.units
+    and every cost in costs { cost.rate.percent <= money.safe_percent }
+}
+
 internal fn Statement.new(
   take costs: List<Cost>,
   ceiling: Limit,
@@ -80,8 +86,17 @@ internal fn Statement.new(
     result.billing.direct == (old costs).sum(cost => cost.amount)
   }
 
+  claim if are_modest(old costs) and ceiling <= safe_amount {
+    succeeds and magnitude(result.billing.billed) <= 11 * safe_amount.units
+  }
+
   charges = base.charges_for(costs, first_portion)
   proof permutation_sum(charges.map(charge => charge.cost), old costs, cost => cost.amount.units)
+  proof permutation_sum(
+    charges.map(charge => charge.cost),
+    old costs,
+    cost => magnitude(cost.amount),
+  )
   lines = lines_for(charges)
   direct = money.total(charges, charge => charge.cost.amount)
   overhead = money.total(lines, line => line.overhead)
@@ -91,19 +106,27 @@ internal fn Statement.new(
 
 fn lines_for(charges: [Charge]) -> List<Line> {
   proved require every i in 1..charges.size { charges[i - 1].cost.date <= charges[i].cost.date }
+  proved require every charge in charges { base.follows_treatment(charge) }
   claim if succeeds { are_lines_of(result, charges) }
   claim if succeeds {
     every line in result { is_priced(line) }
   }
 
+  claim if are_modest(charges.map(charge => charge.cost)) {
+    succeeds and result.sum(line => magnitude(line.overhead)) <= 10 * safe_amount.units
+  }
+
+  prove gross_of(charges) == base.gross_of(charges.map(charge => charge.cost))
   var lines = Map<Applied, Line>()
   for at, charge in charges {
     invariant every rate, line in lines { line.rate == rate }
     invariant are_lines_of(lines.values(), charges[..at])
+    invariant are_no_larger(lines.values(), charges[..at])
 
     cost = charge.cost
     spec before = lines.values()
     prove every earlier in charges[..at] { earlier.cost.date <= cost.date }
+    prove gross_of(charges[..at]) + magnitude(cost.amount) <= gross_of(charges)
     edit line =
       lines.get_or_insert(cost.rate, Line { from: cost.date, through: cost.date, rate: cost.rate })
     line.through = cost.date
@@ -113,6 +136,14 @@ fn lines_for(charges: [Charge]) -> List<Line> {
     prove charges[..at] + [charge] == charges[..at + 1]
   }
 
-  lines.values()
+  priced = lines.values()
     .map(line => Line { ..line, overhead: money.percent_of(line.rate.percent, line.base) })
+  prove if are_modest(charges.map(charge => charge.cost)) {
+    priced.sum(line => magnitude(line.overhead))
+      <= 10 * lines.values().sum(line => magnitude(line.base))
+  } by {
+    overhead_is_bounded(lines.values(), priced)
+  }
+
+  priced
 }

@@ -70,3 +70,22 @@ proof fn one_more_charge(before: [Line], after: [Line], done: [Charge], charge: 
     any line in after { is_in(earlier, line) }
   }
 }
+
+spec fn gross_of(charges: [Charge]) -> Int { charges.sum(charge => magnitude(charge.cost.amount)) }
+
+// Whether the lines' figures are within what the charges come to without their signs.
+spec fn are_no_larger(lines: [Line], charges: [Charge]) -> Bool {
+  (every line in lines {
+    max(magnitude(line.direct), magnitude(line.base)) <= gross_of(charges)
+  }) and lines.sum(line => magnitude(line.base)) <= gross_of(charges)
+}
+
+proof fn overhead_is_bounded(lines: [Line], priced: [Line]) {
+  require priced.size == lines.size
+  require every i, line in lines { magnitude(priced[i].overhead) <= 10 * magnitude(line.base) }
+  claim priced.sum(line => magnitude(line.overhead)) <= 10 * lines.sum(line => magnitude(line.base))
+
+  if lines.size > 0 {
+    overhead_is_bounded(lines[..lines.size - 1], priced[..lines.size - 1])
+  }
+}
