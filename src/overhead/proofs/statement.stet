@@ -28,8 +28,6 @@ proof fn line_grows(before: Line, after: Line, done: [Charge], charge: Charge) {
   require sums_up(before, done), adds(before, charge, after), is_in(charge, before)
   require every earlier in done { earlier.cost.date <= charge.cost.date }
   claim sums_up(after, done + [charge])
-
-  prove every earlier in done { is_in(earlier, before) == is_in(earlier, after) }
 }
 
 // Where a charge's line is, or where it goes if there's none yet.
@@ -59,15 +57,6 @@ proof fn one_more_charge(before: [Line], after: [Line], done: [Charge], charge: 
     line_grows(before[slot], after[slot], done, charge)
   } else {
     new_line_starts(after[slot], done, charge)
-  }
-
-  prove is_in(charge, after[slot])
-  prove every i in 0..before.size {
-    after[i].rate == before[i].rate and before[i].from <= charge.cost.date
-  }
-
-  prove every earlier in done {
-    any line in after { is_in(earlier, line) }
   }
 }
 
