@@ -13,6 +13,13 @@ SPEC.md is a brief, and leaves these to the owner. Each says what the program do
 5. **Which rate does a refund take?** That of its own date. So a refund in a year with a higher
    rate gives back more overhead than its charge earned, and an award's overhead or its billing can
    fall below zero. To undo a charge at the charge's rate, give the refund the charge's date.
+6. **Does a refund follow its charge's reclassification?** No, since nothing links the two. If a
+   purchase of 10,000 was refunded and only the purchase is moved to equipment, the base is -10,000,
+   and the sponsor is paid back overhead that it never paid. Reclassify the refund too.
+7. **Does a reclassification that names no subcontract take the amount out of its subcontract?**
+   Yes. So if a subcontractor's 100,000 is moved from equipment to supplies and the name isn't
+   repeated, all of it bears overhead, even if the first portion is used up. The alternative is to
+   keep the subcontract, or to refuse the books, unless the reclassification says that it leaves.
 
 ## Rules that must always hold
 1. No sponsor is billed beyond its award's ceiling.
@@ -35,8 +42,7 @@ SPEC.md is a brief, and leaves these to the owner. Each says what the program do
   excluded. One in a `subcontract` category has to name one.
 - A subcontract's refund comes out of its later part first. Any first portion that it frees can be
   used by later costs. Costs on one day use the portion in the books' order, which changes no total.
-- A reclassification keeps the expense's award and date, and applies to locked awards too. If it
-  names no subcontract, the amount is no longer part of one.
+- A reclassification keeps the expense's award and date, and applies to locked awards too.
 - Several reclassifications of one expense each take a part of it as it was booked. The parts need
   its sign, and can't add up to more than it.
 - Unless an award's rate is locked, each of its expenses needs a provisional rate for its date.
