@@ -3,13 +3,6 @@
 ## Open questions
 SPEC.md is a brief, and leaves these to the owner. Each says what the program does for now.
 
-1. **Does a locked rate below the final one count as absorbed overhead?** No. The locked rate is
-   the award's proper rate, so only what the ceiling keeps from being billed is absorbed.
-2. **Can one subcontract span two awards?** No. A subcontract's name is local to its award, so the
-   same name under two awards gets two first portions. Enter a multi-year award as one award.
-3. **What was billed before?** It's worked out again from the expenses as booked, the provisional
-   rates and the ceiling. Actual invoices aren't an input, and may have been rounded differently.
-4. **What if a date has no final rate yet?** It keeps its provisional rate, and the report says so.
 5. **Which rate does a refund take?** That of its own date. So a refund in a year with a higher
    rate gives back more overhead than its charge earned, and an award's overhead or its billing can
    fall below zero. To undo a charge at the charge's rate, give the refund the charge's date.
@@ -31,6 +24,13 @@ SPEC.md is a brief, and leaves these to the owner. Each says what the program do
 7. A reclassification never creates or loses money.
 
 ## Other rules
+- A locked rate is its award's proper rate, so what it forgoes isn't absorbed overhead. Only what
+  the ceiling keeps from being billed is absorbed.
+- A subcontract belongs to one award, so the same name under two awards gets two first portions.
+  Enter a multi-year award as one award.
+- The earlier bill is worked out from the expenses as booked, the provisional rates and the ceiling.
+  Actual invoices aren't an input, and may have been rounded differently.
+- A date with no final rate keeps its provisional one, and the report says so.
 - A ceiling covers an award's whole life, so the books need all of its expenses since it began.
 - Overhead is rounded once for each line, which is all of an award's expenses under one rate period.
   Half a cent rounds away from zero. So if the final periods are cut differently from the
