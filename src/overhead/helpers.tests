@@ -1,5 +1,7 @@
 import time { Date }
-import ./money { Percent }
+import ./books { Award, Books, Expense, Name, Reclassification, Rules }
+import ./money { Money, Percent }
+import ./overhead
 import ./rates { Rate }
 
 pub fn day(text: Str) -> Date { Date.read(text) else panic("a test's date is valid") }
@@ -12,4 +14,48 @@ pub fn research(from: Str, through: Str, percent: Percent) -> Rate {
     through: if through.is_empty() { none } else { day(through) },
     percent,
   }
+}
+
+pub fn spent(
+  id: Str,
+  date: Str,
+  amount: Money,
+  category: Str,
+  subcontract: Str? = none,
+) -> Expense {
+  Expense { id, award: "A", date: day(date), amount, category, subcontract }
+}
+
+// Award A was billed at 50%, and its final rates are 48% for 2023 and 55% for 2024.
+pub fn books_of(expenses: [Expense], reclassifications: [Reclassification] = []) -> Books {
+  Books {
+    rules: Rules {
+      categories: Map.of_pairs([
+        ("supplies", :charged),
+        ("equipment", :excluded),
+        ("subcontracts", :subcontract),
+      ]),
+      first_portion: 25_000,
+    },
+    provisional_rates: [research("2023-01-01", "", 50)],
+    final_rates: [
+      research("2023-01-01", "2023-12-31", 48),
+      research("2024-01-01", "2024-12-31", 55),
+    ],
+    awards: [
+      Award {
+        id: "A",
+        ceiling: 500_000,
+        rate: :activity("research"),
+        subcontracts: Set<Name>.of(["lab"]),
+      },
+    ],
+    expenses,
+    reclassifications,
+  }
+}
+
+pub fn base_and_adjustment(input: Books) -> List<Money> {
+  settlement = overhead.finalize(input)[0]
+  [settlement.final.base, settlement.adjustment]
 }

@@ -1,0 +1,29 @@
+import ./helpers { base_and_adjustment, books_of, spent }
+import ./overhead { finalize }
+
+// S1 has used all of the lab's first portion.
+fn lab_books(change: Reclassification) -> books.Books {
+  books_of(
+    [
+      spent("S1", "2023-03-01", 25_000, "subcontracts", "lab"),
+      spent("S2", "2024-03-01", 100_000, "equipment", "lab"),
+    ],
+    [change],
+  )
+}
+
+const to_supplies = Reclassification { expense: "S2", category: "supplies" }
+
+test "a subcontractor's cost can't be moved to a charged category without a word on its subcontract" {
+  expect finalize(lab_books(to_supplies)) fails _
+}
+
+test "a cost that stays in its subcontract gets no second first portion" {
+  expect base_and_adjustment(lab_books(Reclassification { ..to_supplies, subcontract: "lab" }))
+    == [25_000, -500]
+}
+
+test "a subcontractor's cost can be moved to an excluded category with no more said" {
+  expect base_and_adjustment(lab_books(Reclassification { expense: "S1", category: "equipment" }))
+    == [0, -12_500]
+}
