@@ -75,6 +75,13 @@ pub fn finalize(input: Books) -> List<Settlement> fails Mistake | RateProblem {
       and every i, award in input.awards { settles(result[i], award, input) }
   }
 
+  claim if succeeds {
+    every settlement in result {
+      keeps_subcontracts(settlement.provisional, input.expenses, [])
+        and keeps_subcontracts(settlement.final, input.expenses, input.reclassifications)
+    }
+  }
+
   schedule = Schedule(input.provisional_rates, input.final_rates)
   input.check_ids()
   by_award = input.expenses.group_by(expense => expense.award)

@@ -105,6 +105,35 @@ spec fn settles(settlement: Settlement, award: Award, input: Books) -> Bool {
     )
 }
 
+// Whether a reclassification puts this cost in a subcontract by name, or says that it leaves one.
+spec fn sends_out(change: Reclassification, expense: Expense, cost: Cost) -> Bool {
+  change.expense == expense.id
+    and cost.amount == (change.amount else expense.amount)
+    and if change.subcontract is some(other) {
+      cost.treatment == :subcontract(other)
+    } else {
+      change.leaves_subcontract
+    }
+}
+
+// Whether no cost that was booked to a subcontract bears overhead outside it, unless one of
+// `changes` sends it out.
+spec fn keeps_subcontracts(
+  sheet: Statement,
+  expenses: [Expense],
+  changes: [Reclassification],
+) -> Bool {
+  every charge in sheet.charges {
+    every expense in expenses {
+      if expense.id == charge.cost.expense and expense.subcontract is some(name) {
+        charge.chargeable == 0
+          or charge.cost.treatment == :subcontract(name)
+          or any change in changes { sends_out(change, expense, charge.cost) }
+      }
+    }
+  }
+}
+
 spec fn has_proper_cost_for_each(stage: Stage, award: Award, input: Books) -> Bool {
   every expense in expenses_at(stage, award, input) {
     proper_cost(expense, stage, award, input) is not none
