@@ -9,10 +9,6 @@ SPEC.md is a brief, and leaves these to the owner. Each says what the program do
 6. **Does a refund follow its charge's reclassification?** No, since nothing links the two. If a
    purchase of 10,000 was refunded and only the purchase is moved to equipment, the base is -10,000,
    and the sponsor is paid back overhead that it never paid. Reclassify the refund too.
-7. **Does a reclassification that names no subcontract take the amount out of its subcontract?**
-   Yes. So if a subcontractor's 100,000 is moved from equipment to supplies and the name isn't
-   repeated, all of it bears overhead, even if the first portion is used up. The alternative is to
-   keep the subcontract, or to refuse the books, unless the reclassification says that it leaves.
 
 ## Rules that must always hold
 1. No sponsor is billed beyond its award's ceiling.
@@ -22,6 +18,8 @@ SPEC.md is a brief, and leaves these to the owner. Each says what the program do
 5. No overhead is charged on an excluded expense.
 6. Every other expense bears the rate of its own date: the final one, if there is one.
 7. A reclassification never creates or loses money.
+8. A cost that was booked to a subcontract never bears overhead outside it, unless a
+   reclassification says that it leaves or names another.
 
 ## Other rules
 - A locked rate is its award's proper rate, so what it forgoes isn't absorbed overhead. Only what

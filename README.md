@@ -42,10 +42,22 @@ are held in memory, and two million expenses take about 4 seconds and 2.3 GB.
 | `provisional_rates`?, `final_rates`? | `activity`, `from`, `through`? and `percent`. Both dates are covered, and with no `through` a rate has no end |
 | `awards` | `id`, `ceiling`, `rate`, the names of its `subcontracts`?, and its own `first_portion`?. A rate is `{"activity": "on-campus"}` or `{"locked_percent": 10}` |
 | `expenses` | `id`, `award`, `date`, `amount`, `category` and `subcontract`?. A refund is negative |
-| `reclassifications`? | `expense`, the `amount`? to move if not all, and its new `category` and `subcontract`? |
+| `reclassifications`? | `expense`, the `amount`? to move if not all, its new `category` and `subcontract`?, and `leaves_subcontract`? |
 
 Amounts have up to two decimal places, and percentages up to four. [NOTES.md](NOTES.md) has the
 finer rules, and the questions that the spec leaves open.
+
+### Moving a subcontractor's cost
+If an expense names a subcontract, a reclassification to a `charged` category has to either name a
+subcontract or say that the cost leaves it. Then all of that cost bears overhead:
+
+```json
+{"expense": "E3", "category": "supplies", "subcontract": "reef-lab"}
+{"expense": "E4", "category": "supplies", "leaves_subcontract": true}
+```
+
+With neither, the books are refused, and so is any reclassification with both. Otherwise
+`leaves_subcontract` changes nothing, and `false` is the same as leaving it out.
 
 ## The library
 It's the folder src/overhead, which reads no files and can be copied into another project. Import
@@ -70,6 +82,8 @@ settled, both before and after settling:
 - Each of the books' subcontracts is chargeable, over all years, for what it was paid outside
   excluded categories, but for at least zero and at most one first portion. Its earliest costs use
   that portion.
+- A cost that was booked to a subcontract bears no overhead outside it, unless a reclassification of
+  that cost names another subcontract or says that it leaves.
 - An excluded expense adds nothing to the base, and any other that's in no subcontract adds all of
   its amount.
 - Each charge is in just one line. A line adds up all of the expenses and the base that bear one

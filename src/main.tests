@@ -169,6 +169,25 @@ test "a mistake in the books is named" with scenarios {
   })
 }
 
+test "a reclassification has to say whether a cost leaves its subcontract" with scenarios {
+  original = `"expense": "E7", "amount": 12000, "category": "equipment"`
+  moved = `"expense": "E4", "category": "supplies"`
+  with_tool(() => {
+    expect_refusal(
+      original,
+      moved + each("", `, "leaves_subcontract": false`),
+      `reclassification of expense E4: it was booked to subcontract reef-lab, so either name a "subcontract" or say "leaves_subcontract": true`,
+    )
+    expect_refusal(
+      original,
+      moved + `, "leaves_subcontract": true, "subcontract": "reef-lab"`,
+      `reclassification of expense E4: it can't both name subcontract reef-lab and say "leaves_subcontract": true`,
+    )
+    input = example.replace(original, moved + `, "leaves_subcontract": true`)
+    expect run_command("", input: input).stdout.contains("CORAL *  168,000.00")
+  })
+}
+
 test "a mistake in the rates is named" with scenarios {
   with_tool(() => {
     expect_refusal("2024-06-30", "2024-07-01", "two final rates for on-campus cover 2024-07-01")

@@ -72,7 +72,12 @@ pub type Mistake =
   | no_rate(expense: Text, date: Date)
   | unknown_expense(expense: Text)
   | moves_too_much(expense: Text)
+  | bad_reclassification(expense: Text, problem: ReclassificationProblem)
   | too_large(award: Text)
+
+pub type ReclassificationProblem =
+  | might_leave(subcontract: Text)
+  | leaves_and_names(subcontract: Text)
 
 Mistake is Shown {
   fn text(self) -> Text {
@@ -89,7 +94,18 @@ Mistake is Shown {
       :no_rate(expense, date) => "expense {expense}: no provisional rate covers {date}"
       :unknown_expense(expense) => "there's no expense {expense} to reclassify"
       :moves_too_much(expense) => "expense {expense}: its reclassifications need the same sign as it, and can't add up to more"
+      :bad_reclassification(expense, problem) => "reclassification of expense {expense}: {problem}"
       :too_large(award) => "award {award}: its amounts are too large to add up"
+    }
+  }
+}
+
+ReclassificationProblem is Shown {
+  fn text(self) -> Text {
+    match self {
+      :might_leave(name) => "it was booked to subcontract {name}, so either name a \"subcontract\" or say \"leaves_subcontract\": true"
+      :leaves_and_names(name) =>
+        "it can't both name subcontract {name} and say \"leaves_subcontract\": true"
     }
   }
 }

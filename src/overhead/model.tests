@@ -260,3 +260,14 @@ test "final rates that confirm the provisional ones adjust nothing" (world: Worl
   confirmed = Books { ..books, final_rates: books.provisional_rates, reclassifications: [] }
   expect overhead.finalize(confirmed).all(settlement => settlement.adjustment == 0)
 }
+
+test "saying that a cost leaves its subcontract changes nothing where it isn't needed" (
+  world: World,
+) {
+  var books = world.books()
+  for edit change in books.reclassifications {
+    change.leaves_subcontract = change.subcontract is none
+  }
+
+  expect overhead.finalize(books) == overhead.finalize(world.books())
+}

@@ -42,6 +42,7 @@ pub type Source = rates.Source
 
 // What's refused.
 pub type Mistake = books.Mistake
+pub type ReclassificationProblem = books.ReclassificationProblem
 pub type RateProblem = rates.RateProblem
 pub type Stage = rates.Stage
 
@@ -100,6 +101,14 @@ pub fn finalize(input: Books) -> List<Settlement> fails Mistake | RateProblem {
     settlements.push(settlement)
   }
 
+  prove every i, award in input.awards {
+    keeps_subcontracts(settlements[i].provisional, input.expenses, [])
+      and keeps_subcontracts(settlements[i].final, input.expenses, input.reclassifications)
+  } by {
+    subcontracts_are_kept(settlements[i].provisional, :provisional, award, input)
+    subcontracts_are_kept(settlements[i].final, :final, award, input)
+  }
+
   settlements
 }
 
@@ -120,6 +129,7 @@ fn settle(
   latest_percent = schedule.latest_percent(award.rate) else fail Mistake.unknown_activity(award.id)
   restated = reclassify.restate(booked, changes)
   provisional = statement_at(:provisional, award, booked, input, schedule)
+  reclassify.check(booked, changes, input.rules)
   final = statement_at(:final, award, restated, input, schedule)
   Settlement {
     award: award.id,

@@ -143,7 +143,9 @@ spec fn has_proper_cost_for_each(stage: Stage, award: Award, input: Books) -> Bo
 spec fn can_settle(award: Award, input: Books) -> Bool {
   (if award.rate is :activity(activity) { rates.has_activity(input.provisional_rates, activity) })
     and (every expense in expenses_at(:provisional, award, input) {
-      reclassify.can_split(expense, changes_to(expense.id, input))
+      changes = changes_to(expense.id, input)
+      reclassify.can_split(expense, changes)
+        and every change in changes { reclassify.is_clear(change, expense, input.rules) }
     })
     and has_proper_cost_for_each(:provisional, award, input)
     and has_proper_cost_for_each(:final, award, input)

@@ -1,6 +1,6 @@
 // Restates expenses as they should have been booked.
 
-import ./books { Expense, Mistake, Name, Reclassification }
+import ./books { Expense, Mistake, Name, Reclassification, ReclassificationProblem, Rules }
 import ./money { Money }
 
 // Whether `part` could be some or all of `whole`, under any category and subcontract.
@@ -40,6 +40,46 @@ pub spec fn parts_of(expense: Expense, changes: [Reclassification]) -> List<Expe
     moved + [Expense { ..expense, amount: Money.units(rest) }]
   } else {
     moved
+  }
+}
+
+// Whether a reclassification leaves no doubt about the subcontract that its part ends up in.
+pub spec fn is_clear(change: Reclassification, expense: Expense, rules: Rules) -> Bool {
+  if change.subcontract is not none {
+    not change.leaves_subcontract
+  } else {
+    change.leaves_subcontract
+      or expense.subcontract is none
+      or rules.categories.get(change.category) != :charged
+  }
+}
+
+// Checks where each reclassification of these expenses sends its part.
+pub fn check(expenses: [Expense], changes: Map<Name, List<Reclassification>>, rules: Rules) {
+  claim succeeds == every expense in expenses {
+    every change in changes.get(expense.id) else [] { is_clear(change, expense, rules) }
+  }
+
+  for expense in expenses {
+    for change in changes.get(expense.id) else [] {
+      if problem_with(change, expense, rules) is some(problem) {
+        fail Mistake.bad_reclassification(expense.id, problem)
+      }
+    }
+  }
+}
+
+fn problem_with(
+  change: Reclassification,
+  expense: Expense,
+  rules: Rules,
+) -> ReclassificationProblem? {
+  rule = rules.categories.get(change.category)
+  match (change.subcontract, expense.subcontract) {
+    (some(name), _) if change.leaves_subcontract => :leaves_and_names(name)
+    // A name that was only forgotten would put all of the cost in the base.
+    (none, some(name)) if rule == :charged and not change.leaves_subcontract => :might_leave(name)
+    else => none
   }
 }
 

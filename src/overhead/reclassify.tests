@@ -15,7 +15,29 @@ fn lab_books(change: Reclassification) -> books.Books {
 const to_supplies = Reclassification { expense: "S2", category: "supplies" }
 
 test "a subcontractor's cost can't be moved to a charged category without a word on its subcontract" {
-  expect finalize(lab_books(to_supplies)) fails _
+  expect finalize(lab_books(Reclassification {
+    ..to_supplies,
+    amount: each(none, 0.01),
+  })) fails Mistake.bad_reclassification("S2", :might_leave("lab"))
+}
+
+test "a cost that leaves its subcontract bears overhead in full" {
+  expect base_and_adjustment(lab_books(Reclassification {
+    ..to_supplies,
+    leaves_subcontract: true,
+  })) == [125_000, 54_500]
+}
+
+test "no reclassification can both name a subcontract and leave one" {
+  var input = lab_books(Reclassification {
+    expense: "S2",
+    category: each("supplies", "equipment", "subcontracts"),
+    subcontract: "lab",
+    leaves_subcontract: true,
+  })
+
+  input.expenses[1].subcontract = each("lab", none)
+  expect finalize(input) fails Mistake.bad_reclassification("S2", :leaves_and_names("lab"))
 }
 
 test "a cost that stays in its subcontract gets no second first portion" {

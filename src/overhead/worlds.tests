@@ -169,6 +169,7 @@ pub fn World.books(self) -> Books {
         amount: if cents == entry.cents { none } else { Money.units(cents) },
         category: kind.category,
         subcontract: kind.subcontract,
+        leaves_subcontract: entry.kind.subcontract is not none and kind == :pay,
       })
     }
   }

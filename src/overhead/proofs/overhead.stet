@@ -63,3 +63,112 @@ proof fn base_is_fair(sheet: Statement, stage: Stage, award: Award, input: Books
 
   charges_match_expenses(charges, none, stage, award, input)
 }
+
+proof fn ids_are_unique(input: Books) {
+  require books.has_valid_ids(input)
+  claim every a in input.expenses {
+    every b in input.expenses {
+      if a.id == b.id { a == b }
+    }
+  }
+
+  spec ids = input.expenses.map(expense => expense.id)
+  prove every i, a in input.expenses {
+    every j, b in input.expenses {
+      if a.id == b.id { ids[i] == ids[j] and i == j }
+    }
+  }
+}
+
+// Whether a charge comes from one of an expense's parts.
+spec fn comes_from(
+  charge: Charge,
+  expense: Expense,
+  stage: Stage,
+  award: Award,
+  input: Books,
+) -> Bool {
+  any part in parts_at(stage, expense, input) {
+    proper_cost(part, stage, award, input) == charge.cost
+  }
+}
+
+spec fn parts_at(stage: Stage, expense: Expense, input: Books) -> List<Expense> {
+  if stage == :final {
+    reclassify.parts_of(expense, changes_to(expense.id, input))
+  } else {
+    [expense]
+  }
+}
+
+proof fn charges_have_sources(charges: [Charge], stage: Stage, award: Award, input: Books) {
+  require has_proper_costs(charges, stage, award, input)
+  claim every charge in charges {
+    any expense in expenses_at(:provisional, award, input) {
+      comes_from(charge, expense, stage, award, input)
+    }
+  }
+
+  spec costs = charges.map(charge => some(charge.cost))
+  spec parts = expenses_at(stage, award, input)
+  spec proper = parts.map(expense => proper_cost(expense, stage, award, input))
+  permutation_has_same_items(costs, proper)
+  prove every i, charge in charges {
+    proper.has(costs[i])
+      and any part in parts { proper_cost(part, stage, award, input) == charge.cost }
+  }
+
+  prove every part in parts {
+    any expense in expenses_at(:provisional, award, input) {
+      parts_at(stage, expense, input).has(part)
+    }
+  }
+}
+
+proof fn charge_is_kept(
+  charge: Charge,
+  expense: Expense,
+  stage: Stage,
+  award: Award,
+  input: Books,
+) {
+  require comes_from(charge, expense, stage, award, input), base.follows_treatment(charge)
+  require every change in changes_to(expense.id, input) {
+    reclassify.is_clear(change, expense, input.rules)
+  }
+
+  claim charge.cost.expense == expense.id
+  claim if expense.subcontract is some(name) {
+    charge.chargeable == 0
+      or charge.cost.treatment == :subcontract(name)
+      or (stage == :final
+        and any change in input.reclassifications { sends_out(change, expense, charge.cost) })
+  }
+}
+
+proof fn subcontracts_are_kept(sheet: Statement, stage: Stage, award: Award, input: Books) {
+  spec changes = if stage == :final { input.reclassifications } else { [] }
+
+  require books.has_valid_ids(input), can_settle(award, input)
+  require is_statement_for(sheet, stage, award, input)
+
+  claim keeps_subcontracts(sheet, input.expenses, changes)
+
+  ids_are_unique(input)
+  charges_have_sources(sheet.charges, stage, award, input)
+  prove every charge in sheet.charges {
+    every expense in input.expenses {
+      if expense.id == charge.cost.expense and expense.subcontract is some(name) {
+        charge.chargeable == 0
+          or charge.cost.treatment == :subcontract(name)
+          or any change in changes { sends_out(change, expense, charge.cost) }
+      }
+    }
+  } by {
+    if expenses_at(:provisional, award, input)
+          .first_where(source => comes_from(charge, source, stage, award, input))
+        is some(source) {
+      charge_is_kept(charge, source, stage, award, input)
+    }
+  }
+}
