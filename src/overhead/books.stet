@@ -43,6 +43,7 @@ pub data Expense {
   amount: Money,
   category: Name,
   subcontract: Name? = none,
+  reverses: Name? = none,  // The expense that a refund gives back some or all of.
 }
 
 // Moves an expense, or a part of it, to another category and subcontract, or to no subcontract.
