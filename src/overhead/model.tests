@@ -22,10 +22,18 @@ fn pieces_of(world: World, award: Int, is_final: Bool) -> List<Piece> {
     }
 
     moved: List<(Int, Kind)> = if is_final { entry.moved_cents() } else { [] }
-    for (cents, kind) in moved { pieces.push(Piece { ..whole, cents, kind }) }
-
+    var listed = moved.map(((cents, kind)) => Piece { ..whole, cents, kind })
     rest = entry.cents - moved.sum(move => move.0)
-    if moved.is_empty() or rest != 0 { pieces.push(Piece { ..whole, cents: rest }) }
+    if moved.is_empty() or rest != 0 { listed.push(Piece { ..whole, cents: rest }) }
+
+    // A refund counts on its expense's day, and only moves if all of the expense does.
+    kind = if is_final { entry.moved_as_a_whole() else entry.kind } else { entry.kind }
+    for n, (cents, refund) in entry.refunded_cents() {
+      piece = Piece { expense: "E{i}R{n}", day: whole.day, cents, kind }
+      listed.insert(if refund.is_listed_first { 0 } else { listed.size }, piece)
+    }
+
+    pieces.append(listed)
   }
 
   pieces.sorted_by(piece => piece.day)
@@ -132,7 +140,7 @@ fn figures(world: World, award: Int, is_final: Bool) -> Figures {
   var rates = List<Applied>()
   for charge in charges { rates.push_unique(charge.cost.rate) }
   lines = rates.map(rate => line_of(rate, charges))
-  direct = world.entries.filter(entry => entry.award() == award).sum(entry => entry.cents)
+  direct = world.entries.filter(entry => entry.award() == award).sum(entry => entry.net_cents())
   overhead = lines.sum(line => line.overhead.units)
   excess = max(0, direct + overhead - ceiling)
   Figures {
@@ -253,6 +261,27 @@ test "an excluded expense changes no overhead, on any day" (world: World, ends: 
     expect settlement.provisional.billing.overhead == expected.provisional.billing.overhead
     expect settlement.final.billing.overhead == expected.final.billing.overhead
   }
+}
+
+// This doesn't use the model.
+test "an expense and its refunds settle as one expense of their sum" (world: World) {
+  books = world.books()
+  netted = books.expenses.filter(expense => expense.reverses is none).map(expense => Expense {
+    ..expense,
+    amount: expense.amount
+      + books.expenses.filter(refund => refund.reverses == expense.id).sum(refund => refund.amount),
+  })
+
+  expected = overhead.finalize(Books { ..books, expenses: netted })
+  for i, settlement in overhead.finalize(books) {
+    expect without_charges(settlement) == without_charges(expected[i])
+  }
+}
+
+fn without_charges(take settlement: overhead.Settlement) -> overhead.Settlement {
+  settlement.provisional.charges.clear()
+  settlement.final.charges.clear()
+  settlement
 }
 
 test "final rates that confirm the provisional ones adjust nothing" (world: World) {

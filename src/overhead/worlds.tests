@@ -66,21 +66,49 @@ pub data Calendars { provisional: Calendar, final: Calendar? }
 
 pub data Terms { ceiling: Cap, activity: Activity, locked: Percentage?, first_portion: Share? }
 
-// Each of `moves` takes a share of what the ones before it left, and gives it a new kind.
+// It gives back a share of what earlier refunds left, `delay` days after its expense. That day
+// needn't have a rate.
+pub data Refund { share: Share, delay: Day, is_listed_first: Bool }
+
+// Each of `moves` takes a share of what the refunds and the moves before it left, and gives it a
+// new kind. Or `whole_move` takes the entry and its refunds together, with no amount.
 pub data Entry {
   is_first_award: Bool,
   day: Day,
   cents: Cents,
   kind: Kind,
+  refunds: List<Refund>,
   moves: List<(Share, Kind)>,
+  whole_move: Kind?,
 }
 
 pub fn Entry.award(self) -> Int {
   if @is_first_award { 0 } else { 1 }
 }
 
+// The refunds that name it, with their amounts, which are negative.
+pub fn Entry.refunded_cents(self) -> List<(Int, Refund)> {
+  var refunded = List<(Int, Refund)>(), rest = Int(@cents)
+  for refund in @refunds.first_items(3) {
+    if rest <= 0 { break }
+    cents = max(1, rest * refund.share / 100)
+    refunded.push((-cents, refund))
+    rest -= cents
+  }
+
+  refunded
+}
+
+pub fn Entry.net_cents(self) -> Int { @cents + @refunded_cents().sum(refunded => refunded.0) }
+
+pub fn Entry.moved_as_a_whole(self) -> Kind? {
+  if @refunded_cents().is_empty() { none } else { @whole_move }
+}
+
 pub fn Entry.moved_cents(self) -> List<(Int, Kind)> {
-  var moved = List<(Int, Kind)>(), rest = @cents
+  if @moved_as_a_whole() is some(kind) { return [(@cents, kind)] }
+
+  var moved = List<(Int, Kind)>(), rest = @net_cents()
   for (share, kind) in @moves.first_items(3) {
     moved.push((rest * share / 100, kind))
     rest -= rest * share / 100
@@ -154,14 +182,27 @@ pub fn World.books(self) -> Books {
   }
 
   for i, entry in @entries {
-    books.expenses.push(Expense {
+    expense = Expense {
       id: "E{i}",
       award: "A{entry.award()}",
       date: date(@day_of(entry)),
       amount: Money.units(entry.cents),
       category: entry.kind.category,
       subcontract: entry.kind.subcontract,
-    })
+    }
+
+    var listed: List<Expense> = [expense]
+    for n, (cents, refund) in entry.refunded_cents() {
+      listed.insert(if refund.is_listed_first { 0 } else { listed.size }, Expense {
+        ..expense,
+        id: "E{i}R{n}",
+        date: date(min(@day_of(entry) + refund.delay, last_day)),
+        amount: Money.units(cents),
+        reverses: expense.id,
+      })
+    }
+
+    books.expenses.append(listed)
 
     for (cents, kind) in entry.moved_cents() {
       books.reclassifications.push(Reclassification {
