@@ -1,14 +1,7 @@
 # Notes
 
 ## Open questions
-SPEC.md is a brief, and leaves these to the owner. Each says what the program does for now.
-
-5. **Which rate does a refund take?** That of its own date. So a refund in a year with a higher
-   rate gives back more overhead than its charge earned, and an award's overhead or its billing can
-   fall below zero. To undo a charge at the charge's rate, give the refund the charge's date.
-6. **Does a refund follow its charge's reclassification?** No, since nothing links the two. If a
-   purchase of 10,000 was refunded and only the purchase is moved to equipment, the base is -10,000,
-   and the sponsor is paid back overhead that it never paid. Reclassify the refund too.
+None.
 
 ## Rules that must always hold
 1. No sponsor is billed beyond its award's ceiling.
@@ -16,10 +9,13 @@ SPEC.md is a brief, and leaves these to the owner. Each says what the program do
 3. An award with a locked rate keeps that rate.
 4. A subcontract's chargeable first portion is used only once across all years.
 5. No overhead is charged on an excluded expense.
-6. Every other expense bears the rate of its own date: the final one, if there is one.
+6. Every other expense bears the rate of the date that it counts on: the final one, if there is one.
+   That's its own date, unless it's a refund that names its expense.
 7. A reclassification never creates or loses money.
 8. A cost that was booked to a subcontract never bears overhead outside it, unless a
    reclassification says that it leaves or names another.
+9. An expense and the refunds that name it give the same base, overhead and bill as one expense of
+   their sum, on the expense's date, with the same reclassifications.
 
 ## Other rules
 - A locked rate is its award's proper rate, so what it forgoes isn't absorbed overhead. Only what
@@ -42,8 +38,10 @@ SPEC.md is a brief, and leaves these to the owner. Each says what the program do
   used by later costs. Costs on one day use the portion in the books' order, which changes no total.
 - A reclassification keeps the expense's award and date, and applies to locked awards too.
 - Several reclassifications of one expense each take a part of it as it was booked. The parts need
-  its sign, and can't add up to more than it.
-- Unless an award's rate is locked, each of its expenses needs a provisional rate for its date.
+  its sign, and can't add up to more than it. One with no amount takes it all, even if it was all
+  refunded, so two of those are refused.
+- Unless an award's rate is locked, each of its expenses needs a provisional rate for the date that
+  it counts on.
 - An activity's latest rate is the one that ends last, and the final one if they end together.
 - Names are compared exactly. An unknown name or field, a blank or repeated id, or two rates for one
   activity and day in the same set, is refused. Then no award is settled, and only the first

@@ -41,11 +41,32 @@ are held in memory, and two million expenses take about 4 seconds and 2.3 GB.
 | `rules` | `categories`, each of which is `charged`, `excluded` or `subcontract`, and the `first_portion` of a subcontract that bears overhead |
 | `provisional_rates`?, `final_rates`? | `activity`, `from`, `through`? and `percent`. Both dates are covered, and with no `through` a rate has no end |
 | `awards` | `id`, `ceiling`, `rate`, the names of its `subcontracts`?, and its own `first_portion`?. A rate is `{"activity": "on-campus"}` or `{"locked_percent": 10}` |
-| `expenses` | `id`, `award`, `date`, `amount`, `category` and `subcontract`?. A refund is negative |
+| `expenses` | `id`, `award`, `date`, `amount`, `category` and `subcontract`?. A refund is negative, and may give the id of the expense that it `reverses`? |
 | `reclassifications`? | `expense`, the `amount`? to move if not all, its new `category` and `subcontract`?, and `leaves_subcontract`? |
 
 Amounts have up to two decimal places, and percentages up to four. [NOTES.md](NOTES.md) has the
-finer rules, and the questions that the spec leaves open.
+finer rules.
+
+### Refunds
+A refund should name the expense that it gives back, which can be anywhere in the list:
+
+```json
+{"id": "P", "award": "A", "date": "2023-03-01", "amount": 10000, "category": "supplies"}
+{"id": "R", "award": "A", "date": "2024-03-01", "amount": -1000, "category": "supplies", "reverses": "P"}
+```
+
+- It then counts on the expense's date in both statements: for its rate, its line and a
+  subcontract's first portion. Its charge keeps its own id and amount, and shows that date. Its own
+  date needs no rate.
+- It has to be negative, be dated no earlier than the expense, and have the expense's award, category
+  and subcontract as booked. An expense's refunds can't add up to more than it.
+- A reclassification with no amount moves the expense and these refunds together. Those with amounts
+  leave the refunds as booked, and can't add up to more than the expense less its refunds. The refund
+  itself can't be reclassified.
+
+**A refund that names nothing stays at its own date and in its own category.** So if the rate has
+changed, or only the purchase is reclassified, it gives back a different overhead than the purchase
+bore. An award's overhead or its bill can then fall below zero.
 
 ### Moving a subcontractor's cost
 If an expense names a subcontract, a reclassification to a `charged` category has to either name a
@@ -77,6 +98,8 @@ settled, both before and after settling:
 - There's one charge for each of the award's expenses in the books, and no other. It has that
   expense's id, date and amount, and the treatment that its category and subcontract call for. The
   provisional statement has the expenses as booked, and the final one has their reclassified parts.
+- A refund that names an expense takes that expense's date in place of its own, here and below. It
+  moves with the expense if a reclassification has no amount, and otherwise stays as booked.
 - An award with a locked rate bears no other rate. On any other award, an expense bears the rate
   that the books list for its activity and date. After settling that's the final one, if it has one.
 - Each of the books' subcontracts is chargeable, over all years, for what it was paid outside
@@ -97,7 +120,7 @@ These are proved of each settlement, and of the call:
 - The award is flagged exactly when a charge in its final statement is at a provisional rate.
 - The latest rate is the locked one, or else the one for the activity that ends last. The money for
   research is the most that fits in the remaining budget with unrounded overhead at that rate.
-- Books with a mistake in their ids, rates, activities, categories, subcontracts or
+- Books with a mistake in their ids, rates, activities, categories, subcontracts, refunds or
   reclassifications are refused, as are those with an expense that has no rate. Any others are
   settled, unless they're refused as too large.
 - Books aren't refused as too large if no rate is over 1,000%, and neither an award's ceiling nor
@@ -108,6 +131,7 @@ Sums are checked at run time, and books are refused if one passes about 92 quadr
 way to a smaller total. These are only tested:
 
 - that books between one quadrillion and that limit aren't refused as too large
+- that an expense and its refunds give the same figures as one expense of their sum
 - which mistake a refusal names, and its wording
 - the order of charges on one day, which decides which of them use a first portion
 - reading and writing JSON, the tables with their totals, and the exit codes
@@ -115,5 +139,5 @@ way to a smaller total. These are only tested:
 
 Every figure, line and charge is also compared with a slow model. Its generated books have two
 awards and two activities, twelve dates from 1969 to 9999, rate periods with gaps and open ends,
-fractional percentages, refunds, and up to three reclassifications of an expense. Their amounts are
-small.
+fractional percentages, refunds that name nothing, and up to three refunds and three
+reclassifications of an expense. Their amounts are small.

@@ -188,6 +188,38 @@ test "a reclassification has to say whether a cost leaves its subcontract" with 
   })
 }
 
+test "a mistake in a refund is named" with scenarios {
+  original = `"award": "POLLEN", "date": "2024-09-02", "amount": -1200.50, "category": "supplies"`
+  linked = original + `, "reverses": "E7"`
+  with_tool(() => {
+    for (right, wrong, message) in [
+      ("E7", "E9", "E9: there's no such expense"),
+      ("E7", "E8", "E8: it can't reverse itself or another refund"),
+      ("-1200", "1200", "E7: its amount has to be negative"),
+      ("09-02", "08-14", "E7: its date can't be earlier than the expense's"),
+      ("POLLEN", "CORAL", "E7: it needs the same award as the expense"),
+      ("supplies", "salaries", "E7: it needs the same category as the expense"),
+      (
+        `"reverses"`,
+        `"subcontract": "x", "reverses"`,
+        "E7: it needs the same subcontract as the expense, or none if that has none",
+      ),
+      ("1200", "50000", "E7: the expense's refunds can't add up to more than it"),
+    ] {
+      expect_refusal(original, linked.replace(right, wrong), "refund E8 of expense {message}")
+    }
+
+    expect_refusal(
+      original,
+      linked.replace("1200", "38000"),
+      "reclassification of expense E7: the amounts that are moved can't add up to more than the expense less its refunds",
+    )
+    input = example.replace(original, linked).replace(`"expense": "E7"`, `"expense": "E8"`)
+    expect run_command("", input: input).stderr
+      == "overhead: reclassification of expense E8: it's a refund, so reclassify its expense E7 instead\n"
+  })
+}
+
 test "a mistake in the rates is named" with scenarios {
   with_tool(() => {
     expect_refusal("2024-06-30", "2024-07-01", "two final rates for on-campus cover 2024-07-01")

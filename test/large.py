@@ -2,7 +2,8 @@
 """Settles a large university's books with the built program, $PROGRAM, and checks the totals.
 
 Half of the expenses are on one award, and every expense has a subcontract of its own or is
-reclassified, so any step that's quadratic in those would take far too long.
+reclassified, so any step that's quadratic in those would take far too long. It then settles
+books in which two thirds of the expenses are refunds that name another.
 """
 import json
 import os
@@ -40,13 +41,38 @@ books = {
     "expenses": expenses,
     "reclassifications": reclassifications,
 }
-with open("books.json", "w") as file:
-    json.dump(books, file)
 
-output = subprocess.check_output([os.environ["PROGRAM"], "books.json"], text=True, timeout=60)
-totals = output.splitlines()[-1].split()
+
+def expect_totals(base, adjustment):
+    with open("books.json", "w") as file:
+        json.dump(books, file)
+
+    output = subprocess.check_output([os.environ["PROGRAM"], "books.json"], text=True, timeout=60)
+    totals = output.splitlines()[-1].split()
+    expected = ["Total", f"{base:,}.00", f"{adjustment:,}.00"]
+    assert totals[:3] == expected, f"expected {expected}, but got {totals}"
+
 
 # Each pair of expenses has a base of 1,200 at 50% before, and of 800 at 60% after.
 pairs = EXPENSES // 2
-expected = ["Total", f"{pairs * 800:,}.00", f"{pairs * (480 - 600):,}.00"]
-assert totals[:3] == expected, f"expected {expected}, but got {totals}"
+expect_totals(pairs * 800, pairs * (480 - 600))
+
+# One purchase has many refunds and many reclassifications. Each of the others has one of each.
+groups = EXPENSES // 3
+purchase = {"award": "A0", "date": "2000-01-01", "amount": 1000, "category": "pay"}
+refund = {**purchase, "date": "2030-01-01", "amount": -100}
+books["expenses"], books["reclassifications"] = [], []
+for n in range(groups):
+    books["expenses"] += [
+        {**refund, "id": f"Q{n}", "reverses": "big"},
+        {**refund, "id": f"R{n}", "reverses": f"P{n}"},
+        {**purchase, "id": f"P{n}"},
+    ]
+    books["reclassifications"] += [
+        {"expense": "big", "amount": 400, "category": "equipment"},
+        {"expense": f"P{n}", "category": "equipment"},
+    ]
+books["expenses"].append({**purchase, "id": "big", "amount": groups * 1000})
+
+# Each group has a base of 1,800 at 50% before, and of 500 at 60% after.
+expect_totals(groups * 500, groups * (300 - 900))

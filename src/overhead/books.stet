@@ -47,6 +47,7 @@ pub data Expense {
 }
 
 // Moves an expense, or a part of it, to another category and subcontract, or to no subcontract.
+// With no amount, it also moves the refunds that name the expense.
 pub data Reclassification {
   expense: Name,
   amount: Money? = none,  // How much to move, if not all. A part of a refund is negative.
@@ -73,12 +74,25 @@ pub type Mistake =
   | no_rate(expense: Text, date: Date)
   | unknown_expense(expense: Text)
   | moves_too_much(expense: Text)
+  | bad_refund(refund: Text, expense: Text, problem: RefundProblem)
   | bad_reclassification(expense: Text, problem: ReclassificationProblem)
   | too_large(award: Text)
+
+pub type RefundProblem =
+  | unknown_expense
+  | not_negative
+  | reverses_refund
+  | too_early
+  | other_award
+  | other_category
+  | other_subcontract
+  | too_much
 
 pub type ReclassificationProblem =
   | might_leave(subcontract: Text)
   | leaves_and_names(subcontract: Text)
+  | moves_refunded_part
+  | moves_refund(reversed: Text)
 
 Mistake is Shown {
   fn text(self) -> Text {
@@ -95,8 +109,24 @@ Mistake is Shown {
       :no_rate(expense, date) => "expense {expense}: no provisional rate covers {date}"
       :unknown_expense(expense) => "there's no expense {expense} to reclassify"
       :moves_too_much(expense) => "expense {expense}: its reclassifications need the same sign as it, and can't add up to more"
+      :bad_refund(refund, expense, problem) => "refund {refund} of expense {expense}: {problem}"
       :bad_reclassification(expense, problem) => "reclassification of expense {expense}: {problem}"
       :too_large(award) => "award {award}: its amounts are too large to add up"
+    }
+  }
+}
+
+RefundProblem is Shown {
+  fn text(self) -> Text {
+    match self {
+      :unknown_expense => "there's no such expense"
+      :not_negative => "its amount has to be negative"
+      :reverses_refund => "it can't reverse itself or another refund"
+      :too_early => "its date can't be earlier than the expense's"
+      :other_award => "it needs the same award as the expense"
+      :other_category => "it needs the same category as the expense"
+      :other_subcontract => "it needs the same subcontract as the expense, or none if that has none"
+      :too_much => "the expense's refunds can't add up to more than it"
     }
   }
 }
@@ -107,6 +137,9 @@ ReclassificationProblem is Shown {
       :might_leave(name) => "it was booked to subcontract {name}, so either name a \"subcontract\" or say \"leaves_subcontract\": true"
       :leaves_and_names(name) =>
         "it can't both name subcontract {name} and say \"leaves_subcontract\": true"
+      :moves_refunded_part =>
+        "the amounts that are moved can't add up to more than the expense less its refunds"
+      :moves_refund(reversed) => "it's a refund, so reclassify its expense {reversed} instead"
     }
   }
 }

@@ -12,7 +12,8 @@ import ./billing
 import ./books { total_of }
 import ./money
 import ./rates { Schedule }
-import ./reclassify
+import ./reclassify { Changes }
+import ./refunds { Refunded }
 import ./statement
 
 pub type Money = money.Money
@@ -42,6 +43,7 @@ pub type Source = rates.Source
 
 // What's refused.
 pub type Mistake = books.Mistake
+pub type RefundProblem = books.RefundProblem
 pub type ReclassificationProblem = books.ReclassificationProblem
 pub type RateProblem = rates.RateProblem
 pub type Stage = rates.Stage
@@ -86,7 +88,8 @@ pub fn finalize(input: Books) -> List<Settlement> fails Mistake | RateProblem {
   schedule = Schedule(input.provisional_rates, input.final_rates)
   input.check_ids()
   by_award = input.expenses.group_by(expense => expense.award)
-  changes = input.reclassifications.group_by(change => change.expense)
+  refunded = refunds.deduct(input.expenses)
+  changes = Changes(input.reclassifications, refunded)
   var settlements = List<Settlement>()
   for at, award in input.awards {
     invariant settlements.size == at
@@ -94,7 +97,7 @@ pub fn finalize(input: Books) -> List<Settlement> fails Mistake | RateProblem {
     invariant every i in 0..at { settles(settlements[i], input.awards[i], input) }
 
     booked: [Expense] = by_award.get(award.id) else []
-    settlement = settle(award, booked, changes, input, schedule) catch money.TooLarge {} {
+    settlement = settle(award, booked, changes, refunded, input, schedule) catch money.TooLarge {} {
       fail Mistake.too_large(award.id)
     }
 
@@ -115,12 +118,14 @@ pub fn finalize(input: Books) -> List<Settlement> fails Mistake | RateProblem {
 fn settle(
   award: Award,
   booked: [Expense],
-  changes: Map<Name, List<Reclassification>>,
+  changes: Changes,
+  refunded: Refunded,
   input: Books,
   schedule: Schedule,
 ) -> Settlement {
   proved require booked == expenses_at(:provisional, award, input)
-  proved require every id: Name { (changes.get(id) else []) == changes_to(id, input) }
+  proved require are_changes_of(changes, input)
+  proved require is_refunded_of(refunded, input)
   proved require is_schedule_of(schedule, input)
   claim if can_settle(award, input) { succeeds or fails money.TooLarge {} } else { fails }
   claim if can_settle(award, input) and is_modest(award, input) { succeeds }
@@ -128,9 +133,10 @@ fn settle(
 
   latest_percent = schedule.latest_percent(award.rate) else fail Mistake.unknown_activity(award.id)
   restated = reclassify.restate(booked, changes)
-  provisional = statement_at(:provisional, award, booked, input, schedule)
-  reclassify.check(booked, changes, input.rules)
-  final = statement_at(:final, award, restated, input, schedule)
+  provisional = statement_at(:provisional, award, booked, refunded, input, schedule)
+  proof checks_agree(award, changes, refunded, input)
+  reclassify.check(booked, changes, refunded, input.rules)
+  final = statement_at(:final, award, restated, refunded, input, schedule)
   Settlement {
     award: award.id,
     adjustment: money.subtract(final.billing.billed, provisional.billing.billed),
@@ -146,10 +152,12 @@ fn statement_at(
   stage: Stage,
   award: Award,
   expenses: [Expense],
+  refunded: Refunded,
   input: Books,
   schedule: Schedule,
 ) -> Statement {
   proved require expenses == expenses_at(stage, award, input)
+  proved require is_refunded_of(refunded, input)
   proved require is_schedule_of(schedule, input)
   claim if has_proper_cost_for_each(stage, award, input) {
     succeeds or fails money.TooLarge {}
@@ -166,15 +174,8 @@ fn statement_at(
   claim if succeeds { is_statement_for(result, stage, award, input) }
   claim if succeeds { result.billing.direct.units == total_of(expenses) }
 
-  costs = expenses.map(expense => Cost {
-    expense: expense.id,
-    date: expense.date,
-    amount: expense.amount,
-    treatment: input.rules.treatment(award, expense),
-    rate: schedule.rate_on(award.rate, stage, expense.date)
-      else fail Mistake.no_rate(expense.id, expense.date),
-  })
-
+  proof parts_are_indexed(stage, award, refunded, input)
+  costs = expenses.map(expense => cost_of(expense, stage, award, refunded, input, schedule))
   prove costs.map(cost => some(cost))
     == expenses.map(expense => proper_cost(expense, stage, award, input))
   spec unsorted = costs
@@ -185,4 +186,31 @@ fn statement_at(
   proof base_is_fair(sheet, stage, award, input)
   proof periods_are_whole(sheet, stage, award, input)
   sheet
+}
+
+fn cost_of(
+  expense: Expense,
+  stage: Stage,
+  award: Award,
+  refunded: Refunded,
+  input: Books,
+  schedule: Schedule,
+) -> Cost {
+  proved require is_refunded_of(refunded, input), is_schedule_of(schedule, input)
+  proved require if expense.reverses is some(id) { refunded.has(id) }
+  claim if proper_cost(expense, stage, award, input) is some(proper) {
+    succeeds and result == proper
+  } else {
+    fails
+  }
+
+  date = if expense.reverses is some(id) { refunded[id].date } else { expense.date }
+  Cost {
+    expense: expense.id,
+    date,
+    amount: expense.amount,
+    treatment: input.rules.treatment(award, expense),
+    rate: schedule.rate_on(award.rate, stage, date)
+      else fail Mistake.no_rate(expense.reverses else expense.id, date),
+  }
 }

@@ -3,8 +3,17 @@
 
 part of overhead
 
-spec fn changes_to(id: Name, input: Books) -> List<Reclassification> {
+spec fn changes_naming(id: Name, input: Books) -> List<Reclassification> {
   input.reclassifications.filter(change => change.expense == id)
+}
+
+// A refund that names an expense moves with it, unless only an amount is moved.
+spec fn changes_to(expense: Expense, input: Books) -> List<Reclassification> {
+  if expense.reverses is some(id) {
+    input.reclassifications.filter(change => change.expense == id and change.amount is none)
+  } else {
+    changes_naming(expense.id, input)
+  }
 }
 
 // An award's expenses as they were booked, or at the final stage as they're reclassified.
@@ -12,8 +21,7 @@ spec fn expenses_at(stage: Stage, award: Award, input: Books) -> List<Expense> {
   booked = input.expenses.filter(expense => expense.award == award.id)
   match stage {
     :provisional => booked
-    :final =>
-      booked.flat_map(expense => reclassify.parts_of(expense, changes_to(expense.id, input)))
+    :final => booked.flat_map(expense => reclassify.parts_of(expense, changes_to(expense, input)))
   }
 }
 
@@ -21,11 +29,12 @@ spec fn rate_at(stage: Stage, date: Date, award: Award, input: Books) -> Applied
   rates.proper_rate(input.provisional_rates, input.final_rates, award.rate, stage, date)
 }
 
-// An expense keeps its id, date and amount, and bears the rate of its own date.
+// An expense keeps its id and amount, and bears the rate of the date that it counts on.
 spec fn proper_cost(expense: Expense, stage: Stage, award: Award, input: Books) -> Cost? {
   treatment = try books.proper_treatment(expense, award, input.rules)
-  rate = try rate_at(stage, expense.date, award, input)
-  Cost { expense: expense.id, date: expense.date, amount: expense.amount, treatment, rate }
+  date = refunds.proper_date(expense, input.expenses)
+  rate = try rate_at(stage, date, award, input)
+  Cost { expense: expense.id, date, amount: expense.amount, treatment, rate }
 }
 
 // Whether there's one charge for each of an award's expenses, and no other.
@@ -107,7 +116,7 @@ spec fn settles(settlement: Settlement, award: Award, input: Books) -> Bool {
 
 // Whether a reclassification puts this cost in a subcontract by name, or says that it leaves one.
 spec fn sends_out(change: Reclassification, expense: Expense, cost: Cost) -> Bool {
-  change.expense == expense.id
+  (change.expense == expense.id or (change.expense == expense.reverses and change.amount is none))
     and cost.amount == (change.amount else expense.amount)
     and if change.subcontract is some(other) {
       cost.treatment == :subcontract(other)
@@ -140,12 +149,20 @@ spec fn has_proper_cost_for_each(stage: Stage, award: Award, input: Books) -> Bo
   }
 }
 
+spec fn can_reclassify(expense: Expense, input: Books) -> Bool {
+  changes = changes_to(expense, input)
+  reclassify.can_split(expense, changes)
+    and (every change in changes { reclassify.is_clear(change, expense, input.rules) })
+    and (expense.reverses is none or changes_naming(expense.id, input).size == 0)
+    and if refunds.is_named(expense.id, input.expenses) {
+      reclassify.stated_total(changes) <= refunds.net_of(expense, input.expenses)
+    }
+}
+
 spec fn can_settle(award: Award, input: Books) -> Bool {
   (if award.rate is :activity(activity) { rates.has_activity(input.provisional_rates, activity) })
     and (every expense in expenses_at(:provisional, award, input) {
-      changes = changes_to(expense.id, input)
-      reclassify.can_split(expense, changes)
-        and every change in changes { reclassify.is_clear(change, expense, input.rules) }
+      can_reclassify(expense, input)
     })
     and has_proper_cost_for_each(:provisional, award, input)
     and has_proper_cost_for_each(:final, award, input)
@@ -164,5 +181,6 @@ spec fn is_modest(award: Award, input: Books) -> Bool {
 spec fn are_valid(input: Books) -> Bool {
   rates.are_valid(input.provisional_rates, input.final_rates)
     and books.has_valid_ids(input)
+    and refunds.are_valid(input.expenses)
     and every award in input.awards { can_settle(award, input) }
 }

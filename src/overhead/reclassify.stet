@@ -2,12 +2,51 @@
 
 import ./books { Expense, Mistake, Name, Reclassification, ReclassificationProblem, Rules }
 import ./money { Money }
+import ./refunds { Refunded }
+
+// The reclassifications, by the id of the expense that they name.
+pub data Changes {
+  all: Map<Name, List<Reclassification>>,
+  whole: Map<Name, List<Reclassification>>,  // Those that take some refunds along.
+}
+
+pub fn Changes.new(listed: [Reclassification], refunded: Refunded) -> Changes {
+  claim every id: Name {
+    (result.all.get(id) else []) == listed.filter(change => change.expense == id)
+  }
+
+  claim every id: Name {
+    if refunded.has(id) {
+      (result.whole.get(id) else [])
+        == listed.filter(change => change.expense == id and change.amount is none)
+    }
+  }
+
+  whole = listed.filter(change => change.amount is none and refunded.has(change.expense))
+  prove every id: Name {
+    if refunded.has(id) {
+      whole.filter(change => change.expense == id)
+        == listed.filter(change => change.expense == id and change.amount is none)
+    }
+  }
+
+  Changes {
+    all: listed.group_by(change => change.expense),
+    whole: whole.group_by(change => change.expense),
+  }
+}
+
+// Returns those that move some or all of an expense, or of a refund.
+pub fn Changes.to(self, expense: Expense) -> [Reclassification] {
+  if expense.reverses is some(id) { @whole.get(id) else [] } else { @all.get(expense.id) else [] }
+}
 
 // Whether `part` could be some or all of `whole`, under any category and subcontract.
 pub spec fn is_part_of(part: Expense, whole: Expense) -> Bool {
   part.id == whole.id
     and part.award == whole.award
     and part.date == whole.date
+    and part.reverses == whole.reverses
     and min(whole.amount, 0) <= part.amount <= max(whole.amount, 0)
 }
 
@@ -19,6 +58,7 @@ pub spec fn moved_part(expense: Expense, change: Reclassification) -> Expense {
     amount: change.amount else expense.amount,
     category: change.category,
     subcontract: change.subcontract,
+    reverses: expense.reverses,
   }
 }
 
@@ -54,16 +94,37 @@ pub spec fn is_clear(change: Reclassification, expense: Expense, rules: Rules) -
   }
 }
 
-// Checks where each reclassification of these expenses sends its part.
-pub fn check(expenses: [Expense], changes: Map<Name, List<Reclassification>>, rules: Rules) {
-  claim succeeds == every expense in expenses {
-    every change in changes.get(expense.id) else [] { is_clear(change, expense, rules) }
-  }
+// What some reclassifications give as their amounts, in cents.
+pub spec fn stated_total(changes: [Reclassification]) -> Int {
+  changes.sum(change => (change.amount else 0).units)
+}
+
+pub spec fn passes(expense: Expense, changes: Changes, refunded: Refunded, rules: Rules) -> Bool {
+  (expense.reverses is none or (changes.all.get(expense.id) else []).size == 0)
+    and (if refunded.get(expense.id) is some(rest) {
+      stated_total(changes.to(expense)) <= rest.amount.units
+    })
+    and every change in changes.to(expense) { is_clear(change, expense, rules) }
+}
+
+// Checks that each reclassification of these expenses respects their refunds and subcontracts.
+pub fn check(expenses: [Expense], changes: Changes, refunded: Refunded, rules: Rules) {
+  claim succeeds == every expense in expenses { passes(expense, changes, refunded, rules) }
 
   for expense in expenses {
-    for change in changes.get(expense.id) else [] {
+    if expense.reverses is some(reversed) and (changes.all.get(expense.id) else []).size > 0 {
+      fail Mistake.bad_reclassification(expense.id, :moves_refund(reversed))
+    }
+
+    moves = changes.to(expense)
+    if refunded.get(expense.id) is some(rest)
+        and moves.sum(change => i128((change.amount else 0).units)) > rest.amount.units {
+      fail Mistake.bad_reclassification(expense.id, :moves_refunded_part)
+    }
+
+    for change in moves {
       if problem_with(change, expense, rules) is some(problem) {
-        fail Mistake.bad_reclassification(expense.id, problem)
+        fail Mistake.bad_reclassification(change.expense, problem)
       }
     }
   }
@@ -83,22 +144,18 @@ fn problem_with(
   }
 }
 
-// `changes` has each expense's reclassifications, by its id.
-pub fn restate(expenses: [Expense], changes: Map<Name, List<Reclassification>>) -> List<Expense> {
-  claim succeeds
-    == every expense in expenses { can_split(expense, changes.get(expense.id) else []) }
+pub fn restate(expenses: [Expense], changes: Changes) -> List<Expense> {
+  claim succeeds == every expense in expenses { can_split(expense, changes.to(expense)) }
 
   // A reclassification never creates or loses money.
   claim if succeeds { books.total_of(result) == books.total_of(expenses) }
   claim if succeeds { books.gross_of(result) == books.gross_of(expenses) }
   claim if succeeds {
-    result == expenses.flat_map(expense => parts_of(expense, changes.get(expense.id) else []))
+    result == expenses.flat_map(expense => parts_of(expense, changes.to(expense)))
   }
 
   var restated = List<Expense>()
-  for expense in expenses {
-    restated.append(split(expense, changes.get(expense.id) else []))
-  }
+  for expense in expenses { restated.append(split(expense, changes.to(expense))) }
 
   restated
 }
@@ -123,7 +180,7 @@ fn split(expense: Expense, changes: [Reclassification]) -> List<Expense> {
 
     amount = change.amount else expense.amount
     if not (min(rest.amount, 0) <= amount <= max(rest.amount, 0)) {
-      fail Mistake.moves_too_much(expense.id)
+      fail Mistake.moves_too_much(change.expense)
     }
 
     rest.amount -= amount

@@ -5,6 +5,17 @@ spec fn is_schedule_of(schedule: Schedule, input: Books) -> Bool {
     and schedule.listed_final == input.final_rates
 }
 
+spec fn is_refunded_of(refunded: Refunded, input: Books) -> Bool {
+  books.has_valid_ids(input)
+    and refunds.are_valid(input.expenses)
+    and refunds.is_index_of(refunded, input.expenses, input.expenses)
+}
+
+spec fn are_changes_of(changes: Changes, input: Books) -> Bool {
+  (every id: Name { (changes.all.get(id) else []) == changes_naming(id, input) })
+    and every expense in input.expenses { changes.to(expense) == changes_to(expense, input) }
+}
+
 proof fn periods_are_whole(sheet: Statement, stage: Stage, award: Award, input: Books) {
   require has_proper_costs(sheet.charges, stage, award, input)
   require statement.are_lines_of(sheet.lines, sheet.charges)
@@ -94,11 +105,7 @@ spec fn comes_from(
 }
 
 spec fn parts_at(stage: Stage, expense: Expense, input: Books) -> List<Expense> {
-  if stage == :final {
-    reclassify.parts_of(expense, changes_to(expense.id, input))
-  } else {
-    [expense]
-  }
+  if stage == :final { reclassify.parts_of(expense, changes_to(expense, input)) } else { [expense] }
 }
 
 proof fn charges_have_sources(charges: [Charge], stage: Stage, award: Award, input: Books) {
@@ -133,7 +140,7 @@ proof fn charge_is_kept(
   input: Books,
 ) {
   require comes_from(charge, expense, stage, award, input), base.follows_treatment(charge)
-  require every change in changes_to(expense.id, input) {
+  require every change in changes_to(expense, input) {
     reclassify.is_clear(change, expense, input.rules)
   }
 
@@ -170,5 +177,43 @@ proof fn subcontracts_are_kept(sheet: Statement, stage: Stage, award: Award, inp
         is some(source) {
       charge_is_kept(charge, source, stage, award, input)
     }
+  }
+}
+
+proof fn parts_are_indexed(stage: Stage, award: Award, refunded: Refunded, input: Books) {
+  require is_refunded_of(refunded, input)
+  claim every part in expenses_at(stage, award, input) {
+    if part.reverses is some(id) { refunded.has(id) }
+  }
+
+  prove every expense in input.expenses {
+    if expense.reverses is some(id) { refunds.is_named(id, input.expenses) and refunded.has(id) }
+  }
+
+  prove every part in expenses_at(stage, award, input) {
+    any expense in input.expenses { part.reverses == expense.reverses }
+  }
+}
+
+proof fn check_agrees(expense: Expense, changes: Changes, refunded: Refunded, input: Books) {
+  require are_changes_of(changes, input),
+    is_refunded_of(refunded, input),
+    input.expenses.has(expense)
+  claim can_reclassify(expense, input)
+    == (reclassify.can_split(expense, changes.to(expense))
+      and reclassify.passes(expense, changes, refunded, input.rules))
+
+  ids_are_unique(input)
+  prove refunds.named(expense.id, input.expenses) == expense
+}
+
+proof fn checks_agree(award: Award, changes: Changes, refunded: Refunded, input: Books) {
+  require are_changes_of(changes, input), is_refunded_of(refunded, input)
+  claim every expense in expenses_at(:provisional, award, input) {
+    can_reclassify(expense, input)
+      == (reclassify.can_split(expense, changes.to(expense))
+        and reclassify.passes(expense, changes, refunded, input.rules))
+  } by {
+    check_agrees(expense, changes, refunded, input)
   }
 }
