@@ -49,3 +49,27 @@ test "a subcontractor's cost can be moved to an excluded category with no more s
   expect base_and_adjustment(lab_books(Reclassification { expense: "S1", category: "equipment" }))
     == [0, -12_500]
 }
+
+fn refusal(booked_to: Str, changes: [Reclassification]) -> Text {
+  _ = finalize(books_of([spent("P", "2023-03-01", 10_000, booked_to)], changes)) catch e {
+    return "{e}"
+  }
+
+  "none"
+}
+
+test "a reclassification's mistake isn't blamed on its expense" {
+  change = Reclassification { expense: "P", category: "supplies" }
+  expect refusal("supplies", [Reclassification { ..change, category: "equipmnt" }])
+    == "reclassification of expense P: the rules have no category equipmnt"
+  expect refusal("supplies", [Reclassification { ..change, subcontract: "lbo" }])
+    == "reclassification of expense P: its award has no subcontract lbo"
+  expect refusal("supplies", [Reclassification { ..change, category: "subcontracts" }])
+    == "reclassification of expense P: its category needs a subcontract"
+}
+
+test "an expense's own mistake is named before its reclassification's" {
+  change = Reclassification { expense: "P", category: each("supplies", "equipmnt") }
+  expect refusal("equipmnt", []) == "expense P: the rules have no category equipmnt"
+  expect refusal("equipmnt", [change]) == "expense P: the rules have no category equipmnt"
+}
