@@ -300,3 +300,49 @@ test "saying that a cost leaves its subcontract changes nothing where it isn't n
 
   expect overhead.finalize(books) == overhead.finalize(world.books())
 }
+
+// The ways to misfile an expense or a reclassification.
+table Slip            | category: Str | subcontract: Str? | message: Str {
+  unknown_category    | "toys"        | none              | "the rules have no category toys"
+  unknown_subcontract | "equipment"   | "lbo"             | "its award has no subcontract lbo"
+  unnamed_subcontract | "sub"         | none              | "its category needs a subcontract"
+}
+
+fn refusal(books: Books) -> Text {
+  _ = overhead.finalize(books) catch e { return "{e}" }
+  "none"
+}
+
+test "a refusal names the one entry that's wrong, whichever it is" (world: World, slip: Slip) {
+  valid = world.books()
+  for i, change in valid.reclassifications {
+    var books = copy valid
+    books.reclassifications[i] = overhead.Reclassification {
+      expense: change.expense,
+      amount: change.amount,
+      category: slip.category,
+      subcontract: slip.subcontract,
+    }
+
+    expect refusal(books) == "reclassification of expense {change.expense}: {slip.message}"
+  }
+
+  for i, expense in valid.expenses {
+    var books = copy valid
+    books.expenses[i] = Expense {
+      ..expense,
+      category: slip.category,
+      subcontract: slip.subcontract,
+    }
+
+    // An expense and a refund that disagree are both named.
+    message = refusal(books)
+    if valid.expenses.first_where(refund => refund.reverses == expense.id) is some(refund) {
+      expect message.starts_with("refund {refund.id} of expense {expense.id}: it needs the same")
+    } else if expense.reverses is some(id) {
+      expect message.starts_with("refund {expense.id} of expense {id}: it needs the same")
+    } else {
+      expect message == "expense {expense.id}: {slip.message}"
+    }
+  }
+}
