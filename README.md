@@ -84,7 +84,8 @@ With neither, the books are refused, and so is any reclassification with both. O
 It's the folder src/overhead, which reads no files and can be copied into another project. Import
 its module `overhead`, and pass a `Books` to `finalize`. That returns a `Settlement` for each award,
 or fails with a `Mistake` or a `RateProblem`. [examples/demo.stet](examples/demo.stet) is a whole
-program that does so.
+program that does so. An unknown category, or an unknown or missing subcontract, is a
+`bad_reclassification` if it's a reclassification's, with the expense's id and what's wrong.
 
 ## What's proved, and what's tested
 The proofs start at the `Books` that `finalize` is given, and stop at what it returns.

@@ -89,6 +89,9 @@ pub type RefundProblem =
   | too_much
 
 pub type ReclassificationProblem =
+  | unknown_category(category: Text)
+  | unknown_subcontract(subcontract: Text)
+  | unnamed_subcontract
   | might_leave(subcontract: Text)
   | leaves_and_names(subcontract: Text)
   | moves_refunded_part
@@ -134,6 +137,9 @@ RefundProblem is Shown {
 ReclassificationProblem is Shown {
   fn text(self) -> Text {
     match self {
+      :unknown_category(category) => "the rules have no category {category}"
+      :unknown_subcontract(name) => "its award has no subcontract {name}"
+      :unnamed_subcontract => "its category needs a subcontract"
       :might_leave(name) => "it was booked to subcontract {name}, so either name a \"subcontract\" or say \"leaves_subcontract\": true"
       :leaves_and_names(name) =>
         "it can't both name subcontract {name} and say \"leaves_subcontract\": true"

@@ -135,7 +135,7 @@ fn settle(
   restated = reclassify.restate(booked, changes)
   provisional = statement_at(:provisional, award, booked, refunded, input, schedule)
   proof checks_agree(award, changes, refunded, input)
-  reclassify.check(booked, changes, refunded, input.rules)
+  reclassify.check(booked, changes, refunded, award, input.rules)
   final = statement_at(:final, award, restated, refunded, input, schedule)
   Settlement {
     award: award.id,

@@ -232,11 +232,17 @@ test "no more can be moved than an expense has" {
   ])) fails Mistake.moves_too_much("2")
 }
 
-test "a reclassification has to name a known expense and category" {
+test "a reclassification has to name a known expense, category and subcontract" {
   expect finalize(reclassified([
     Reclassification { expense: "9", category: "pay" },
   ])) fails Mistake.unknown_expense("9")
   expect finalize(reclassified([
     Reclassification { expense: "2", category: "toys" },
-  ])) fails Mistake.unknown_category("2", "toys")
+  ])) fails Mistake.bad_reclassification("2", :unknown_category("toys"))
+  expect finalize(reclassified([
+    Reclassification { expense: "2", category: "pay", subcontract: "lbo" },
+  ])) fails Mistake.bad_reclassification("2", :unknown_subcontract("lbo"))
+  expect finalize(reclassified([
+    Reclassification { expense: "3", category: "sub", leaves_subcontract: each(false, true) },
+  ])) fails Mistake.bad_reclassification("3", :unnamed_subcontract)
 }

@@ -149,10 +149,12 @@ spec fn has_proper_cost_for_each(stage: Stage, award: Award, input: Books) -> Bo
   }
 }
 
-spec fn can_reclassify(expense: Expense, input: Books) -> Bool {
+spec fn can_reclassify(expense: Expense, award: Award, input: Books) -> Bool {
   changes = changes_to(expense, input)
   reclassify.can_split(expense, changes)
-    and (every change in changes { reclassify.is_clear(change, expense, input.rules) })
+    and (every change in changes {
+      reclassify.is_well_filed(change, expense, award, input.rules)
+    })
     and (expense.reverses is none or changes_naming(expense.id, input).size == 0)
     and if refunds.is_named(expense.id, input.expenses) {
       reclassify.stated_total(changes) <= refunds.net_of(expense, input.expenses)
@@ -162,7 +164,7 @@ spec fn can_reclassify(expense: Expense, input: Books) -> Bool {
 spec fn can_settle(award: Award, input: Books) -> Bool {
   (if award.rate is :activity(activity) { rates.has_activity(input.provisional_rates, activity) })
     and (every expense in expenses_at(:provisional, award, input) {
-      can_reclassify(expense, input)
+      can_reclassify(expense, award, input)
     })
     and has_proper_cost_for_each(:provisional, award, input)
     and has_proper_cost_for_each(:final, award, input)

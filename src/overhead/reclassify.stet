@@ -1,6 +1,6 @@
 // Restates expenses as they should have been booked.
 
-import ./books { Expense, Mistake, Name, Reclassification, ReclassificationProblem, Rules }
+import ./books { Award, Expense, Mistake, Name, Reclassification, ReclassificationProblem, Rules }
 import ./money { Money }
 import ./refunds { Refunded }
 
@@ -83,8 +83,16 @@ pub spec fn parts_of(expense: Expense, changes: [Reclassification]) -> List<Expe
   }
 }
 
-// Whether a reclassification leaves no doubt about the subcontract that its part ends up in.
-pub spec fn is_clear(change: Reclassification, expense: Expense, rules: Rules) -> Bool {
+// Whether a reclassification gives its part a proper category and subcontract, and leaves no doubt
+// about whether it stays in the one that it was booked to.
+pub spec fn is_well_filed(
+  change: Reclassification,
+  expense: Expense,
+  award: Award,
+  rules: Rules,
+) -> Bool {
+  if books.proper_treatment(moved_part(expense, change), award, rules) is none { return false }
+
   if change.subcontract is not none {
     not change.leaves_subcontract
   } else {
@@ -99,17 +107,30 @@ pub spec fn stated_total(changes: [Reclassification]) -> Int {
   changes.sum(change => (change.amount else 0).units)
 }
 
-pub spec fn passes(expense: Expense, changes: Changes, refunded: Refunded, rules: Rules) -> Bool {
+pub spec fn passes(
+  expense: Expense,
+  changes: Changes,
+  refunded: Refunded,
+  award: Award,
+  rules: Rules,
+) -> Bool {
   (expense.reverses is none or (changes.all.get(expense.id) else []).size == 0)
     and (if refunded.get(expense.id) is some(rest) {
       stated_total(changes.to(expense)) <= rest.amount.units
     })
-    and every change in changes.to(expense) { is_clear(change, expense, rules) }
+    and every change in changes.to(expense) { is_well_filed(change, expense, award, rules) }
 }
 
-// Checks that each reclassification of these expenses respects their refunds and subcontracts.
-pub fn check(expenses: [Expense], changes: Changes, refunded: Refunded, rules: Rules) {
-  claim succeeds == every expense in expenses { passes(expense, changes, refunded, rules) }
+// Checks each reclassification of an award's expenses against their refunds and the rules. Once
+// they're restated, a mistake would look like the expense's own.
+pub fn check(
+  expenses: [Expense],
+  changes: Changes,
+  refunded: Refunded,
+  award: Award,
+  rules: Rules,
+) {
+  claim succeeds == every expense in expenses { passes(expense, changes, refunded, award, rules) }
 
   for expense in expenses {
     if expense.reverses is some(reversed) and (changes.all.get(expense.id) else []).size > 0 {
@@ -123,7 +144,7 @@ pub fn check(expenses: [Expense], changes: Changes, refunded: Refunded, rules: R
     }
 
     for change in moves {
-      if problem_with(change, expense, rules) is some(problem) {
+      if problem_with(change, expense, award, rules) is some(problem) {
         fail Mistake.bad_reclassification(change.expense, problem)
       }
     }
@@ -133,11 +154,14 @@ pub fn check(expenses: [Expense], changes: Changes, refunded: Refunded, rules: R
 fn problem_with(
   change: Reclassification,
   expense: Expense,
+  award: Award,
   rules: Rules,
 ) -> ReclassificationProblem? {
-  rule = rules.categories.get(change.category)
+  rule = rules.categories.get(change.category) else return :unknown_category(change.category)
   match (change.subcontract, expense.subcontract) {
     (some(name), _) if change.leaves_subcontract => :leaves_and_names(name)
+    (some(name), _) if not award.subcontracts.has(name) => :unknown_subcontract(name)
+    (none, _) if rule == :subcontract => :unnamed_subcontract
     // A name that was only forgotten would put all of the cost in the base.
     (none, some(name)) if rule == :charged and not change.leaves_subcontract => :might_leave(name)
     else => none

@@ -141,7 +141,7 @@ proof fn charge_is_kept(
 ) {
   require comes_from(charge, expense, stage, award, input), base.follows_treatment(charge)
   require every change in changes_to(expense, input) {
-    reclassify.is_clear(change, expense, input.rules)
+    reclassify.is_well_filed(change, expense, award, input.rules)
   }
 
   claim charge.cost.expense == expense.id
@@ -195,13 +195,19 @@ proof fn parts_are_indexed(stage: Stage, award: Award, refunded: Refunded, input
   }
 }
 
-proof fn check_agrees(expense: Expense, changes: Changes, refunded: Refunded, input: Books) {
+proof fn check_agrees(
+  expense: Expense,
+  award: Award,
+  changes: Changes,
+  refunded: Refunded,
+  input: Books,
+) {
   require are_changes_of(changes, input),
     is_refunded_of(refunded, input),
     input.expenses.has(expense)
-  claim can_reclassify(expense, input)
+  claim can_reclassify(expense, award, input)
     == (reclassify.can_split(expense, changes.to(expense))
-      and reclassify.passes(expense, changes, refunded, input.rules))
+      and reclassify.passes(expense, changes, refunded, award, input.rules))
 
   ids_are_unique(input)
   prove refunds.named(expense.id, input.expenses) == expense
@@ -210,10 +216,10 @@ proof fn check_agrees(expense: Expense, changes: Changes, refunded: Refunded, in
 proof fn checks_agree(award: Award, changes: Changes, refunded: Refunded, input: Books) {
   require are_changes_of(changes, input), is_refunded_of(refunded, input)
   claim every expense in expenses_at(:provisional, award, input) {
-    can_reclassify(expense, input)
+    can_reclassify(expense, award, input)
       == (reclassify.can_split(expense, changes.to(expense))
-        and reclassify.passes(expense, changes, refunded, input.rules))
+        and reclassify.passes(expense, changes, refunded, award, input.rules))
   } by {
-    check_agrees(expense, changes, refunded, input)
+    check_agrees(expense, award, changes, refunded, input)
   }
 }
