@@ -121,6 +121,9 @@ These are proved of each settlement, and of the call:
 - The award is flagged exactly when a charge in its final statement is at a provisional rate.
 - The latest rate is the locked one, or else the one for the activity that ends last. The money for
   research is the most that fits in the remaining budget with unrounded overhead at that rate.
+- An expense and the refunds that name it give the same base, overhead and bill, in both statements,
+  as one expense of their sum, on the expense's date, with the same reclassifications. That's for
+  books that are settled both ways.
 - Books with a mistake in their ids, rates, activities, categories, subcontracts, refunds or
   reclassifications are refused, as are those with an expense that has no rate. Any others are
   settled, unless they're refused as too large.
@@ -132,7 +135,7 @@ Sums are checked at run time, and books are refused if one passes about 92 quadr
 way to a smaller total. These are only tested:
 
 - that books between one quadrillion and that limit aren't refused as too large
-- that an expense and its refunds give the same figures as one expense of their sum
+- that adding refunds into their expenses leaves the books valid, and their lines the same
 - which mistake a refusal names, and its wording
 - the order of charges on one day, which decides which of them use a first portion
 - reading and writing JSON, the tables with their totals, and the exit codes

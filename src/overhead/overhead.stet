@@ -3,7 +3,7 @@
 
 pub module
 
-part promises, proofs/overhead
+part promises, proofs/figures, proofs/netting, proofs/overhead
 
 import json { Json }
 import time { Date }

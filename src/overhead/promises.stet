@@ -1,5 +1,6 @@
-// What `finalize` promises, in terms of the books alone: see `settles`, `are_valid` and
-// `is_modest`. These mustn't call the code that they judge, or one slip would change both.
+// What `finalize` promises, in terms of the books alone: see `settles`, `keeps_subcontracts`,
+// `are_valid`, `is_modest` and `refunds_net_out`. The spec functions mustn't call the code that
+// they judge, or one slip would change both.
 
 part of overhead
 
@@ -185,4 +186,35 @@ spec fn are_valid(input: Books) -> Bool {
     and books.has_valid_ids(input)
     and refunds.are_valid(input.expenses)
     and every award in input.awards { can_settle(award, input) }
+}
+
+// Whether `netted` is the same books, with each expense and its refunds as one expense of their
+// sum.
+spec fn is_netted(netted: Books, input: Books) -> Bool {
+  originals = input.expenses.filter(expense => expense.reverses is none)
+  identical(netted, Books { ..input, expenses: netted.expenses })
+    and netted.expenses.size == originals.size
+    and every i, expense in originals {
+      refunds.is_net(netted.expenses[i], expense, input.expenses)
+    }
+}
+
+spec fn have_same_figures(a: Settlement, b: Settlement) -> Bool {
+  a.provisional.base == b.provisional.base
+    and a.provisional.billing == b.provisional.billing
+    and a.final.base == b.final.base
+    and a.final.billing == b.final.billing
+    and a.adjustment == b.adjustment
+}
+
+// An expense and the refunds that name it give the same base, overhead and bill as their sum does.
+pub proof fn refunds_net_out(input: Books, netted: Books) {
+  require is_netted(netted, input)
+  claim if finalize(input) returns settled and finalize(netted) returns expected {
+    every i in 0..input.awards.size { have_same_figures(settled[i], expected[i]) }
+  }
+
+  if finalize(input) returns settled and finalize(netted) returns expected {
+    settlements_agree(settled, expected, input, netted)
+  }
 }

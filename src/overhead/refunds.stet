@@ -48,7 +48,7 @@ pub spec fn proper_date(expense: Expense, expenses: [Expense]) -> Date {
 }
 
 // Whether `found` is the expense less its refunds among `listed`.
-spec fn is_net(found: Expense, expense: Expense, listed: [Expense]) -> Bool {
+pub spec fn is_net(found: Expense, expense: Expense, listed: [Expense]) -> Bool {
   found == Expense { ..expense, amount: found.amount }
     and found.amount.units == net_of(expense, listed)
 }
