@@ -137,6 +137,8 @@ proof fn portions_agree(
     charge => charge.cost.amount.units,
     slot => leads_to(slot, end, is_inclusive),
   )
+
+  // On both sides, the portion that's used by a date follows from what was spent by then.
   portion_by_date(end, is_inclusive, a, first_portion)
   portion_by_date(end, is_inclusive, b, first_portion)
 }
@@ -175,13 +177,6 @@ proof fn overhead_of_rate(rate: Applied, sheet: Statement) {
       and base_at(rate, sheet.charges) == line.base.units
   } else {
     overhead_at(rate, sheet.lines) == 0 and base_at(rate, sheet.charges) == 0
-  }
-
-  if sheet.lines.find_where(line => line.rate == rate) is some(at) {
-    prove overhead_at(rate, sheet.lines[..at]) == 0
-    prove overhead_at(rate, sheet.lines[at + 1..]) == 0
-  } else {
-    prove every charge in sheet.charges { charge.cost.rate != rate }
   }
 }
 

@@ -133,8 +133,6 @@ proof fn charges_match_parts(
   claim spent_in(slot, charges) == parts.sum(part => put_in(slot, part, award, input))
 
   spec costs = charges.map(charge => some(charge.cost))
-  spec proper = parts.map(part => proper_cost(part, stage, award, input))
-  permutation_sum(costs, proper, found => amount_in(slot, found))
   prove spent_in(slot, charges) == costs.sum(found => amount_in(slot, found))
   prove every part in parts {
     amount_in(slot, proper_cost(part, stage, award, input)) == put_in(slot, part, award, input)
@@ -274,13 +272,6 @@ proof fn counted_once(refund: Expense, value: Int, input: Books) {
     prove every i, expense in input.expenses { i == at or (ids[i] != ids[at] and expense.id != id) }
     prove refunds.named(id, input.expenses) == input.expenses[at]
     prove input.expenses[at].amount >= 0
-    prove input.expenses[at].reverses is none
-    sum_differs_at(
-      input.expenses,
-      at,
-      expense => if expense.reverses is none and refund.reverses == expense.id { value } else { 0 },
-      _ => 0,
-    )
   }
 }
 
@@ -333,8 +324,6 @@ proof fn rates_go_by_date(charges: [Charge], stage: Stage, award: Award, input: 
   claim every charge in charges {
     rate_at(stage, charge.cost.date, award, input) == charge.cost.rate
   }
-
-  charges_have_sources(charges, stage, award, input)
 }
 
 proof fn statements_agree(
@@ -351,6 +340,7 @@ proof fn statements_agree(
   claim a.base == b.base and a.billing == b.billing
 
   prove every slot: Slot { spent_in(slot, a.charges) == spent_in(slot, b.charges) } by {
+    // Each side's slot is the sum of its expenses' shares, and those sums are equal.
     shares_make_slot(slot, a.charges, stage, award, input)
     shares_make_slot(slot, b.charges, stage, award, netted)
     shares_agree(slot, stage, award, input, netted)

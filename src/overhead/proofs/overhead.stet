@@ -82,13 +82,6 @@ proof fn ids_are_unique(input: Books) {
       if a.id == b.id { a == b }
     }
   }
-
-  spec ids = input.expenses.map(expense => expense.id)
-  prove every i, a in input.expenses {
-    every j, b in input.expenses {
-      if a.id == b.id { ids[i] == ids[j] and i == j }
-    }
-  }
 }
 
 // Whether a charge comes from one of an expense's parts.
