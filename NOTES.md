@@ -36,6 +36,8 @@ None.
   excluded. One in a `subcontract` category has to name one.
 - A subcontract's refund comes out of its later part first. Any first portion that it frees can be
   used by later costs. Costs on one day use the portion in the books' order, which changes no total.
+- If a refund and the expense that it names disagree, the refusal is the refund's and gives both ids,
+  even if the slip is in the expense.
 - A reclassification keeps the expense's award and date, and applies to locked awards too.
 - Several reclassifications of one expense each take a part of it as it was booked. The parts need
   its sign, and can't add up to more than it. One with no amount takes it all, even if it was all

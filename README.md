@@ -31,7 +31,7 @@ These show how one award's figures were reached, and give every figure and charg
 
 It exits with 1 for a mistake in the books or an unknown `--award`, with 2 for a wrong option or an
 unreadable file, and with 3 if output was lost, or 141 if that's because a pipe was closed. The books
-are held in memory, and two million expenses take about 4 seconds and 2.3 GB.
+are held in memory, and two million expenses take about 4 seconds and 2.5 GB.
 
 ## The books
 [examples/books.json](examples/books.json) is a place to start. A field marked ? may be left out.
@@ -70,7 +70,7 @@ bore. An award's overhead or its bill can then fall below zero.
 
 ### Moving a subcontractor's cost
 If an expense names a subcontract, a reclassification to a `charged` category has to either name a
-subcontract or say that the cost leaves it. Then all of that cost bears overhead:
+subcontract or say that the cost leaves it. A cost that leaves bears overhead in full:
 
 ```json
 {"expense": "E3", "category": "supplies", "subcontract": "reef-lab"}

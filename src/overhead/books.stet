@@ -53,7 +53,7 @@ pub data Reclassification {
   amount: Money? = none,  // How much to move, if not all. A part of a refund is negative.
   category: Name,
   subcontract: Name? = none,
-  leaves_subcontract: Bool = false,  // The cost isn't the subcontractor's, as it was booked to be.
+  leaves_subcontract: Bool = false,  // What's moved leaves the subcontract it was booked to.
 }
 
 pub spec fn total_of(expenses: [Expense]) -> Int { expenses.sum(expense => expense.amount.units) }

@@ -204,6 +204,8 @@ fn cost_of(
     fails
   }
 
+  // A refund takes the date of the expense that it names, so a date with no rate is that one's
+  // fault.
   date = if expense.reverses is some(id) { refunded[id].date } else { expense.date }
   Cost {
     expense: expense.id,

@@ -107,6 +107,7 @@ pub spec fn stated_total(changes: [Reclassification]) -> Int {
   changes.sum(change => (change.amount else 0).units)
 }
 
+// Whether an expense's reclassifications have no mistake that `check` looks for.
 pub spec fn passes(
   expense: Expense,
   changes: Changes,
