@@ -31,7 +31,8 @@ These show how one award's figures were reached, and give every figure and charg
 
 It exits with 1 for a mistake in the books or an unknown `--award`, with 2 for a wrong option or an
 unreadable file, and with 3 if output was lost, or 141 if that's because a pipe was closed. The books
-are held in memory, and two million expenses take about 4 seconds and 2.5 GB.
+are held in memory, and two million expenses take about 4 seconds and 2.5 GB, or 3.5 GB if most are
+refunds that name an expense.
 
 ## The books
 [examples/books.json](examples/books.json) is a place to start. A field marked ? may be left out.
