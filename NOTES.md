@@ -16,14 +16,19 @@ None.
    reclassification says that it leaves or names another.
 9. An expense and the refunds that name it give the same base, overhead and bill as one expense of
    their sum, on the expense's date, with the same reclassifications.
+10. Once each year's due is entered as an invoice, nothing is due for any year, and the award's
+    invoices add up to its final bill, within its ceiling.
+11. An award's years add up to its own figures, to the cent.
+12. Spending that counts in a later year never changes an earlier year's figures.
 
 ## Other rules
 - A locked rate is its award's proper rate, so what it forgoes isn't absorbed overhead. Only what
   the ceiling keeps from being billed is absorbed.
 - A subcontract belongs to one award, so the same name under two awards gets two first portions.
   Enter a multi-year award as one award.
-- The earlier bill is worked out from the expenses as booked, the provisional rates and the ceiling.
-  Actual invoices aren't an input, and may have been rounded differently.
+- The earlier bill, which the adjustment starts from, is worked out from the expenses as booked, the
+  provisional rates and the ceiling. Invoices only change what's invoiced and due, and the mark for
+  passing the ceiling.
 - A date with no final rate keeps its provisional one, and the report says so.
 - A ceiling covers an award's whole life, so the books need all of its expenses since it began.
 - Overhead is rounded once for each line, which is all of an award's expenses under one rate period.
@@ -45,6 +50,12 @@ None.
 - Unless an award's rate is locked, each of its expenses needs a provisional rate for the date that
   it counts on.
 - An activity's latest rate is the one that ends last, and the final one if they end together.
+- An invoice's year can be any whole number, even one in which its award spent nothing. A year has a
+  row even if its expenses or invoices come to 0.00.
+- An award is marked by the sum of all of its invoices, so a credit for any year can clear the mark.
+- In the tables of years, only an award's own rows have a `*`, and a total never does. The `!` is
+  only in the summary.
+- An invoice with a blank id or a blank award is named by its place in the list, counting from 0.
 - Names are compared exactly. An unknown name or field, a blank or repeated id, or two rates for one
   activity and day in the same set, is refused. Then no award is settled, and only the first
   mistake is named.
