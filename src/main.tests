@@ -220,6 +220,58 @@ test "a mistake in a refund is named" with scenarios {
   })
 }
 
+// The example, with fiscal years that start in July. Only CORAL is invoiced beyond its ceiling.
+fn invoiced_example() -> Text {
+  invoices = """
+    "invoices": [
+      \{"id": "I1", "award": "CORAL", "amount": 500000.01, "fiscal_year": 2024},
+      \{"id": "I2", "award": "GLACIER", "amount": 152000, "fiscal_year": 2024},
+      \{"id": "I3", "award": "POLLEN", "amount": -700, "fiscal_year": 2023}
+    ],
+    """
+
+  example
+    .replace(`"first_portion"`, `"fiscal_year_starts": 7, "first_portion"`)
+    .replace(`"expenses"`, invoices + `"expenses"`)
+}
+
+test "invoices and a fiscal year are refused without each other" with scenarios {
+  with_tool(() => {
+    expect_refusal(
+      `"expenses"`,
+      `"invoices": [], "expenses"`,
+      `the books have "invoices", so their rules need "fiscal_year_starts"`,
+    )
+    expect_refusal(
+      `"first_portion"`,
+      `"fiscal_year_starts": 7, "first_portion"`,
+      `the rules have "fiscal_year_starts", so the books need "invoices", even if it's empty`,
+    )
+  })
+}
+
+test "a mistake in an invoice or the fiscal year is named" with scenarios {
+  with_tool(() => {
+    for (right, wrong, message) in [
+      (`starts": 7`, `starts": 0`, `"rules.fiscal_year_starts": must be 1 to 12`),
+      (`starts": 7`, `starts": 13`, `"rules.fiscal_year_starts": must be 1 to 12`),
+      (`"I2"`, `"I1"`, "invoice I1 is listed twice"),
+      (`"I2"`, `" "`, `"invoices[1].id": can't be blank`),
+      (`"I2", "award": "GLACIER"`, `"I2", "award": "ICE"`, "invoice I2: there's no award ICE"),
+      (`year": 2023`, `year": 2023.5`, `"invoices[2].fiscal_year": must be a whole number`),
+    ] {
+      expect run_command("", input: invoiced_example().replace(right, wrong))
+        == CommandResult { exit_code: 1, stderr: "overhead: {message}\n" }
+    }
+  })
+}
+
+test "an invoice may share an expense's id" with scenarios {
+  with_tool(() => {
+    expect run_command("", input: invoiced_example().replace(`"I1"`, `"E1"`)).exit_code == 0
+  })
+}
+
 test "a mistake in the rates is named" with scenarios {
   with_tool(() => {
     expect_refusal("2024-06-30", "2024-07-01", "two final rates for on-campus cover 2024-07-01")

@@ -16,12 +16,19 @@ pub data Books {
   awards: List<Award>,
   expenses: List<Expense>,
   reclassifications: List<Reclassification> = [],
+  invoices: List<Invoice>? = none,  // An empty list says that nothing has been billed yet.
 }
 
 pub Books is Json
 
 // Every category has to be listed, so that a misspelled "equipment" isn't charged overhead.
-pub data Rules { categories: Map<Text, CategoryRule>, first_portion: Limit }
+pub data Rules {
+  categories: Map<Text, CategoryRule>,
+  first_portion: Limit,
+  fiscal_year_starts: Month? = none,  // The books have either this and `invoices`, or neither.
+}
+
+pub type Month = Int where 1 <= it <= 12
 
 // An expense in a `subcontract` category has to name its subcontract.
 pub type CategoryRule = charged | excluded | subcontract
@@ -56,6 +63,9 @@ pub data Reclassification {
   leaves_subcontract: Bool = false,  // What's moved leaves the subcontract it was booked to.
 }
 
+// What a sponsor was billed for a fiscal year, whenever it was sent. A credit is negative.
+pub data Invoice { id: Name, award: Name, amount: Money, fiscal_year: Int }
+
 pub spec fn total_of(expenses: [Expense]) -> Int { expenses.sum(expense => expense.amount.units) }
 
 // What the expenses come to if refunds are counted as spending.
@@ -77,6 +87,10 @@ pub type Mistake =
   | bad_refund(refund: Text, expense: Text, problem: RefundProblem)
   | bad_reclassification(expense: Text, problem: ReclassificationProblem)
   | too_large(award: Text)
+  | invoices_without_fiscal_year
+  | fiscal_year_without_invoices
+  | repeated_invoice(invoice: Text)
+  | unknown_invoiced_award(invoice: Text, award: Text)
 
 pub type RefundProblem =
   | unknown_expense
@@ -115,6 +129,12 @@ Mistake is Shown {
       :bad_refund(refund, expense, problem) => "refund {refund} of expense {expense}: {problem}"
       :bad_reclassification(expense, problem) => "reclassification of expense {expense}: {problem}"
       :too_large(award) => "award {award}: its amounts are too large to add up"
+      :invoices_without_fiscal_year =>
+        "the books have \"invoices\", so their rules need \"fiscal_year_starts\""
+      :fiscal_year_without_invoices =>
+        "the rules have \"fiscal_year_starts\", so the books need \"invoices\", even if it's empty"
+      :repeated_invoice(invoice) => "invoice {invoice} is listed twice"
+      :unknown_invoiced_award(invoice, award) => "invoice {invoice}: there's no award {award}"
     }
   }
 }
@@ -190,6 +210,25 @@ internal fn Books.check_ids(self) {
 
   for change in @reclassifications {
     if not expenses.has(change.expense) { fail Mistake.unknown_expense(change.expense) }
+  }
+}
+
+// Checks that invoices come with a fiscal year, and that each has its own id and a known award.
+internal fn Books.check_invoices(self) {
+  invoices = @invoices else {
+    if @rules.fiscal_year_starts is not none { fail Mistake.fiscal_year_without_invoices }
+    return
+  }
+
+  if @rules.fiscal_year_starts is none { fail Mistake.invoices_without_fiscal_year }
+
+  awards = Set<Name>.of(@awards.map(award => award.id))
+  var ids = Set<Name>()
+  for invoice in invoices {
+    if not ids.add(invoice.id) { fail Mistake.repeated_invoice(invoice.id) }
+    if not awards.has(invoice.award) {
+      fail Mistake.unknown_invoiced_award(invoice.id, invoice.award)
+    }
   }
 }
 

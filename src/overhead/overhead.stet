@@ -30,6 +30,8 @@ pub type Award = books.Award
 pub type AwardRate = rates.AwardRate
 pub type Expense = books.Expense
 pub type Reclassification = books.Reclassification
+pub type Invoice = books.Invoice
+pub type Month = books.Month
 
 // What comes out.
 pub type Statement = statement.Statement
@@ -87,6 +89,7 @@ pub fn finalize(input: Books) -> List<Settlement> fails Mistake | RateProblem {
 
   schedule = Schedule(input.provisional_rates, input.final_rates)
   input.check_ids()
+  input.check_invoices()
   by_award = input.expenses.group_by(expense => expense.award)
   refunded = refunds.deduct(input.expenses)
   changes = Changes(input.reclassifications, refunded)
