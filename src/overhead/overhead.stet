@@ -7,6 +7,7 @@ part promises, proofs/figures, proofs/netting, proofs/overhead
 
 import json { Json }
 import time { Date }
+import ./account
 import ./base
 import ./billing
 import ./books { total_of }
@@ -42,6 +43,8 @@ pub type Cost = base.Cost
 pub type Treatment = base.Treatment
 pub type Applied = rates.Applied
 pub type Source = rates.Source
+pub type Account = account.Account
+pub type Year = account.Year
 
 // What's refused.
 pub type Mistake = books.Mistake
@@ -54,13 +57,15 @@ pub data Settlement {
   award: Text,
   provisional: Statement,    // The expenses as they were booked, at the provisional rates.
   final: Statement,          // The expenses as they're reclassified, at the final rates.
-  adjustment: Money,         // What to bill the sponsor now. If it's negative, what to pay back.
+  adjustment: Money,         // The final bill less the provisional one, over the award's life.
   awaits_final_rates: Bool,  // Some of its expenses are still at a provisional rate.
 
   // What the remaining budget buys if all of it bears overhead at `latest_percent`, which is the
   // award's locked rate, or else the last one for its activity.
   left_for_research: Money,
   latest_percent: Percent,
+
+  account: Account? = none,  // It has one if the books have `invoices`.
 }
 
 pub Settlement is Json
@@ -91,6 +96,7 @@ pub fn finalize(input: Books) -> List<Settlement> fails Mistake | RateProblem {
   input.check_ids()
   input.check_invoices()
   by_award = input.expenses.group_by(expense => expense.award)
+  invoiced = (input.invoices else []).group_by(invoice => invoice.award)
   refunded = refunds.deduct(input.expenses)
   changes = Changes(input.reclassifications, refunded)
   var settlements = List<Settlement>()
@@ -100,7 +106,10 @@ pub fn finalize(input: Books) -> List<Settlement> fails Mistake | RateProblem {
     invariant every i in 0..at { settles(settlements[i], input.awards[i], input) }
 
     booked: [Expense] = by_award.get(award.id) else []
-    settlement = settle(award, booked, changes, refunded, input, schedule) catch money.TooLarge {} {
+    invoices: [Invoice] = invoiced.get(award.id) else []
+    settlement = settle(
+      award, booked, invoices, changes, refunded, input, schedule,
+    ) catch money.TooLarge {} {
       fail Mistake.too_large(award.id)
     }
 
@@ -121,6 +130,7 @@ pub fn finalize(input: Books) -> List<Settlement> fails Mistake | RateProblem {
 fn settle(
   award: Award,
   booked: [Expense],
+  invoices: [Invoice],
   changes: Changes,
   refunded: Refunded,
   input: Books,
@@ -146,6 +156,9 @@ fn settle(
     awaits_final_rates: final.lines.any(line => line.rate.source == :provisional),
     left_for_research: money.most_within(latest_percent, final.billing.remaining),
     latest_percent,
+    account: input.rules.fiscal_year_starts.map(
+      month => Account(provisional, final, invoices, month)
+    ),
     provisional,
     final,
   }
