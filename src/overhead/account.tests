@@ -1,6 +1,7 @@
 import ./books { Award, Books, Expense, Mistake, Reclassification }
 import ./helpers { books_of, research, spent }
 import ./overhead
+import ./worlds { Day, Entry, Invoicing, World }
 
 fn invoiced(expenses: [Expense], bills: [(Int, Money)] = [], starts: Month = 1) -> Books {
   var input = books_of(expenses)
@@ -146,4 +147,66 @@ test "invoices that are too large to add up are refused" {
     (each(2023, 2024), 0.01),
   ])) fails Mistake.too_large("A")
   expect account_of(invoiced(expenses, [(2023, -largest)])) fails Mistake.too_large("A")
+}
+
+// The first award spends on every day, since generated worlds seldom have many years.
+fn busy(take world: World, entries: [Entry; 12], invoicing: Invoicing) -> World {
+  for day, entry in entries {
+    world.entries.push(Entry { ..entry, is_first_award: true, day })
+  }
+
+  World { ..world, invoicing }
+}
+
+test "once each year's due is invoiced, the sponsor has been billed just the final bill" (
+  world: World,
+  entries: [Entry; 12],
+  invoicing: Invoicing,
+) {
+  var input = busy(world, entries, invoicing).books()
+  var invoices = input.invoices else panic("the world has invoices")
+  for row in account_of(input).years {
+    invoices.push(Invoice { id: "{row.year}", award: "A0", amount: row.due, fiscal_year: row.year })
+  }
+
+  input.invoices = invoices
+  found = account_of(input)
+  expect found.years.all(row => row.due == 0) and found.due == 0 and not found.over_ceiling
+  total = invoices.filter(invoice => invoice.award == "A0").sum(invoice => invoice.amount)
+  expect total == overhead.finalize(input)[0].final.billing.billed
+  expect total <= input.awards[0].ceiling
+}
+
+test "an award's years add up to its own figures" (
+  world: World,
+  entries: [Entry; 12],
+  invoicing: Invoicing,
+) {
+  input = busy(world, entries, invoicing).books()
+  settlement = overhead.finalize(input)[0]
+  bill = settlement.final.billing
+  years = account_of(input).years
+  expect years.sum(row => row.direct) == bill.direct
+  expect years.sum(row => row.overhead) == bill.overhead
+  expect years.sum(row => row.absorbed) == bill.absorbed_overhead + bill.absorbed_direct
+  expect years.sum(row => row.billable) == bill.billed
+  expect years.sum(row => row.adjustment) == settlement.adjustment
+}
+
+test "later spending changes no earlier year" (
+  world: World,
+  entries: [Entry; 12],
+  invoicing: Invoicing,
+  day: Day,
+) {
+  year = invoicing.year_of(worlds.date(day))
+  whole = busy(world, entries, invoicing)
+  expect account_of(whole.books()).years.filter(row => row.year <= year)
+    == account_of(whole.through(year, invoicing).books()).years.filter(row => row.year <= year)
+}
+
+test "invoices change nothing outside the account" (world: World, invoicing: Invoicing) {
+  expect overhead.finalize(World { ..world, invoicing }.books())
+      .map(settlement => overhead.Settlement { ..settlement, account: none })
+    == overhead.finalize(World { ..world, invoicing: none }.books())
 }

@@ -2,9 +2,9 @@
 
 import random
 import ./overhead {
-  Applied, Books, Charge, Cost, Expense, Line, Mistake, Money, Percent, Treatment,
+  Account, Applied, Books, Charge, Cost, Expense, Line, Mistake, Money, Percent, Treatment, Year,
 }
-import ./worlds { Entry, Kind, Period, Terms, World, date, last_day }
+import ./worlds { Entry, Invoicing, Kind, Period, Terms, World, date, last_day }
 
 // An expense, or a part of one.
 data Piece { expense: Text, day: Int, cents: Int, kind: Kind }
@@ -170,6 +170,61 @@ fn figures_of(statement: overhead.Statement) -> Figures {
   }
 }
 
+// Settles the award from nothing, through this year and through the one before.
+fn year_of(world: World, award: Int, year: Int, invoicing: Invoicing) -> Year {
+  so_far = world.through(year, invoicing)
+  earlier = world.through(year - 1, invoicing)
+  after = figures(so_far, award, is_final: true)
+  before = figures(earlier, award, is_final: true)
+  billable = after.billed - before.billed
+  as_booked =
+    figures(so_far, award, is_final: false).billed - figures(earlier, award, is_final: false).billed
+  invoiced = invoicing.bills
+    .filter(bill => bill.award() == award and bill.year() == year)
+    .sum(bill => Int(bill.cents))
+  Year {
+    year,
+    direct: Money.units(after.direct - before.direct),
+    overhead: Money.units(after.overhead - before.overhead),
+    absorbed: Money.units(
+      after.absorbed_overhead
+        + after.absorbed_direct
+        - before.absorbed_overhead
+        - before.absorbed_direct
+    ),
+    billable: Money.units(billable),
+    adjustment: Money.units(billable - as_booked),
+    invoiced: Money.units(invoiced),
+    due: Money.units(billable - invoiced),
+    awaits_final_rates: charges_of(world, award, is_final: true).any(
+      charge => invoicing.year_of(charge.cost.date) == year
+        and charge.cost.rate.source == :provisional
+    ),
+  }
+}
+
+fn account_of(world: World, award: Int, invoicing: Invoicing) -> Account {
+  var years = List<Int>()
+  for entry in world.entries {
+    if entry.award() == award {
+      years.push_unique(invoicing.year_of(date(world.day_of(entry))))
+    }
+  }
+
+  for bill in invoicing.bills {
+    if bill.award() == award { years.push_unique(bill.year()) }
+  }
+
+  rows = years.sorted().map(year => year_of(world, award, year, invoicing))
+  invoiced = rows.sum(row => row.invoiced)
+  Account {
+    invoiced,
+    due: rows.sum(row => row.due),
+    over_ceiling: invoiced.units > world.terms[award].ceiling,
+    years: rows,
+  }
+}
+
 fn expect_model(world: World) {
   settlements = overhead.finalize(world.books())
   expect settlements.map(settlement => settlement.award) == ["A0", "A1"]
@@ -187,6 +242,7 @@ fn expect_model(world: World) {
     var spending = after.remaining
     while spending * (1_000_000 + latest) > after.remaining * 1_000_000 { spending -= 1 }
     expect settlement.left_for_research.units == spending
+    expect settlement.account == world.invoicing.map(invoicing => account_of(world, i, invoicing))
   }
 }
 
@@ -228,12 +284,14 @@ test "the order of the books changes no line and no bill" (world: World, seed: u
   rng.shuffle(edit shuffled.reclassifications)
   rng.shuffle(edit shuffled.provisional_rates)
   rng.shuffle(edit shuffled.final_rates)
+  if edit shuffled.invoices is some(invoices) { rng.shuffle(edit invoices) }
 
   expected = overhead.finalize(world.books())
   for i, settlement in overhead.finalize(shuffled) {
     expect settlement.final.lines == expected[i].final.lines
     expect settlement.final.billing == expected[i].final.billing
     expect settlement.adjustment == expected[i].adjustment
+    expect settlement.account == expected[i].account
   }
 }
 

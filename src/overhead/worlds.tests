@@ -3,7 +3,9 @@
 
 import time { Date }
 import ./helpers
-import ./overhead { Award, Books, Expense, Money, Name, Percent, Rate, Reclassification, Rules }
+import ./overhead {
+  Award, Books, Expense, Invoice, Money, Month, Name, Percent, Rate, Reclassification, Rules,
+}
 
 // The only dates in a world. Several are neighbors across the end of a month or a year.
 const dates: List<Text> = [
@@ -117,11 +119,32 @@ pub fn Entry.moved_cents(self) -> List<(Int, Kind)> {
   moved
 }
 
+// An invoice for the calendar year of `day`, or for the one after it.
+pub data Bill { is_first_award: Bool, day: Day, is_for_next_year: Bool, cents: Cents }
+
+pub fn Bill.award(self) -> Int {
+  if @is_first_award { 0 } else { 1 }
+}
+
+pub fn Bill.year(self) -> Int {
+  Int(date(@day).year) + if @is_for_next_year { 1 } else { 0 }
+}
+
+pub data Invoicing { first_month: Month, bills: List<Bill> }
+
+// This counts the months up to the fiscal year's last, and takes that one's calendar year.
+pub fn Invoicing.year_of(self, day: Date) -> Int {
+  var months = Int(day.year) * 12 + day.month - 1
+  while (months + 1) % 12 + 1 != @first_month { months += 1 }
+  months / 12
+}
+
 pub data World {
   calendars: [Calendars; 2],  // One for each activity.
   first_portion: Share,
   terms: [Terms; 2],  // One for each award.
   entries: List<Entry>,
+  invoicing: Invoicing?,
 }
 
 // The days on which an award may spend. Unless its rate is locked, those need a provisional rate.
@@ -136,6 +159,14 @@ pub fn World.open_days(self, award: Int) -> List<Int> {
 pub fn World.day_of(self, entry: Entry) -> Int {
   days = @open_days(entry.award())
   days[entry.day % days.size]
+}
+
+// The same world, without the entries that count after a fiscal year.
+pub fn World.through(self, year: Int, invoicing: Invoicing) -> World {
+  World {
+    ..self,
+    entries: @entries.filter(entry => invoicing.year_of(date(@day_of(entry))) <= year),
+  }
 }
 
 // They're listed with the latest first, since the books needn't be in order.
@@ -173,6 +204,17 @@ pub fn World.books(self) -> Books {
     },
     awards: [@terms[0].award("A0"), @terms[1].award("A1")],
     expenses: [],
+  }
+
+  if @invoicing is some(invoicing) {
+    bills = invoicing.bills
+    books.rules.fiscal_year_starts = invoicing.first_month
+    books.invoices = List.filled_by(bills.size, i => Invoice {
+      id: "E{i}",
+      award: "A{bills[i].award()}",
+      amount: Money.units(bills[i].cents),
+      fiscal_year: bills[i].year(),
+    })
   }
 
   for activity in Activity.all {
