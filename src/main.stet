@@ -27,14 +27,20 @@ NoSuchAward is Shown {
 
 fn output_for(input: [u8], options: Options) -> Text {
   // A misspelled field, such as "reclasifications", mustn't be skipped.
-  settlements = overhead.finalize(json.decode_strict<Books>(input))
+  books = json.decode_strict<Books>(input)
+  has_invoices = books.invoices is not none
+  settlements = overhead.finalize(books)
   if options.award is some(id) {
     settlement = settlements.first_where(settlement => settlement.award == id)
       else fail NoSuchAward { id }
     return if options.json { json.encode(settlement) + "\n" } else { report.worksheet(settlement) }
   }
 
-  if options.json { json.encode(settlements) + "\n" } else { report.summary(settlements) }
+  if options.json {
+    json.encode(settlements) + "\n"
+  } else {
+    report.summary(settlements, has_invoices)
+  }
 }
 
 fn report_error(exit_code: u8, message: Str) -> u8 {

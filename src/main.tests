@@ -1,6 +1,8 @@
 // These tests run the real main on a simulated machine.
 import tasks
 import server/scenarios { CommandResult, run_command, start_command }
+import ./overhead/helpers
+import ./overhead/overhead { Award, Expense, Invoice, Money, Reclassification }
 import ./overhead/worlds
 
 const example: Str = embed "../examples/books.json"
@@ -109,6 +111,112 @@ test "the tables keep absorbed overhead and absorbed expenses apart" with scenar
   with_tool(() => {
     expect run_command("", input: overspent) == CommandResult { stdout: summary + "\n" }
     expect run_command("--award A", input: overspent) == CommandResult { stdout: worksheet + "\n" }
+  })
+}
+
+fn supplies(award: Str, date: Str, amount: Money) -> Expense {
+  Expense { ..helpers.spent("{award} {date}", date, amount, "supplies"), award }
+}
+
+fn invoice(award: Str, fiscal_year: Int, amount: Money) -> Invoice {
+  Invoice { id: "{award} {fiscal_year} {amount}", award, amount, fiscal_year }
+}
+
+fn by_calendar_year(expenses: [Expense], invoices: List<Invoice>) -> Books {
+  var books = Books { ..helpers.books_of(expenses), invoices }
+  books.rules.fiscal_year_starts = 1
+  books
+}
+
+// B has an invoice for a year before any spending, and C has nothing at all.
+fn three_awards() -> Text {
+  var books = by_calendar_year(
+    [
+      supplies("A", "2023-03-01", 100_000),
+      supplies("A", "2024-03-01", 100_000),
+      supplies("A", "2025-03-01", 100_000),
+      supplies("B", "2024-05-01", 20_000),
+    ],
+    [
+      invoice("A", 2023, 150_000),
+      invoice("A", 2023, -2000),
+      invoice("A", 2024, 150_000),
+      invoice("A", 2025, 120_000),
+      invoice("B", 2022, 700),
+    ],
+  )
+
+  books.awards.push(Award { id: "B", ceiling: 50_000, rate: :locked(10) })
+  books.awards.push(Award { id: "C", ceiling: 1000, rate: :activity("research") })
+  books.reclassifications.push(Reclassification {
+    expense: "B 2024-05-01",
+    amount: 5000,
+    category: "equipment",
+  })
+
+  json.encode(books)
+}
+
+test "with invoices, the summary shows what's invoiced and due" with scenarios {
+  expected = """
+    Award  Final base  Adjustment  Remaining  For research  Absorbed overhead  Absorbed expenses    Invoiced        Due
+    A *    300,000.00    3,000.00  47,000.00     31,333.33               0.00               0.00  418,000.00  35,000.00
+    B       15,000.00     -500.00  28,500.00     25,909.09               0.00               0.00      700.00  20,800.00
+    C            0.00        0.00   1,000.00        666.66               0.00               0.00        0.00       0.00
+    Total  315,000.00    2,500.00  76,500.00     57,909.08               0.00               0.00  418,700.00  55,800.00
+
+    * Some of its expenses have no final rate yet, and keep the provisional one.
+    """
+
+  with_tool(() => {
+    expect run_command("", input: three_awards()) == CommandResult { stdout: expected + "\n" }
+  })
+}
+
+test "the summary marks an award that's invoiced beyond its ceiling" {
+  var books = by_calendar_year(
+    [supplies("A", "2024-03-01", 100_000), supplies("A", "2025-03-01", 100_000)],
+    [invoice("A", 2024, 150_000), invoice("A", 2025, 150_000.01)],
+  )
+
+  books.awards[0].ceiling = 300_000
+  expected = """
+    Award  Final base  Adjustment  Remaining  For research  Absorbed overhead  Absorbed expenses    Invoiced    Due
+    A * !  200,000.00        0.00       0.00          0.00           5,000.00               0.00  300,000.01  -0.01
+    Total  200,000.00        0.00       0.00          0.00           5,000.00               0.00  300,000.01  -0.01
+
+    * Some of its expenses have no final rate yet, and keep the provisional one.
+    ! It has been invoiced beyond its ceiling.
+    """
+
+  expect output_for(json.encode(books).bytes, Options {}) == expected + "\n"
+
+  books.expenses.clear()
+  output = output_for(json.encode(books).bytes, Options {})
+  expect output.contains("\nA !  ")
+  expect output.ends_with("-300,000.01\n\n! It has been invoiced beyond its ceiling.\n")
+}
+
+test "books with invoices and no awards still get the new columns" {
+  books = Books { ..by_calendar_year([], []), awards: [] }
+  expect output_for(json.encode(books).bytes, Options {}).contains("expenses  Invoiced   Due\n")
+}
+
+test "a total of invoices that doesn't fit is refused" {
+  var books = by_calendar_year([], ["A", "B"].map(id => invoice(id, 2024, 50_000_000_000_000_000)))
+  books.awards.push(Award { ..books.awards[0], id: "B" })
+  expect output_for(json.encode(books).bytes, Options {}) fails report.TotalTooLarge {}
+}
+
+test "the JSON has an account just if the books have invoices" with scenarios {
+  account = `"account":{"invoiced":700.00,"due":20800.00,"over_ceiling":false,"years":[`
+    + `{"year":2022,"direct":0.00,"overhead":0.00,"absorbed":0.00,"billable":0.00,`
+    + `"adjustment":0.00,"invoiced":700.00,"due":-700.00,"awaits_final_rates":false},`
+    + `{"year":2024,"direct":20000.00,"overhead":1500.00,"absorbed":0.00,"billable":21500.00,`
+    + `"adjustment":-500.00,"invoiced":0.00,"due":21500.00,"awaits_final_rates":false}]}}`
+  with_tool(() => {
+    expect run_command("--json --award B", input: three_awards()).stdout.ends_with(account + "\n")
+    expect not run_command("books.json --json").stdout.contains("account")
   })
 }
 

@@ -9,19 +9,25 @@ TotalTooLarge is Shown {
   fn text(self) -> Text { "the awards' amounts are too large to add up" }
 }
 
-// One row for each award, and a row of totals.
-pub fn summary(settlements: [Settlement]) -> Text {
-  var rows: List<List<Text>> = [
-    [
-      "Award", "Final base", "Adjustment", "Remaining", "For research", "Absorbed overhead",
-      "Absorbed expenses",
-    ],
+const provisional_note =
+  "* Some of its expenses have no final rate yet, and keep the provisional one.\n"
+
+const ceiling_note = "! It has been invoiced beyond its ceiling.\n"
+
+// One row for each award, and a row of totals. Books with invoices get two more columns, even if
+// they have no awards.
+pub fn summary(settlements: [Settlement], has_invoices: Bool) -> Text {
+  var heading: List<Text> = [
+    "Award", "Final base", "Adjustment", "Remaining", "For research", "Absorbed overhead",
+    "Absorbed expenses",
   ]
 
-  var totals: [Money; 6] = [0; 6]
+  if has_invoices { heading.append(["Invoiced", "Due"]) }
+
+  var rows: List<List<Text>> = [heading], totals = List<Money>.filled(heading.size - 1, 0)
   for settlement in settlements {
     billing = settlement.final.billing
-    amounts: [Money; 6] = [
+    var amounts: List<Money> = [
       settlement.final.base,
       settlement.adjustment,
       billing.remaining,
@@ -30,21 +36,33 @@ pub fn summary(settlements: [Settlement]) -> Text {
       billing.absorbed_direct,
     ]
 
-    rows.push(
-      row(settlement.award + if settlement.awaits_final_rates { " *" } else { "" }, amounts)
-    )
-    for i, amount in amounts {
-      totals[i] = totals[i].checked_add(amount) else fail TotalTooLarge {}
-    }
+    if settlement.account is some(account) { amounts.append([account.invoiced, account.due]) }
+
+    var label = starred(settlement.award, settlement.awaits_final_rates)
+    if is_over_ceiling(settlement) { label.add(" !") }
+    rows.push(row(label, amounts))
+    add_to(edit totals, amounts)
   }
 
   rows.push(row("Total", totals))
-  var text = format_table(rows, text_columns: 1)
-  if settlements.any(settlement => settlement.awaits_final_rates) {
-    text.add("\n* Some of its expenses have no final rate yet, and keep the provisional one.\n")
-  }
+  var notes = ""
+  if settlements.any(settlement => settlement.awaits_final_rates) { notes.add(provisional_note) }
+  if settlements.any(is_over_ceiling) { notes.add(ceiling_note) }
+  format_table(rows, text_columns: 1) + if notes.is_empty() { "" } else { "\n{notes}" }
+}
 
-  text
+fn is_over_ceiling(settlement: Settlement) -> Bool {
+  settlement.account is some(account) and account.over_ceiling
+}
+
+fn starred(label: Str, awaits_final_rates: Bool) -> Text {
+  label + if awaits_final_rates { " *" } else { "" }
+}
+
+fn add_to(edit totals: [Money], amounts: [Money]) {
+  for i, amount in amounts {
+    totals[i] = totals[i].checked_add(amount) else fail TotalTooLarge {}
+  }
 }
 
 // Shows how one award's settlement was reached, so that it can be checked by hand.
