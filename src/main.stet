@@ -1,7 +1,7 @@
 // Reads a university's books as JSON, and prints each award's settlement.
 //
-// It exits with 1 for a mistake in the books or an award that isn't in them, with 2 for a wrong
-// option or input that can't be read, and with 3 if output was lost.
+// It exits with 1 for a mistake in the books, or an award or invoices that aren't in them, with 2
+// for a wrong option or input that can't be read, and with 3 if output was lost.
 
 import cli
 import io
@@ -15,6 +15,7 @@ data Options {
   file: cli.File? = none,
   award: Text? = none,  // show how this one award's figures were reached
   json: Bool = false,   // print every figure and each expense's charge, as JSON
+  years: Bool = false,  // show what's billable, invoiced and due for each fiscal year
 }
 
 Options is cli.Cli { file as "FILE", award as "--award ID" }
@@ -25,10 +26,20 @@ NoSuchAward is Shown {
   fn text(self) -> Text { "there's no award {@id}" }
 }
 
+data NoInvoices {}
+
+NoInvoices is Shown {
+  fn text(self) -> Text {
+    `--years needs books with "invoices" and "fiscal_year_starts"`
+  }
+}
+
 fn output_for(input: [u8], options: Options) -> Text {
   // A misspelled field, such as "reclasifications", mustn't be skipped.
   books = json.decode_strict<Books>(input)
   has_invoices = books.invoices is not none
+  if options.years and not has_invoices { fail NoInvoices {} }
+
   settlements = overhead.finalize(books)
   if options.award is some(id) {
     settlement = settlements.first_where(settlement => settlement.award == id)
@@ -38,6 +49,8 @@ fn output_for(input: [u8], options: Options) -> Text {
 
   if options.json {
     json.encode(settlements) + "\n"
+  } else if options.years {
+    report.years(settlements, has_yearly_totals: true)
   } else {
     report.summary(settlements, has_invoices)
   }

@@ -202,10 +202,75 @@ test "books with invoices and no awards still get the new columns" {
   expect output_for(json.encode(books).bytes, Options {}).contains("expenses  Invoiced   Due\n")
 }
 
+test "--years has each award's rows, a total for each year and a grand total" with scenarios {
+  expected = """
+    Award  Year      Expenses    Overhead  Absorbed    Billable  Adjustment    Invoiced        Due
+    A      2023    100,000.00   48,000.00      0.00  148,000.00   -2,000.00  148,000.00       0.00
+    A      2024    100,000.00   55,000.00      0.00  155,000.00    5,000.00  150,000.00   5,000.00
+    A      2025 *  100,000.00   50,000.00      0.00  150,000.00        0.00  120,000.00  30,000.00
+    B      2022          0.00        0.00      0.00        0.00        0.00      700.00    -700.00
+    B      2024     20,000.00    1,500.00      0.00   21,500.00     -500.00        0.00  21,500.00
+    Total  2022          0.00        0.00      0.00        0.00        0.00      700.00    -700.00
+    Total  2023    100,000.00   48,000.00      0.00  148,000.00   -2,000.00  148,000.00       0.00
+    Total  2024    120,000.00   56,500.00      0.00  176,500.00    4,500.00  150,000.00  26,500.00
+    Total  2025    100,000.00   50,000.00      0.00  150,000.00        0.00  120,000.00  30,000.00
+    Total          320,000.00  154,500.00      0.00  474,500.00    2,500.00  418,700.00  55,800.00
+
+    * Some of that year's expenses have no final rate yet, and keep the provisional one.
+    """
+
+  with_tool(() => {
+    expect run_command("--years", input: three_awards())
+      == CommandResult { stdout: expected + "\n" }
+  })
+}
+
+test "a worksheet ends with its award's years and their total" with scenarios {
+  glacier = """
+    Award    Year    Expenses   Overhead  Absorbed    Billable  Adjustment    Invoiced       Due
+    GLACIER  2024  100,000.00  55,500.00  2,500.00  153,000.00    1,000.00  152,000.00  1,000.00
+    Total          100,000.00  55,500.00  2,500.00  153,000.00    1,000.00  152,000.00  1,000.00
+    """
+
+  coral = """
+    Award  Year      Expenses   Overhead  Absorbed    Billable  Adjustment    Invoiced          Due
+    CORAL  2024    158,000.00  65,490.00      0.00  223,490.00    4,130.00  500,000.01  -276,510.01
+    CORAL  2025     30,000.00   3,780.00      0.00   33,780.00      140.00        0.00    33,780.00
+    CORAL  2026 *   20,000.00  10,400.00      0.00   30,400.00        0.00        0.00    30,400.00
+    Total          208,000.00  79,670.00      0.00  287,670.00    4,270.00  500,000.01  -212,330.01
+
+    * Some of that year's expenses have no final rate yet, and keep the provisional one.
+    """
+
+  with_tool(() => {
+    for (id, years) in [("GLACIER", glacier), ("CORAL", coral)] {
+      expect run_command("--award {id}", input: invoiced_example()).stdout
+        == run_command("books.json --award {id}").stdout + "\n{years}\n"
+    }
+  })
+}
+
+test "--years needs invoices, and otherwise gives way to --award and --json" with scenarios {
+  refusal = CommandResult {
+    exit_code: 1,
+    stderr: `overhead: --years needs books with "invoices" and "fiscal_year_starts"` + "\n",
+  }
+
+  with_tool(() => {
+    expect run_command("books.json --years") == refusal
+    for others in ["--json", "--award CORAL", "--json --award CORAL"] {
+      expect run_command("books.json --years {others}") == refusal
+      expect run_command("--years {others}", input: invoiced_example())
+        == run_command(others, input: invoiced_example())
+    }
+  })
+}
+
 test "a total of invoices that doesn't fit is refused" {
   var books = by_calendar_year([], ["A", "B"].map(id => invoice(id, 2024, 50_000_000_000_000_000)))
   books.awards.push(Award { ..books.awards[0], id: "B" })
-  expect output_for(json.encode(books).bytes, Options {}) fails report.TotalTooLarge {}
+  options = Options { years: each(false, true) }
+  expect output_for(json.encode(books).bytes, options) fails report.TotalTooLarge {}
 }
 
 test "the JSON has an account just if the books have invoices" with scenarios {
@@ -433,6 +498,12 @@ test "damaged input doesn't crash or hang the program" (position: u16, new_byte:
     limits: tasks.Limits { cpu: :total(1s), memory: 1 << 28 },
     () => (output_for(input, Options {}) catch e { "{e}" }).size,
   )
+}
+
+test "damaged invoices don't crash the table of years" (position: u16, new_byte: u8) {
+  var input = invoiced_example().into_bytes()
+  input[Int(position) % input.size] = new_byte
+  _ = output_for(input, Options { years: true }) catch e { "{e}" }
 }
 
 test "a missing file exits with 2" with scenarios {

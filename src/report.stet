@@ -1,7 +1,7 @@
 // Lays settlements out as tables for people to read.
 
 import unicode { Align }
-import ./overhead/overhead { Money, Percent, Settlement, Statement }
+import ./overhead/overhead { Money, Percent, Settlement, Statement, Year }
 
 pub data TotalTooLarge {}
 
@@ -11,6 +11,9 @@ TotalTooLarge is Shown {
 
 const provisional_note =
   "* Some of its expenses have no final rate yet, and keep the provisional one.\n"
+
+const year_note =
+  "* Some of that year's expenses have no final rate yet, and keep the provisional one.\n"
 
 const ceiling_note = "! It has been invoiced beyond its ceiling.\n"
 
@@ -51,6 +54,56 @@ pub fn summary(settlements: [Settlement], has_invoices: Bool) -> Text {
   format_table(rows, text_columns: 1) + if notes.is_empty() { "" } else { "\n{notes}" }
 }
 
+// One row for each year of each account, then any totals for each year, and a grand total.
+pub fn years(settlements: [Settlement], has_yearly_totals: Bool) -> Text {
+  var rows: List<List<Text>> = [
+    [
+      "Award", "Year", "Expenses", "Overhead", "Absorbed", "Billable", "Adjustment", "Invoiced",
+      "Due",
+    ],
+  ]
+
+  var by_year = Map<Int, [Money; 7]>(), has_star = false
+  for settlement in settlements {
+    account = settlement.account else panic("books with invoices have accounts")
+    for year in account.years {
+      amounts = amounts_of(year)
+      rows.push(
+        year_row(settlement.award, starred("{year.year}", year.awaits_final_rates), amounts)
+      )
+      add_to(edit by_year.get_or_insert(year.year, [0; 7]), amounts)
+      if year.awaits_final_rates { has_star = true }
+    }
+  }
+
+  var totals: [Money; 7] = [0; 7]
+  for year in by_year.keys().sorted() {
+    if has_yearly_totals { rows.push(year_row("Total", "{year}", by_year[year])) }
+    add_to(edit totals, by_year[year])
+  }
+
+  rows.push(year_row("Total", "", totals))
+  format_table(rows, text_columns: 2) + if has_star { "\n{year_note}" } else { "" }
+}
+
+fn amounts_of(year: Year) -> [Money; 7] {
+  [
+    year.direct,
+    year.overhead,
+    year.absorbed,
+    year.billable,
+    year.adjustment,
+    year.invoiced,
+    year.due,
+  ]
+}
+
+fn year_row(label: Str, year: Str, amounts: [Money]) -> List<Text> {
+  var cells = row(label, amounts)
+  cells.insert(1, year)
+  cells
+}
+
 fn is_over_ceiling(settlement: Settlement) -> Bool {
   settlement.account is some(account) and account.over_ceiling
 }
@@ -86,11 +139,13 @@ pub fn worksheet(settlement: Settlement) -> Text {
     ],
   ]
 
-  sections: List<Text> = [
+  var sections: List<Text> = [
     format_table(comparison, text_columns: 1),
     lines_table("As booked", settlement.provisional),
     lines_table("As settled", settlement.final),
   ]
+
+  if settlement.account is not none { sections.push(years([settlement], has_yearly_totals: false)) }
 
   sections.join("\n")
 }
