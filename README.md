@@ -19,7 +19,8 @@ Total    281,799.50    4,070.00  249,850.55    173,800.37           2,500.00    
 * Some of its expenses have no final rate yet, and keep the provisional one.
 ```
 
-- **Adjustment** is what to bill the sponsor now, or if it's negative, what to pay back.
+- **Adjustment** is what the final rates and the reclassifications change in the bill, over the
+  award's whole life. It ignores what was invoiced: see [Year by year](#year-by-year).
 - **Remaining** is the ceiling less all that's billed. **For research** is what that buys once
   overhead is added, at the award's locked rate or else the latest one for its activity.
 - What passes the ceiling is **absorbed**: overhead first, and then the expenses themselves.
@@ -29,24 +30,83 @@ These show how one award's figures were reached, and give every figure and charg
     out/overhead examples/books.json --award CORAL
     out/overhead --json < examples/books.json
 
-It exits with 1 for a mistake in the books or an unknown `--award`, with 2 for a wrong option or an
-unreadable file, and with 3 if output was lost, or 141 if that's because a pipe was closed. The books
-are held in memory, and two million expenses take about 4 seconds and 2.5 GB, or 3.5 GB if most are
-refunds that name an expense.
+It exits with 1 for a mistake in the books, an unknown `--award` or `--years` without `invoices`,
+with 2 for a wrong option or an unreadable file, and with 3 if output was lost, or 141 if that's
+because a pipe was closed. The books are held in memory, and two million expenses take about 4
+seconds and 2.5 GB, or 3.5 GB if most are refunds that name an expense.
+
+## Year by year
+If the books have `invoices` and `fiscal_year_starts`, each award gets an account by fiscal year.
+
+**Bill Due, and not Adjustment, whenever the books list invoices.** Due is what's billable less what
+was invoiced, and if it's negative it's what to pay back. Adjustment is only the amount to bill if
+the sponsor has been billed exactly the provisional statement, and no earlier adjustment. So from an
+award's second yearly run on, it would bill the earlier years' adjustments again.
+
+TUNDRA was invoiced for two years at a provisional 50%. In the first run, 2024 is final at 55%:
+
+    out/overhead examples/first-year.json --years
+
+```text
+Award   Year      Expenses    Overhead  Absorbed    Billable  Adjustment    Invoiced       Due
+TUNDRA  2024    100,000.00   55,000.00      0.00  155,000.00    5,000.00  150,000.00  5,000.00
+TUNDRA  2025 *  100,000.00   50,000.00      0.00  150,000.00        0.00  150,000.00      0.00
+Total   2024    100,000.00   55,000.00      0.00  155,000.00    5,000.00  150,000.00  5,000.00
+Total   2025    100,000.00   50,000.00      0.00  150,000.00        0.00  150,000.00      0.00
+Total           200,000.00  105,000.00      0.00  305,000.00    5,000.00  300,000.00  5,000.00
+
+* Some of that year's expenses have no final rate yet, and keep the provisional one.
+```
+
+Bill the 5,000.00, and enter it as an invoice for 2024, whenever it's sent. A year later, 2025 is
+final at 48%:
+
+    out/overhead examples/second-year.json --years
+
+```text
+Award   Year    Expenses    Overhead  Absorbed    Billable  Adjustment    Invoiced        Due
+TUNDRA  2024  100,000.00   55,000.00      0.00  155,000.00    5,000.00  155,000.00       0.00
+TUNDRA  2025  100,000.00   48,000.00      0.00  148,000.00   -2,000.00  150,000.00  -2,000.00
+Total   2024  100,000.00   55,000.00      0.00  155,000.00    5,000.00  155,000.00       0.00
+Total   2025  100,000.00   48,000.00      0.00  148,000.00   -2,000.00  150,000.00  -2,000.00
+Total         200,000.00  103,000.00      0.00  303,000.00    3,000.00  305,000.00  -2,000.00
+```
+
+The total Adjustment is 3,000.00, but the sponsor is owed 2,000.00. Enter that as an invoice of -2000
+for 2025, and nothing is due.
+
+- A fiscal year begins on the first day of the month `fiscal_year_starts`, and is named for the
+  calendar year in which it ends. An award has a row for each year that one of its expenses counts in
+  or one of its invoices names. A refund that names its expense counts in that expense's year.
+- Expenses, Overhead, Absorbed (both kinds), Billable and Adjustment are each the award's figure
+  through that year, less its figure through the year before. So the earliest years use up the
+  ceiling and the first portions, and any of them can be negative.
+- A year with a `*` has an expense at a provisional rate. It still has a due, which a final rate may
+  change.
+- Enter all of an award's dues together. Near its ceiling, one year's bill can be offset by another's
+  credit, and sending just the bill would pass the ceiling.
+- The summary gains the columns Invoiced and Due, and puts a `!` after an award that has been invoiced
+  beyond its ceiling. Remaining still goes by the final bill, and not by the invoices.
+- `--award` ends with the award's years. With `--json`, each settlement has an `account`, with
+  `invoiced`, `due`, `over_ceiling` and `years`. Each year has `year`, `direct`, `overhead`,
+  `absorbed`, `billable`, `adjustment`, `invoiced`, `due` and `awaits_final_rates`. Both options
+  override `--years`.
 
 ## The books
 [examples/books.json](examples/books.json) is a place to start. A field marked ? may be left out.
 
 | Part | Fields |
 |-|-|
-| `rules` | `categories`, each of which is `charged`, `excluded` or `subcontract`, and the `first_portion` of a subcontract that bears overhead |
+| `rules` | `categories`, each of which is `charged`, `excluded` or `subcontract`, the `first_portion` of a subcontract that bears overhead, and the month from 1 to 12 in which the `fiscal_year_starts`? |
 | `provisional_rates`?, `final_rates`? | `activity`, `from`, `through`? and `percent`. Both dates are covered, and with no `through` a rate has no end |
 | `awards` | `id`, `ceiling`, `rate`, the names of its `subcontracts`?, and its own `first_portion`?. A rate is `{"activity": "on-campus"}` or `{"locked_percent": 10}` |
 | `expenses` | `id`, `award`, `date`, `amount`, `category` and `subcontract`?. A refund is negative, and may give the id of the expense that it `reverses`? |
 | `reclassifications`? | `expense`, the `amount`? to move if not all, its new `category` and `subcontract`?, and `leaves_subcontract`? |
+| `invoices`? | `id`, `award`, `amount` and the `fiscal_year` that it bills for. A credit is negative. List all that was billed, earlier adjustments included, in any order |
 
-Amounts have up to two decimal places, and percentages up to four. [NOTES.md](NOTES.md) has the
-finer rules.
+Amounts have up to two decimal places, and percentages up to four. `invoices` may be empty, but
+either it or `fiscal_year_starts` is refused without the other. An invoice's id can't be another
+invoice's, but may be an expense's. [NOTES.md](NOTES.md) has the finer rules.
 
 ### Refunds
 A refund should name the expense that it gives back, which can be anywhere in the list:
@@ -86,7 +146,8 @@ It's the folder src/overhead, which reads no files and can be copied into anothe
 its module `overhead`, and pass a `Books` to `finalize`. That returns a `Settlement` for each award,
 or fails with a `Mistake` or a `RateProblem`. [examples/demo.stet](examples/demo.stet) is a whole
 program that does so. An unknown category, or an unknown or missing subcontract, is a
-`bad_reclassification` if it's a reclassification's, with the expense's id and what's wrong.
+`bad_reclassification` if it's a reclassification's, with the expense's id and what's wrong. A
+settlement's `account` is none unless the books have `invoices`.
 
 ## What's proved, and what's tested
 The proofs start at the `Books` that `finalize` is given, and stop at what it returns.

@@ -225,6 +225,15 @@ test "--years has each award's rows, a total for each year and a grand total" wi
   })
 }
 
+const readme: Str = embed "../README.md"
+const first_year: Str = embed "../examples/first-year.json"
+const second_year: Str = embed "../examples/second-year.json"
+
+test "README.md shows what the two yearly runs print" {
+  table = output_for(each(first_year, second_year).bytes, Options { years: true })
+  expect readme.contains("```text\n{table}```")
+}
+
 test "a worksheet ends with its award's years and their total" with scenarios {
   glacier = """
     Award    Year    Expenses   Overhead  Absorbed    Billable  Adjustment    Invoiced       Due
