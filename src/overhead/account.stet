@@ -1,12 +1,14 @@
 // Divides an award's settlement among its fiscal years, and sets each against what was invoiced.
 
+part proofs/account
+
 import time { Date }
-import ./base { Charge }
+import ./base { Charge, base_at }
 import ./billing { Billing }
 import ./books { Invoice, Month }
-import ./money { Money }
+import ./money { Money, magnitude, safe_amount }
 import ./rates { Applied }
-import ./statement { Statement }
+import ./statement { Line, Statement }
 
 pub data Account {
   invoiced: Money,
@@ -30,7 +32,111 @@ pub data Year {
 }
 
 // A fiscal year is named for the calendar year in which it ends.
+pub spec fn year_of(date: Date, starts: Month) -> Int {
+  last_month = if starts == 1 { 12 } else { starts - 1 }
+  if date.month <= last_month { date.year } else { date.year + 1 }
+}
+
+pub spec fn through(year: Int, charges: [Charge], starts: Month) -> List<Charge> {
+  charges.filter(charge => year_of(charge.cost.date, starts) <= year)
+}
+
+pub spec data Figures { direct: Int, overhead: Int, absorbed: Int, billed: Int }
+
+// Each line's rate, on the base that these charges give it, rounded once.
+pub spec fn overhead_on(charges: [Charge], lines: [Line]) -> Int {
+  lines.sum(line => money.rounded_percent(line.rate.percent, base_at(line.rate, charges)))
+}
+
+// What a statement would come to with just some of its charges, in cents.
+pub spec fn figures_for(charges: [Charge], sheet: Statement) -> Figures {
+  direct = charges.sum(charge => charge.cost.amount.units)
+  overhead = overhead_on(charges, sheet.lines)
+  billed = min(direct + overhead, sheet.billing.ceiling.units)
+  Figures { direct, overhead, absorbed: direct + overhead - billed, billed }
+}
+
+// A statement's figures through a year, less those through the year before.
+pub spec fn figures_in(year: Int, sheet: Statement, starts: Month) -> Figures {
+  opaque
+  after = figures_for(through(year, sheet.charges, starts), sheet)
+  before = figures_for(through(year - 1, sheet.charges, starts), sheet)
+  Figures {
+    direct: after.direct - before.direct,
+    overhead: after.overhead - before.overhead,
+    absorbed: after.absorbed - before.absorbed,
+    billed: after.billed - before.billed,
+  }
+}
+
+pub spec fn is_provisional_in(year: Int, charges: [Charge], starts: Month) -> Bool {
+  any charge in charges {
+    year_of(charge.cost.date, starts) == year and charge.cost.rate.source == :provisional
+  }
+}
+
+pub spec fn invoiced_for(year: Int, invoices: [Invoice]) -> Int {
+  invoices.sum(invoice => if invoice.fiscal_year == year { invoice.amount.units } else { 0 })
+}
+
+// What the invoices come to if credits are counted as bills.
+pub spec fn gross_of(invoices: [Invoice]) -> Int {
+  invoices.sum(invoice => magnitude(invoice.amount))
+}
+
+pub spec fn is_row_of(
+  row: Year,
+  provisional: Statement,
+  final: Statement,
+  invoices: [Invoice],
+  starts: Month,
+) -> Bool {
+  figures = figures_in(row.year, final, starts)
+  row.direct.units == figures.direct
+    and row.overhead.units == figures.overhead
+    and row.absorbed.units == figures.absorbed
+    and row.billable.units == figures.billed
+    and row.adjustment.units == figures.billed - figures_in(row.year, provisional, starts).billed
+    and row.invoiced.units == invoiced_for(row.year, invoices)
+    and row.due.units == row.billable.units - row.invoiced.units
+    and row.awaits_final_rates == is_provisional_in(row.year, final.charges, starts)
+}
+
+// Whether the years are in order, and are just those that have a charge or an invoice.
+pub spec fn are_years_of(
+  years: [Int],
+  charges: [Charge],
+  invoices: [Invoice],
+  starts: Month,
+) -> Bool {
+  (every j in 0..years.size {
+    every i in 0..j { years[i] < years[j] }
+  })
+    and (every charge in charges { years.has(year_of(charge.cost.date, starts)) })
+    and (every invoice in invoices { years.has(invoice.fiscal_year) })
+    and every year in years {
+      (any charge in charges { year_of(charge.cost.date, starts) == year })
+        or any invoice in invoices { invoice.fiscal_year == year }
+    }
+}
+
+pub spec fn is_account_of(
+  found: Account,
+  provisional: Statement,
+  final: Statement,
+  invoices: [Invoice],
+  starts: Month,
+) -> Bool {
+  are_years_of(found.years.map(row => row.year), final.charges, invoices, starts)
+    and (every row in found.years { is_row_of(row, provisional, final, invoices, starts) })
+    and found.invoiced.units == invoices.sum(invoice => invoice.amount.units)
+    and found.due.units == final.billing.billed.units - found.invoiced.units
+    and found.over_ceiling == (found.invoiced > final.billing.ceiling)
+}
+
 fn fiscal_year(date: Date, starts: Month) -> Int {
+  claim result == year_of(date, starts)
+
   Int(date.year) + if starts > 1 and date.month >= starts { 1 } else { 0 }
 }
 
@@ -40,22 +146,35 @@ internal fn Account.new(
   invoices: [Invoice],
   starts: Month,
 ) -> Account {
-  var years = final.charges.map(charge => fiscal_year(charge.cost.date, starts))
-  years.append(invoices.map(invoice => invoice.fiscal_year))
-  years.sort()
-  years.dedup()
+  proved require is_orderly(provisional), is_orderly(final)
+  claim if succeeds { is_account_of(result, provisional, final, invoices, starts) }
+  claim if is_modest(provisional)
+      and is_modest(final)
+      and gross_of(invoices) <= safe_amount.units
+      and magnitude(final.billing.billed) <= 11 * safe_amount.units {
+    succeeds
+  }
 
-  booked = running_totals(provisional.charges)
-  settled = running_totals(final.charges)
+  years = years_of(final.charges, invoices, starts)
+  booked = running_totals(provisional)
+  settled = running_totals(final)
   by_year = invoices.group_by(invoice => invoice.fiscal_year)
-  rows = years.map(
-    year => Year(
+  var rows = List<Year>()
+  for at, year in years {
+    invariant rows.map(row => row.year) == years[..at]
+    invariant every row in rows { is_row_of(row, provisional, final, invoices, starts) }
+
+    billed: [Invoice] = by_year.get(year) else []
+    proof year_is_invoiced(year, billed, invoices)
+    row = Year(
       year,
       share_of(year, provisional, booked, starts),
       share_of(year, final, settled, starts),
-      by_year.get(year) else [],
+      billed,
     )
-  )
+    prove is_row_of(row, provisional, final, invoices, starts)
+    rows.push(row)
+  }
 
   invoiced = money.total(invoices, invoice => invoice.amount)
   Account {
@@ -66,7 +185,22 @@ internal fn Account.new(
   }
 }
 
+fn years_of(charges: [Charge], invoices: [Invoice], starts: Month) -> List<Int> {
+  claim are_years_of(result, charges, invoices, starts)
+
+  var years = charges.map(charge => fiscal_year(charge.cost.date, starts))
+  years.append(invoices.map(invoice => invoice.fiscal_year))
+  years.sort()
+  years.dedup()
+  years
+}
+
 fn Year.new(year: Int, provisional: Share, final: Share, invoices: [Invoice]) -> Year {
+  claim if max(magnitude(provisional.billed), magnitude(final.billed)) <= 24 * safe_amount.units
+      and gross_of(invoices) <= safe_amount.units {
+    succeeds
+  }
+
   invoiced = money.total(invoices, invoice => invoice.amount)
   Year {
     year,
@@ -85,8 +219,17 @@ fn Year.new(year: Int, provisional: Share, final: Share, invoices: [Invoice]) ->
 data Share { direct: Money, overhead: Money, absorbed: Money, billed: Money, is_provisional: Bool }
 
 fn share_of(year: Int, sheet: Statement, totals: [Totals], starts: Month) -> Share {
+  proved require is_orderly(sheet), are_totals_of(totals, sheet)
+  claim if succeeds { is_share_of(result, year, sheet, starts) }
+  claim if are_small(totals) and sheet.billing.ceiling <= safe_amount {
+    succeeds and magnitude(result.billed) <= 24 * safe_amount.units
+  }
+
+  proof years_ascend(sheet.charges, starts)
   start = sheet.charges.partition_point(charge => fiscal_year(charge.cost.date, starts) < year)
   end = sheet.charges.partition_point(charge => fiscal_year(charge.cost.date, starts) <= year)
+  proof cuts_at(year - 1, start, sheet.charges, starts)
+  proof cuts_at(year, end, sheet.charges, starts)
   before = Billing(sheet.billing.ceiling, totals[start].direct, totals[start].overhead)
   after = Billing(sheet.billing.ceiling, totals[end].direct, totals[end].overhead)
   Share {
@@ -106,10 +249,26 @@ data Totals { direct: Money = 0, overhead: Money = 0 }
 
 // Item n is what a statement of just the first n charges would come to. It takes one pass, however
 // many years and rate periods there are.
-fn running_totals(charges: [Charge]) -> List<Totals> {
+fn running_totals(sheet: Statement) -> List<Totals> {
+  proved require is_orderly(sheet)
+  claim if succeeds { are_totals_of(result, sheet) }
+  claim if is_modest(sheet) { succeeds and are_small(result) }
+
   var so_far = Totals {}, bases = Map<Applied, Money>()
   var totals: List<Totals> = [so_far]
-  for charge in charges {
+  for at, charge in sheet.charges {
+    invariant totals.size == at + 1 and totals[at] == so_far
+    invariant every n, total in totals { is_total_of(total, sheet.charges[..n], sheet.lines) }
+    invariant every rate: Applied {
+      (bases.get(rate) else 0).units == base_at(rate, sheet.charges[..at])
+    }
+
+    invariant if is_modest(sheet) { are_small(totals) }
+
+    proof one_more_charge(sheet, at)
+    proof stays_small(sheet, at)
+    proof stays_small(sheet, at + 1)
+
     // The period's whole base is priced again, so that it's still only rounded once.
     rate = charge.cost.rate
     before: Money = bases.get(rate) else 0

@@ -31,6 +31,10 @@ pub spec fn portion_used(charges: [Charge], name: Text) -> Int {
   })
 }
 
+pub spec fn base_at(rate: Applied, charges: [Charge]) -> Int {
+  charges.sum(charge => if charge.cost.rate == rate { charge.chargeable.units } else { 0 })
+}
+
 pub spec fn outside_subcontracts(charges: [Charge]) -> Int {
   charges.sum(charge => if charge.cost.treatment is :subcontract(_) {
     0

@@ -213,8 +213,17 @@ internal fn Books.check_ids(self) {
   }
 }
 
+pub spec fn has_valid_invoices(input: Books) -> Bool {
+  invoices = input.invoices else return input.rules.fiscal_year_starts is none
+  input.rules.fiscal_year_starts is not none
+    and are_distinct(invoices.map(invoice => invoice.id))
+    and every invoice in invoices { input.awards.map(award => award.id).has(invoice.award) }
+}
+
 // Checks that invoices come with a fiscal year, and that each has its own id and a known award.
 internal fn Books.check_invoices(self) {
+  claim succeeds == has_valid_invoices(self)
+
   invoices = @invoices else {
     if @rules.fiscal_year_starts is not none { fail Mistake.fiscal_year_without_invoices }
     return
@@ -224,7 +233,12 @@ internal fn Books.check_invoices(self) {
 
   awards = Set<Name>.of(@awards.map(award => award.id))
   var ids = Set<Name>()
-  for invoice in invoices {
+  spec invoice_ids = invoices.map(invoice => invoice.id)
+  for at, invoice in invoices {
+    invariant are_distinct(invoice_ids[..at])
+    invariant every id: Name { ids.has(id) == invoice_ids[..at].has(id) }
+    invariant every done in invoices[..at] { awards.has(done.award) }
+
     if not ids.add(invoice.id) { fail Mistake.repeated_invoice(invoice.id) }
     if not awards.has(invoice.award) {
       fail Mistake.unknown_invoiced_award(invoice.id, invoice.award)

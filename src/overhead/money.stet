@@ -34,9 +34,16 @@ pub spec fn is_percent_of(overhead: Money, percent: Percent, base: Money) -> Boo
   if base >= 0 { -whole < twice_the_error <= whole } else { -whole <= twice_the_error < whole }
 }
 
+// The same rounding, of any number of cents.
+pub spec fn rounded_percent(percent: Percent, cents: Int) -> Int {
+  rounded = (max(cents, -cents) * percent.units + whole / 2) / whole
+  if cents >= 0 { rounded } else { -rounded }
+}
+
 // Half a cent rounds away from zero, so that a refund mirrors its charge.
 pub fn percent_of(percent: Percent, base: Money) -> Money {
   claim if succeeds { is_percent_of(result, percent, base) }
+  claim if succeeds { result.units == rounded_percent(percent, base.units) }
   claim if percent <= safe_percent and magnitude(base) <= safe_amount.units {
     succeeds and magnitude(result) <= 10 * magnitude(base)
   }

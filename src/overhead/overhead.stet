@@ -8,7 +8,7 @@ part promises, proofs/figures, proofs/netting, proofs/overhead
 import json { Json }
 import time { Date }
 import ./account
-import ./base
+import ./base { base_at }
 import ./billing
 import ./books { total_of }
 import ./money
@@ -137,6 +137,7 @@ fn settle(
   schedule: Schedule,
 ) -> Settlement {
   proved require booked == expenses_at(:provisional, award, input)
+  proved require invoices == invoices_of(award, input)
   proved require are_changes_of(changes, input)
   proved require is_refunded_of(refunded, input)
   proved require is_schedule_of(schedule, input)
@@ -184,7 +185,9 @@ fn statement_at(
   claim if has_proper_cost_for_each(stage, award, input)
       and is_modest(award, input)
       and books.gross_of(expenses) <= money.safe_amount.units {
-    succeeds and money.magnitude(result.billing.billed) <= 11 * money.safe_amount.units
+    succeeds
+      and money.magnitude(result.billing.billed) <= 11 * money.safe_amount.units
+      and account.is_modest(result)
   }
 
   claim if succeeds { is_statement_for(result, stage, award, input) }
@@ -195,11 +198,13 @@ fn statement_at(
   prove costs.map(cost => some(cost))
     == expenses.map(expense => proper_cost(expense, stage, award, input))
   spec unsorted = costs
+  proof costs_are_modest(costs, expenses, stage, award, input)
   sheet = Statement(costs, award.ceiling, input.rules.first_portion_for(award))
   proof permutation_map(sheet.charges.map(charge => charge.cost), unsorted, cost => some(cost))
   prove sheet.charges.map(charge => charge.cost).map(cost => some(cost))
     == sheet.charges.map(charge => some(charge.cost))
   proof base_is_fair(sheet, stage, award, input)
+  proof charges_are_modest(sheet, unsorted)
   proof periods_are_whole(sheet, stage, award, input)
   sheet
 }

@@ -96,6 +96,24 @@ spec fn is_statement_for(sheet: Statement, stage: Stage, award: Award, input: Bo
     })
 }
 
+spec fn invoices_of(award: Award, input: Books) -> List<Invoice> {
+  (input.invoices else []).filter(invoice => invoice.award == award.id)
+}
+
+// Whether it has the account that its statements and its invoices call for, or none in books that
+// have no fiscal year.
+spec fn has_proper_account(settlement: Settlement, award: Award, input: Books) -> Bool {
+  starts = input.rules.fiscal_year_starts else return settlement.account is none
+  settlement.account is some(found)
+    and account.is_account_of(
+      found,
+      settlement.provisional,
+      settlement.final,
+      invoices_of(award, input),
+      starts,
+    )
+}
+
 spec fn settles(settlement: Settlement, award: Award, input: Books) -> Bool {
   spent = total_of(expenses_at(:provisional, award, input))
   settlement.award == award.id
@@ -107,6 +125,7 @@ spec fn settles(settlement: Settlement, award: Award, input: Books) -> Bool {
       == settlement.final.billing.billed
     and settlement.awaits_final_rates
       == (any charge in settlement.final.charges { charge.cost.rate.source == :provisional })
+    and has_proper_account(settlement, award, input)
     and money.is_most_within(
       settlement.left_for_research, settlement.latest_percent, settlement.final.billing.remaining,
     )
@@ -175,6 +194,7 @@ spec fn can_settle(award: Award, input: Books) -> Bool {
 spec fn is_modest(award: Award, input: Books) -> Bool {
   award.ceiling <= money.safe_amount
     and books.gross_of(expenses_at(:provisional, award, input)) <= money.safe_amount.units
+    and account.gross_of(invoices_of(award, input)) <= money.safe_amount.units
     and (if award.rate is :locked(percent) { percent <= money.safe_percent })
     and (every rate in input.provisional_rates { rate.percent <= money.safe_percent })
     and (every rate in input.final_rates { rate.percent <= money.safe_percent })
@@ -184,6 +204,7 @@ spec fn is_modest(award: Award, input: Books) -> Bool {
 spec fn are_valid(input: Books) -> Bool {
   rates.are_valid(input.provisional_rates, input.final_rates)
     and books.has_valid_ids(input)
+    and books.has_valid_invoices(input)
     and refunds.are_valid(input.expenses)
     and every award in input.awards { can_settle(award, input) }
 }

@@ -162,10 +162,6 @@ proof fn slot_bases_agree(slot: Slot, a: [Charge], b: [Charge], first_portion: L
   }
 }
 
-spec fn base_at(rate: Applied, charges: [Charge]) -> Int {
-  charges.sum(charge => if charge.cost.rate == rate { charge.chargeable.units } else { 0 })
-}
-
 spec fn overhead_at(rate: Applied, lines: [Line]) -> Int {
   lines.sum(line => if line.rate == rate { line.overhead.units } else { 0 })
 }

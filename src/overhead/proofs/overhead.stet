@@ -23,6 +23,39 @@ proof fn periods_are_whole(sheet: Statement, stage: Stage, award: Award, input: 
   claim every line in sheet.lines { rate_at(stage, line.from, award, input) == line.rate }
 }
 
+proof fn costs_are_modest(
+  costs: [Cost],
+  expenses: [Expense],
+  stage: Stage,
+  award: Award,
+  input: Books,
+) {
+  require costs.map(cost => some(cost))
+    == expenses.map(expense => proper_cost(expense, stage, award, input))
+  claim if is_modest(award, input) and books.gross_of(expenses) <= money.safe_amount.units {
+    statement.are_modest(costs)
+  }
+
+  prove costs.size == expenses.size
+  prove every i, cost in costs { proper_cost(expenses[i], stage, award, input) == cost }
+  prove costs.map(cost => money.magnitude(cost.amount))
+    == expenses.map(expense => money.magnitude(expense.amount))
+  prove base.gross_of(costs) == books.gross_of(expenses)
+}
+
+proof fn charges_are_modest(sheet: Statement, costs: [Cost]) {
+  require is_permutation(sheet.charges.map(charge => charge.cost), costs)
+  claim if statement.are_modest(costs) and sheet.billing.ceiling <= money.safe_amount {
+    account.is_modest(sheet)
+  }
+
+  permutation_sum(
+    sheet.charges.map(charge => charge.cost),
+    costs,
+    cost => money.magnitude(cost.amount),
+  )
+}
+
 spec fn amount_under(treatment: Treatment, found: Cost?) -> Int {
   if found is some(cost) and cost.treatment == treatment { cost.amount.units } else { 0 }
 }
