@@ -3,7 +3,7 @@
 
 pub module
 
-part promises, proofs/figures, proofs/netting, proofs/overhead
+part promises, proofs/figures, proofs/netting, proofs/overhead, proofs/years
 
 import json { Json }
 import time { Date }
@@ -92,6 +92,10 @@ pub fn finalize(input: Books) -> List<Settlement> fails Mistake | RateProblem {
     }
   }
 
+  claim if succeeds {
+    every settlement in result { years_add_up(settlement) }
+  }
+
   schedule = Schedule(input.provisional_rates, input.final_rates)
   input.check_ids()
   input.check_invoices()
@@ -122,6 +126,10 @@ pub fn finalize(input: Books) -> List<Settlement> fails Mistake | RateProblem {
   } by {
     subcontracts_are_kept(settlements[i].provisional, :provisional, award, input)
     subcontracts_are_kept(settlements[i].final, :final, award, input)
+  }
+
+  prove every i, award in input.awards { years_add_up(settlements[i]) } by {
+    years_are_complete(settlements[i], award, input)
   }
 
   settlements

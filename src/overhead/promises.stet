@@ -134,6 +134,20 @@ spec fn settles(settlement: Settlement, award: Award, input: Books) -> Bool {
     )
 }
 
+// Whether an award's years add up to its own figures, to the cent.
+spec fn years_add_up(settlement: Settlement) -> Bool {
+  found = settlement.account else return true
+  bill = settlement.final.billing
+  found.years.sum(row => row.direct.units) == bill.direct.units
+    and found.years.sum(row => row.overhead.units) == bill.overhead.units
+    and found.years.sum(row => row.absorbed.units)
+      == bill.absorbed_overhead.units + bill.absorbed_direct.units
+    and found.years.sum(row => row.billable.units) == bill.billed.units
+    and found.years.sum(row => row.adjustment.units) == settlement.adjustment.units
+    and found.years.sum(row => row.invoiced.units) == found.invoiced.units
+    and found.years.sum(row => row.due.units) == found.due.units
+}
+
 // Whether a reclassification puts this cost in a subcontract by name, or says that it leaves one.
 spec fn sends_out(change: Reclassification, expense: Expense, cost: Cost) -> Bool {
   (change.expense == expense.id or (change.expense == expense.reverses and change.amount is none))
