@@ -3,7 +3,7 @@
 
 pub module
 
-part promises, proofs/figures, proofs/netting, proofs/overhead, proofs/years
+part promises, proofs/earlier, proofs/figures, proofs/netting, proofs/overhead, proofs/years
 
 import json { Json }
 import time { Date }

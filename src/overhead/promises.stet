@@ -253,3 +253,46 @@ pub proof fn refunds_net_out(input: Books, netted: Books) {
     settlements_agree(settled, expected, input, netted)
   }
 }
+
+spec fn spent_through(year: Int, input: Books, starts: Month) -> List<Expense> {
+  input.expenses.filter(
+    expense => account.year_of(refunds.proper_date(expense, input.expenses), starts) <= year
+  )
+}
+
+// Whether two books have the same terms, and the same expenses that count through a year, with the
+// same reclassifications. Their later spending and their invoices may differ.
+spec fn agree_through(year: Int, a: Books, b: Books, starts: Month) -> Bool {
+  a.rules.fiscal_year_starts == starts
+    and identical(b, Books {
+      ..a,
+      expenses: b.expenses,
+      reclassifications: b.reclassifications,
+      invoices: b.invoices,
+    })
+    and spent_through(year, a, starts) == spent_through(year, b, starts)
+    and every expense in spent_through(year, a, starts) {
+      changes_to(expense, a) == changes_to(expense, b)
+    }
+}
+
+// Whether `b` has each of the rows that `a` has through a year.
+spec fn keeps_rows(year: Int, a: Settlement, b: Settlement) -> Bool {
+  a.account is some(before)
+    and b.account is some(after)
+    and every row in before.years { row.year > year or after.years.has(row) }
+}
+
+// Spending that counts in a later year never changes an earlier year's figures.
+pub proof fn earlier_years_stand(year: Int, input: Books, other: Books, starts: Month) {
+  require agree_through(year, input, other, starts), other.invoices == input.invoices
+  claim if finalize(input) returns a and finalize(other) returns b {
+    every i in 0..input.awards.size {
+      keeps_rows(year, a[i], b[i]) and keeps_rows(year, b[i], a[i])
+    }
+  }
+
+  if finalize(input) returns a and finalize(other) returns b {
+    earlier_rows_agree(year, a, b, input, other, starts)
+  }
+}
