@@ -3,7 +3,13 @@
 
 pub module
 
-part promises, proofs/earlier, proofs/figures, proofs/netting, proofs/overhead, proofs/years
+part promises
+part proofs/dues
+part proofs/earlier
+part proofs/figures
+part proofs/netting
+part proofs/overhead
+part proofs/years
 
 import json { Json }
 import time { Date }

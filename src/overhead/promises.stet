@@ -296,3 +296,41 @@ pub proof fn earlier_years_stand(year: Int, input: Books, other: Books, starts: 
     earlier_rows_agree(year, a, b, input, other, starts)
   }
 }
+
+// Whether each year's invoices in `after` come to those in `before`, plus that year's due. So they
+// can be in any order, and a due of 0.00 needs no invoice.
+spec fn has_dues_entered(found: Account, before: [Invoice], after: [Invoice]) -> Bool {
+  every year: Int {
+    account.invoiced_for(year, after)
+      == account.invoiced_for(year, before)
+        + found.years.sum(row => if row.year == year { row.due.units } else { 0 })
+  }
+}
+
+// Whether nothing is due, and the sponsor has been invoiced just the final bill.
+spec fn is_cleared(settlement: Settlement, award: Award, input: Books) -> Bool {
+  found = settlement.account else return false
+  invoiced = invoices_of(award, input).sum(invoice => invoice.amount.units)
+  (every row in found.years { row.due == 0 })
+    and found.due == 0
+    and not found.over_ceiling
+    and invoiced == settlement.final.billing.billed.units
+    and invoiced <= award.ceiling.units
+}
+
+// Once each year's due is entered as an invoice, the award's account is cleared.
+pub proof fn dues_clear_the_account(input: Books, billed: Books) {
+  require identical(billed, Books { ..input, invoices: billed.invoices })
+  claim if finalize(input) returns before and finalize(billed) returns after {
+    every i, award in input.awards {
+      if before[i].account is some(found)
+          and has_dues_entered(found, invoices_of(award, input), invoices_of(award, billed)) {
+        is_cleared(after[i], award, billed)
+      }
+    }
+  }
+
+  if finalize(input) returns before and finalize(billed) returns after {
+    accounts_are_cleared(before, after, input, billed)
+  }
+}
