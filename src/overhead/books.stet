@@ -237,7 +237,6 @@ internal fn Books.check_invoices(self) {
   for at, invoice in invoices {
     invariant are_distinct(invoice_ids[..at])
     invariant every id: Name { ids.has(id) == invoice_ids[..at].has(id) }
-    invariant every done in invoices[..at] { awards.has(done.award) }
 
     if not ids.add(invoice.id) { fail Mistake.repeated_invoice(invoice.id) }
     if not awards.has(invoice.award) {

@@ -209,8 +209,6 @@ fn statement_at(
 
   proof parts_are_indexed(stage, award, refunded, input)
   costs = expenses.map(expense => cost_of(expense, stage, award, refunded, input, schedule))
-  prove costs.map(cost => some(cost))
-    == expenses.map(expense => proper_cost(expense, stage, award, input))
   spec unsorted = costs
   proof costs_are_modest(costs, expenses, stage, award, input)
   sheet = Statement(costs, award.ceiling, input.rules.first_portion_for(award))

@@ -77,10 +77,6 @@ proof fn one_more_charge(sheet: Statement, at: Int) {
       - money.rounded_percent(rate.percent, base_at(rate, before))
 
   if sheet.lines.find_where(line => line.rate == rate) is some(slot) {
-    prove every i, line in sheet.lines {
-      i == slot or base_at(line.rate, after) == base_at(line.rate, before)
-    }
-
     sum_differs_at(
       sheet.lines,
       slot,

@@ -23,25 +23,10 @@ proof fn due_is_the_rest(
     == account.figures_in(year, settlement.final, starts).billed
       - account.invoiced_for(year, invoices)
 
-  prove is_in_order(found.years)
-
-  if found.years.find_where(row => row.year == year) is some(at) {
-    sum_differs_at(found.years, at, row => if row.year == year { row.due.units } else { 0 }, _ => 0)
-  } else {
+  if found.years.find_where(row => row.year == year) is none {
     prove not found.years.map(row => row.year).has(year)
     empty_year_bills_nothing(year, settlement.final, starts)
-    prove account.invoiced_for(year, invoices) == 0
   }
-}
-
-proof fn invoices_are_ignored(year: Int, award: Award, input: Books, billed: Books, starts: Month) {
-  require identical(billed, Books { ..input, invoices: billed.invoices }),
-    input.rules.fiscal_year_starts == starts
-  require are_valid(input), are_valid(billed), can_settle(award, input), can_settle(award, billed)
-  claim are_comparable(year, award, input, billed, starts)
-
-  prove spent_through(year, input, starts) == spent_through(year, billed, starts)
-  prove agree_through(year, input, billed, starts)
 }
 
 proof fn account_is_cleared(
@@ -60,13 +45,11 @@ proof fn account_is_cleared(
 
   if input.rules.fiscal_year_starts is some(starts) and after.account is some(cleared) {
     prove every row in cleared.years { row.due == 0 } by {
-      invoices_are_ignored(row.year, award, input, billed, starts)
       early_year_matches(row.year, row.year, before, after, award, input, billed, starts)
       due_is_the_rest(row.year, found, before, invoices_of(award, input), starts)
     }
 
     years_are_complete(after, award, billed)
-    prove cleared.years.sum(row => row.due.units) == 0
   }
 }
 

@@ -10,8 +10,6 @@ proof fn cut_follows_rules(year: Int, charges: [Charge], first_portion: Limit, s
     charges.find_where(charge => account.year_of(charge.cost.date, starts) > year) else charges.size
   account.years_ascend(charges, starts)
   account.cuts_at(year, n, charges, starts)
-  prove every k in 0..=n { charges[..n][..k] == charges[..k] }
-  prove base.follows_rules(charges[..n], first_portion)
 }
 
 spec fn priced(rate: Applied, charges: [Charge]) -> Int {
@@ -24,16 +22,8 @@ proof fn rate_is_priced_once(rate: Applied, some_charges: [Charge], sheet: State
   claim sheet.lines.sum(line => if line.rate == rate { priced(line.rate, some_charges) } else { 0 })
     == priced(rate, some_charges)
 
-  if sheet.lines.find_where(line => line.rate == rate) is some(at) {
-    sum_differs_at(
-      sheet.lines,
-      at,
-      line => if line.rate == rate { priced(line.rate, some_charges) } else { 0 },
-      _ => 0,
-    )
-  } else {
+  if sheet.lines.find_where(line => line.rate == rate) is none {
     prove every charge in some_charges { charge.cost.rate != rate }
-    prove base_at(rate, some_charges) == 0
   }
 }
 
@@ -104,12 +94,8 @@ proof fn counts_on_same_date(expense: Expense, year: Int, a: Books, b: Books, st
   claim refunds.proper_date(expense, a.expenses) == refunds.proper_date(expense, b.expenses)
 
   if expense.reverses is some(id) and refunds.named(id, a.expenses) is some(reversed) {
-    prove reversed.amount >= 0
-    prove reversed.reverses is none
     prove spent_through(year, a, starts).has(reversed)
-    prove b.expenses.has(reversed)
     ids_are_unique(b)
-    prove refunds.named(id, b.expenses) == reversed
   }
 }
 
@@ -126,9 +112,6 @@ proof fn other_day_has_no_share(
   prove every change in changes_to(expense, input) {
     shift(slot, expense, change, award, input) == 0
   }
-
-  prove factor(slot, expense, stage, award, input) == 0
-  prove offset(slot, expense, stage, award, input) == 0
 }
 
 proof fn slot_is_early(
@@ -150,12 +133,6 @@ proof fn slot_is_early(
   } by {
     other_day_has_no_share(slot, expense, stage, award, input)
   }
-
-  filter_sum(
-    input.expenses,
-    expense => account.year_of(refunds.proper_date(expense, input.expenses), starts) <= year,
-    expense => share(slot, expense, stage, award, input),
-  )
 }
 
 proof fn share_is_same(
@@ -175,7 +152,6 @@ proof fn share_is_same(
   }
 
   prove factor(slot, expense, stage, award, a) == factor(slot, expense, stage, award, b)
-  prove offset(slot, expense, stage, award, a) == offset(slot, expense, stage, award, b)
 }
 
 // All that the lemmas below need of two books.
@@ -204,6 +180,7 @@ proof fn early_slots_agree(
   require has_proper_costs(x, stage, award, a), has_proper_costs(y, stage, award, b)
   claim spent_in(slot, x) == spent_in(slot, y)
 
+  // Each side's slot is the sum of its expenses' shares, and only the early expenses have any.
   shares_make_slot(slot, x, stage, award, a)
   shares_make_slot(slot, y, stage, award, b)
   slot_is_early(slot, year, stage, award, a, starts)
@@ -249,7 +226,6 @@ proof fn cuts_agree(
   spec first_portion = award.first_portion else a.rules.first_portion
   prove every slot: Slot { spent_in(slot, early_x) == spent_in(slot, early_y) } by {
     cut_keeps_slot(slot, cut, x.charges, starts)
-    cut_keeps_slot(slot, cut, y.charges, starts)
     if account.year_of(slot.date, starts) <= cut {
       early_slots_agree(slot, year, x.charges, y.charges, stage, award, a, b, starts)
     }
@@ -278,7 +254,6 @@ proof fn early_date_is_shared(
     expense => expense.award == award.id and refunds.proper_date(expense, a.expenses) == date
   ) is some(expense) {
     counts_on_same_date(expense, year, a, b, starts)
-    prove spent_through(year, b, starts).has(expense)
     prove b.expenses.has(expense)
   }
 }
@@ -305,12 +280,12 @@ proof fn early_charges_are_shared(
   prove every charge in x {
     if account.year_of(charge.cost.date, starts) <= year { has_date(charge.cost.date, y) }
   } by {
+    // The date goes from a charge to an expense, to the other books, and back to a charge.
     dates_are_kept(charge.cost.date, x, :final, award, a)
     early_date_is_shared(charge.cost.date, year, award, a, b, starts)
     dates_are_kept(charge.cost.date, y, :final, award, b)
   }
 
-  rates_go_by_date(x, :final, award, a)
   rates_go_by_date(y, :final, award, b)
 }
 
@@ -372,14 +347,7 @@ proof fn row_is_kept(
   require before.years.has(row), match_in(row.year, x, y, starts)
   claim after.years.has(row)
 
-  prove before.years.map(each => each.year).has(row.year)
   prove after.years.map(each => each.year).has(row.year)
-
-  if after.years.first_where(each => each.year == row.year) is some(same) {
-    prove account.is_row_of(row, x.provisional, x.final, invoices, starts)
-    prove account.is_row_of(same, y.provisional, y.final, invoices, starts)
-    prove same == row
-  }
 }
 
 proof fn rows_are_kept(

@@ -36,11 +36,7 @@ proof fn costs_are_modest(
     statement.are_modest(costs)
   }
 
-  prove costs.size == expenses.size
   prove every i, cost in costs { proper_cost(expenses[i], stage, award, input) == cost }
-  prove costs.map(cost => money.magnitude(cost.amount))
-    == expenses.map(expense => money.magnitude(expense.amount))
-  prove base.gross_of(costs) == books.gross_of(expenses)
 }
 
 proof fn charges_are_modest(sheet: Statement, costs: [Cost]) {

@@ -145,16 +145,6 @@ proof fn invoices_add_up(rows: [Year], invoices: [Invoice]) {
   claim rows.sum(row => account.invoiced_for(row.year, invoices))
     == invoices.sum(invoice => invoice.amount.units)
 
-  prove every row in rows {
-    account.invoiced_for(row.year, invoices)
-      == invoices
-          .filter(invoice => invoice.fiscal_year <= row.year)
-          .sum(invoice => invoice.amount.units)
-        - invoices
-          .filter(invoice => invoice.fiscal_year <= row.year - 1)
-          .sum(invoice => invoice.amount.units)
-  }
-
   rows_telescope(
     rows,
     row => account.invoiced_for(row.year, invoices),
@@ -230,8 +220,6 @@ proof fn rows_add_up(
   claim rows.sum(row => row.invoiced.units) == found.invoiced.units
   claim rows.sum(row => row.due.units) == found.due.units
 
-  prove covers(rows, final.charges, starts)
-  prove covers(rows, provisional.charges, starts)
   figures_add_up(rows, final, ceiling, first_portion, starts)
   figures_add_up(rows, provisional, ceiling, first_portion, starts)
   invoices_add_up(rows, invoices)
@@ -248,6 +236,7 @@ proof fn years_are_complete(settlement: Settlement, award: Award, input: Books) 
     prove every charge in settlement.provisional.charges {
       has_date(charge.cost.date, settlement.final.charges)
     } by {
+      // The rows go by the final charges, but both statements have their dates from the books.
       dates_are_kept(charge.cost.date, settlement.provisional.charges, :provisional, award, input)
       dates_are_kept(charge.cost.date, settlement.final.charges, :final, award, input)
     }
