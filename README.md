@@ -186,24 +186,43 @@ These are proved of each settlement, and of the call:
 - An expense and the refunds that name it give the same base, overhead and bill, in both statements,
   as one expense of their sum, on the expense's date, with the same reclassifications. That's for
   books that are settled both ways.
-- Books with a mistake in their ids, rates, activities, categories, subcontracts, refunds or
-  reclassifications are refused, as are those with an expense that has no rate. Any others are
-  settled, unless they're refused as too large.
-- Books aren't refused as too large if no rate is over 1,000%, and neither an award's ceiling nor
-  its expenses are over one quadrillion, with refunds counted as spending.
+- Books with a mistake in their ids, rates, activities, categories, subcontracts, refunds,
+  reclassifications or invoices are refused, as are those with an expense that has no rate, or with
+  just one of `invoices` and `fiscal_year_starts`. Any others are settled, unless they're refused as
+  too large.
+- Books aren't refused as too large if no rate is over 1,000%, and none of an award's ceiling, its
+  expenses and its invoices is over one quadrillion, with refunds and credits counted as positive.
 - `finalize` always ends, and doesn't panic. That doesn't cover running out of memory.
+
+These are proved of accounts, which a settlement has exactly when the books have `invoices`:
+
+- There's one row, in order, for each fiscal year that one of the award's charges is in or one of
+  its invoices names, and no other.
+- A year's expenses, overhead, absorbed amount, billable amount and adjustment are what the charges
+  through that year come to, less those through the year before. Both totals round each rate period
+  once, and bill no more than the ceiling.
+- A year's invoiced is the sum of the award's invoices for it, and its due is billable less invoiced.
+  It's flagged exactly when one of its own final charges is at a provisional rate.
+- The years add up to the award's own figures, to the cent, including its invoiced and due. It's
+  marked exactly when its invoices add up to more than its ceiling.
+- Once each year's due is entered as an invoice, nothing is due for any year, and the award's
+  invoices add up to its final bill, within its ceiling.
+- Adding, removing, changing or reclassifying expenses that count in later years changes no earlier
+  year's row. This rule and the one above it are for books that are settled both ways.
 
 Sums are checked at run time, and books are refused if one passes about 92 quadrillion, even on the
 way to a smaller total. These are only tested:
 
 - that books between one quadrillion and that limit aren't refused as too large
-- that adding refunds into their expenses leaves the books valid, and their lines the same
+- that adding refunds into their expenses leaves the books valid, and their lines and accounts
+  the same
+- that invoices change nothing in a settlement but its account
 - which mistake a refusal names, and its wording
 - the order of charges on one day, which decides which of them use a first portion
 - reading and writing JSON, the tables with their totals, and the exit codes
-- speed, on 400,000 expenses
+- speed, on 400,000 expenses, and with invoices on a million over thirty years
 
-Every figure, line and charge is also compared with a slow model. Its generated books have two
+Every figure, line, charge and account is also compared with a slow model. Its generated books have two
 awards and two activities, twelve dates from 1969 to 9999, rate periods with gaps and open ends,
-fractional percentages, refunds that name nothing, and up to three refunds and three
-reclassifications of an expense. Their amounts are small.
+fractional percentages, fiscal years that start in any month, refunds that name nothing, and up to
+three refunds and three reclassifications of an expense. Their amounts are small.

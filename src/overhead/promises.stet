@@ -1,6 +1,6 @@
 // What `finalize` promises, in terms of the books alone: see `settles`, `keeps_subcontracts`,
-// `are_valid`, `is_modest` and `refunds_net_out`. The spec functions mustn't call the code that
-// they judge, or one slip would change both.
+// `years_add_up`, `are_valid`, `is_modest` and the three public proofs. The spec functions mustn't
+// call the code that they judge, or one slip would change both.
 
 part of overhead
 
