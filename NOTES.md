@@ -50,8 +50,9 @@ None.
 - Unless an award's rate is locked, each of its expenses needs a provisional rate for the date that
   it counts on.
 - An activity's latest rate is the one that ends last, and the final one if they end together.
-- An invoice's year can be any whole number, even one in which its award spent nothing. A year has a
-  row even if its expenses or invoices come to 0.00.
+- An invoice's year can be any whole number, even one in which its award spent nothing. It's written
+  without a point, so 2023.0 is refused. A year has a row even if its expenses or invoices come to
+  0.00.
 - An award is marked by the sum of all of its invoices, so a credit for any year can clear the mark.
 - In the tables of years, only an award's own rows have a `*`, and a total never does. The `!` is
   only in the summary.
