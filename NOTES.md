@@ -1,10 +1,15 @@
 # Notes
 
 ## Open questions
-None.
+- **What should `--to-send` do when a final year's bill would pass the ceiling?** Say that an award
+  has been invoiced up to its ceiling, 2024 is final and due 5,000.00, and 2025 is flagged and due
+  -5,000.00. The ticket asks for 2024's bill and forbids 2025's credit, which together break rule 1.
+  Rule 1 is kept, so the bill is cut to what fits, which here is nothing. The list doesn't say that
+  it cut a bill, since the ticket gives its exact form. Should it? The rest stays due in `--years`.
 
 ## Rules that must always hold
-1. No sponsor is billed beyond its award's ceiling.
+1. No sponsor is billed beyond its award's ceiling. That includes the invoices to send: if an
+   award's lines have a bill, they and its earlier invoices add up to no more than its ceiling.
 2. What's billed and what's absorbed add up, to the cent, to the award's expenses and overhead.
 3. An award with a locked rate keeps that rate.
 4. A subcontract's chargeable first portion is used only once across all years.
@@ -20,6 +25,9 @@ None.
     invoices add up to its final bill, within its ceiling.
 11. An award's years add up to its own figures, to the cent.
 12. Spending that counts in a later year never changes an earlier year's figures.
+13. No invoice to send is for a year that awaits final rates.
+14. An invoice to send goes the same way as its year's due, and is never larger.
+15. Once the invoices to send are entered, there's nothing left to send.
 
 ## Other rules
 - A locked rate is its award's proper rate, so what it forgoes isn't absorbed overhead. Only what
@@ -27,8 +35,8 @@ None.
 - A subcontract belongs to one award, so the same name under two awards gets two first portions.
   Enter a multi-year award as one award.
 - The earlier bill, which the adjustment starts from, is worked out from the expenses as booked, the
-  provisional rates and the ceiling. Invoices only change what's invoiced and due, and the mark for
-  passing the ceiling.
+  provisional rates and the ceiling. Invoices only change what's invoiced, due and to send, and the
+  mark for passing the ceiling.
 - A date with no final rate keeps its provisional one, and the report says so.
 - A ceiling covers an award's whole life, so the books need all of its expenses since it began.
 - Overhead is rounded once for each line, which is all of an award's expenses under one rate period.
@@ -56,6 +64,11 @@ None.
 - An award is marked by the sum of all of its invoices, so a credit for any year can clear the mark.
 - In the tables of years, only an award's own rows have a `*`, and a total never does. The `!` is
   only in the summary.
+- Of the invoices to send, a credit is always its year's whole due. Bills share what's left under the
+  ceiling after the award's invoices and those credits, and the earliest years go first. So an award
+  that's still over its ceiling gets only credits.
+- A year with invoices and no expenses isn't flagged, even if it's yet to come. So what was invoiced
+  for it in advance is listed as a credit to send.
 - An invoice with a blank id or a blank award is named by its place in the list, counting from 0.
 - Names are compared exactly. An unknown name or field, a blank or repeated id, or two rates for one
   activity and day in the same set, is refused. Then no award is settled, and only the first
