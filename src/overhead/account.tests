@@ -1,24 +1,7 @@
-import ./books { Award, Books, Expense, Mistake, Reclassification }
-import ./helpers { books_of, research, spent }
+import ./books { Award, Books, Mistake, Reclassification }
+import ./helpers { books_of, each_march, invoiced, research, spent }
 import ./overhead
 import ./worlds { Day, Entry, Invoicing, World }
-
-fn invoiced(expenses: [Expense], bills: [(Int, Money)] = [], starts: Month = 1) -> Books {
-  var input = books_of(expenses)
-  input.rules.fiscal_year_starts = starts
-  input.invoices = List.filled_by(bills.size, i => Invoice {
-    id: "I{i}",
-    award: "A",
-    fiscal_year: bills[i].0,
-    amount: bills[i].1,
-  })
-
-  input
-}
-
-fn each_march(years: [Int], amount: Money) -> List<Expense> {
-  years.map(year => spent("E{year}", "{year}-03-01", amount, "supplies"))
-}
 
 fn account_of(input: Books) -> Account {
   overhead.finalize(input)[0].account else panic("books with invoices have accounts")

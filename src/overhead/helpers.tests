@@ -1,5 +1,5 @@
 import time { Date }
-import ./books { Award, Books, Expense, Name, Reclassification, Rules }
+import ./books { Award, Books, Expense, Invoice, Month, Name, Reclassification, Rules }
 import ./money { Money, Percent }
 import ./overhead
 import ./rates { Rate }
@@ -53,6 +53,23 @@ pub fn books_of(expenses: [Expense], reclassifications: [Reclassification] = [])
     expenses,
     reclassifications,
   }
+}
+
+pub fn invoiced(expenses: [Expense], bills: [(Int, Money)] = [], starts: Month = 1) -> Books {
+  var input = books_of(expenses)
+  input.rules.fiscal_year_starts = starts
+  input.invoices = List.filled_by(bills.size, i => Invoice {
+    id: "I{i}",
+    award: "A",
+    fiscal_year: bills[i].0,
+    amount: bills[i].1,
+  })
+
+  input
+}
+
+pub fn each_march(years: [Int], amount: Money) -> List<Expense> {
+  years.map(year => spent("E{year}", "{year}-03-01", amount, "supplies"))
 }
 
 pub fn base_and_adjustment(input: Books) -> List<Money> {

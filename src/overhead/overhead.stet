@@ -1,5 +1,5 @@
 // Replaces a university's provisional overhead rates with final ones. This is the module to import:
-// fill in a `Books`, and pass it to `finalize`.
+// fill in a `Books`, and pass it to `finalize`. Then `to_send` lists the invoices to send.
 
 pub module
 
@@ -17,6 +17,7 @@ import ./account
 import ./base { base_at }
 import ./billing
 import ./books { total_of }
+import ./drafts
 import ./money
 import ./rates { Schedule }
 import ./reclassify { Changes }
@@ -51,6 +52,7 @@ pub type Applied = rates.Applied
 pub type Source = rates.Source
 pub type Account = account.Account
 pub type Year = account.Year
+pub type Draft = drafts.Draft
 
 // What's refused.
 pub type Mistake = books.Mistake
@@ -139,6 +141,24 @@ pub fn finalize(input: Books) -> List<Settlement> fails Mistake | RateProblem {
   }
 
   settlements
+}
+
+// A settlement came from books without `invoices`, so there's no telling what's due.
+pub data NoAccount { award: Text }
+
+NoAccount is Shown {
+  fn text(self) -> Text {
+    "award {@award} has no account, since the books have no invoices"
+  }
+}
+
+// Returns the invoices to send now, for the dues of the years that don't await final rates. They're
+// in the settlements' order, and then by year. A bill is cut if it would pass its award's ceiling.
+pub fn to_send(settlements: [Settlement]) -> List<Draft> fails NoAccount {
+  settlements.flat_map(settlement => {
+    found = settlement.account else fail NoAccount { award: settlement.award }
+    drafts.for_account(settlement.award, found, settlement.final.billing.ceiling)
+  })
 }
 
 fn settle(

@@ -1,0 +1,116 @@
+import ./books { Award, Books, Invoice }
+import ./helpers { books_of, each_march, invoiced, research, spent }
+import ./overhead
+
+fn to_send(input: Books) -> List<Draft> { overhead.to_send(overhead.finalize(input)) }
+
+fn lines(input: Books) -> List<(Int, Money)> {
+  to_send(input).map(draft => (draft.fiscal_year, draft.amount))
+}
+
+fn with_drafts_entered(input: Books) -> Books {
+  sent = to_send(input).map(draft => Invoice {
+    id: "{draft.award} {draft.fiscal_year}",
+    award: draft.award,
+    amount: draft.amount,
+    fiscal_year: draft.fiscal_year,
+  })
+
+  Books { ..input, invoices: (input.invoices else panic("the books have invoices")) + sent }
+}
+
+fn three_years() -> Books {
+  invoiced(each_march([2023, 2024, 2025], 100_000), [
+    (2023, 150_000),
+    (2024, 150_000),
+    (2025, 120_000),
+  ])
+}
+
+test "the dues of the years with final rates are sent" {
+  expect to_send(three_years()) == [
+    Draft { award: "A", fiscal_year: 2023, amount: -2000 },
+    Draft { award: "A", fiscal_year: 2024, amount: 5000 },
+  ]
+}
+
+test "once they're entered, nothing is sent until another year is final" {
+  var input = with_drafts_entered(three_years())
+  expect lines(input) == []
+  input.final_rates.push(research("2025-01-01", "2025-12-31", 52))
+  expect lines(input) == [(2025, 32_000)]
+}
+
+test "a flagged year's credit isn't sent" {
+  input = invoiced(each_march([2024, 2025], 100_000), [(2024, 155_000), (2025, 160_000)])
+  expect lines(input) == []
+}
+
+test "a fiscal year waits if any of its expenses has no final rate" {
+  dates = ["2024-06-30", "2024-07-01", "2025-01-01"]
+  expenses = dates.map(date => spent(date, date, 10_000, "supplies"))
+  expect lines(invoiced(expenses, starts: 7)) == [(2024, 15_500)]
+}
+
+test "a final year is sent, even after a flagged one" {
+  var input = three_years()
+  input.final_rates = [research("2024-01-01", "2024-12-31", 55)]
+  expect lines(input) == [(2024, 5000)]
+}
+
+test "books without invoices have no list" {
+  expect to_send(books_of([])) fails overhead.NoAccount { award: "A" }
+}
+
+// 2024 is final and due 5,000. 2025 is flagged, and was invoiced 150,000.
+fn near(ceiling: Limit) -> Books {
+  var input = invoiced(each_march([2024, 2025], 100_000), [(2024, 150_000), (2025, 150_000)])
+  input.awards[0].ceiling = ceiling
+  input
+}
+
+test "a bill is cut to what fits under the ceiling" {
+  expect lines(near(305_000)) == [(2024, 5000)]
+  expect lines(near(304_999.99)) == [(2024, 4999.99)]
+  expect lines(near(300_000.01)) == [(2024, 0.01)]
+  expect lines(near(each(300_000, 299_000))) == []
+}
+
+test "the rest of a bill is sent with the credit that makes room for it" {
+  var input = with_drafts_entered(near(302_000))
+  expect lines(input) == []
+  input.final_rates.push(research("2025-01-01", "2025-12-31", 52))
+  expect lines(input) == [(2024, 3000), (2025, -3000)]
+}
+
+test "the earliest bills use the room, and any year's credit adds to it" {
+  var input = invoiced(each_march([2023, 2024, 2025], 100_000), [
+    (2023, 145_000),
+    (2024, 150_000),
+    (2025, 204_000),
+    (2026, 1000),
+  ])
+
+  expect lines(input) == [(2023, 1000), (2026, -1000)]
+  input.awards[0].ceiling = 504_000
+  expect lines(input) == [(2023, 3000), (2024, 2000), (2026, -1000)]
+}
+
+test "an award that stays over its ceiling is sent only its credits" {
+  var input = three_years()
+  input.awards[0].ceiling = 400_000
+  expect lines(input) == [(2023, -2000)]
+}
+
+test "a flagged year's refund makes no room until it's credited" {
+  var input = invoiced(each_march([2024], 1000) + each_march([2025], -1000), [(2025, 500)])
+  input.awards[0].ceiling = 1550
+  expect lines(input) == [(2024, 1050)]
+}
+
+test "the room under a ceiling can be more than an amount holds" {
+  largest = Money.units(Int.max_value())
+  var input = invoiced(each_march([2024], 100), [(2022, largest), (2025, -largest)])
+  input.awards[0] = Award { id: "A", ceiling: largest, rate: :locked(0) }
+  expect lines(input) == [(2022, -largest), (2024, 100), (2025, largest)]
+}
