@@ -1,7 +1,7 @@
 import ./books { Award, Books, Mistake, Reclassification }
 import ./helpers { books_of, each_march, invoiced, research, spent }
 import ./overhead
-import ./worlds { Day, Entry, Invoicing, World }
+import ./worlds { Day, Entry, Invoicing, World, busy }
 
 fn account_of(input: Books) -> Account {
   overhead.finalize(input)[0].account else panic("books with invoices have accounts")
@@ -130,15 +130,6 @@ test "invoices that are too large to add up are refused" {
     (each(2023, 2024), 0.01),
   ])) fails Mistake.too_large("A")
   expect account_of(invoiced(expenses, [(2023, -largest)])) fails Mistake.too_large("A")
-}
-
-// The first award spends on every day, since generated worlds seldom have many years.
-fn busy(take world: World, entries: [Entry; 12], invoicing: Invoicing) -> World {
-  for day, entry in entries {
-    world.entries.push(Entry { ..entry, is_first_award: true, day })
-  }
-
-  World { ..world, invoicing }
 }
 
 test "once each year's due is invoiced, the sponsor has been billed just the final bill" (

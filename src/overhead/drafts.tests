@@ -1,6 +1,7 @@
 import ./books { Award, Books, Invoice }
 import ./helpers { books_of, each_march, invoiced, research, spent }
 import ./overhead
+import ./worlds { Cents, Entry, Invoicing, World }
 
 fn to_send(input: Books) -> List<Draft> { overhead.to_send(overhead.finalize(input)) }
 
@@ -113,4 +114,32 @@ test "the room under a ceiling can be more than an amount holds" {
   var input = invoiced(each_march([2024], 100), [(2022, largest), (2025, -largest)])
   input.awards[0] = Award { id: "A", ceiling: largest, rate: :locked(0) }
   expect lines(input) == [(2022, -largest), (2024, 100), (2025, largest)]
+}
+
+// This doesn't use the model.
+test "what's sent is final, is due and fits under the ceiling, and leaves nothing to send" (
+  world: World,
+  entries: [Entry; 12],
+  invoicing: Invoicing,
+  room: Cents,
+) {
+  busy = worlds.busy(world, entries, invoicing)
+  prepaid = worlds.prepaid(world, entries, invoicing, room)
+  for input in [busy.books(), prepaid.books()] {
+    entered = with_drafts_entered(input)
+    expect to_send(entered) == []
+
+    for i, settlement in overhead.finalize(input) {
+      found = settlement.account else panic("the world has invoices")
+      for draft in overhead.to_send([settlement]) {
+        row = found.years.first_where(row => row.year == draft.fiscal_year)
+          else panic("a line is for one of its award's years")
+        expect not row.awaits_final_rates
+        expect 0 < draft.amount <= row.due or row.due <= draft.amount < 0
+        if draft.amount > 0 {
+          expect overhead.finalize(entered)[i].account?.over_ceiling == false
+        }
+      }
+    }
+  }
 }

@@ -1,10 +1,12 @@
-// Compares `finalize` with a slow model, in whole cents, that shares none of its code.
+// Compares `finalize` and `to_send` with a slow model, in whole cents, that shares none of their
+// code.
 
 import random
 import ./overhead {
-  Account, Applied, Books, Charge, Cost, Expense, Line, Mistake, Money, Percent, Treatment, Year,
+  Account, Applied, Books, Charge, Cost, Draft, Expense, Line, Mistake, Money, Percent, Treatment,
+  Year,
 }
-import ./worlds { Entry, Invoicing, Kind, Period, Terms, World, date, last_day }
+import ./worlds { Cents, Entry, Invoicing, Kind, Period, Terms, World, date, last_day }
 
 // An expense, or a part of one.
 data Piece { expense: Text, day: Int, cents: Int, kind: Kind }
@@ -225,6 +227,20 @@ fn account_of(world: World, award: Int, invoicing: Invoicing) -> Account {
   }
 }
 
+// Starts with every due that isn't flagged, and takes cents off the latest bill until they fit.
+fn drafts_of(world: World, award: Int, invoicing: Invoicing) -> List<Draft> {
+  found = account_of(world, award, invoicing)
+  var lines = found.years
+    .filter(row => not row.awaits_final_rates)
+    .map(row => Draft { award: "A{award}", fiscal_year: row.year, amount: row.due })
+  while (found.invoiced + lines.sum(line => line.amount)).units > world.terms[award].ceiling {
+    latest = lines.find_last_where(line => line.amount > 0) else break
+    lines[latest].amount -= 0.01
+  }
+
+  lines.filter(line => line.amount != 0)
+}
+
 fn expect_model(world: World) {
   settlements = overhead.finalize(world.books())
   expect settlements.map(settlement => settlement.award) == ["A0", "A1"]
@@ -244,6 +260,11 @@ fn expect_model(world: World) {
     expect settlement.left_for_research.units == spending
     expect settlement.account == world.invoicing.map(invoicing => account_of(world, i, invoicing))
   }
+
+  if world.invoicing is some(invoicing) {
+    expect overhead.to_send(settlements)
+      == drafts_of(world, 0, invoicing) + drafts_of(world, 1, invoicing)
+  }
 }
 
 test "every settlement matches the model" (world: World) { expect_model(world) }
@@ -257,6 +278,15 @@ test "an award that spends every day matches the model" (world: World, entries: 
   }
 
   expect_model(busy)
+}
+
+test "an award that's invoiced close to its ceiling matches the model" (
+  world: World,
+  entries: [Entry; 12],
+  invoicing: Invoicing,
+  room: Cents,
+) {
+  expect_model(worlds.prepaid(world, entries, invoicing, room))
 }
 
 test "an expense is refused on just the days that have no provisional rate" (world: World) {

@@ -16,7 +16,7 @@ const dates: List<Text> = [
 pub const last_day = 11
 
 pub type Day = Int where 0 <= it <= last_day
-type Cents = Int where -60 <= it <= 120
+pub type Cents = Int where -60 <= it <= 120
 type Cap = Int where 0 <= it <= 600
 type Share = Int where 0 <= it <= 100
 type Gap = Int where 0 <= it <= 3
@@ -167,6 +167,42 @@ pub fn World.through(self, year: Int, invoicing: Invoicing) -> World {
     ..self,
     entries: @entries.filter(entry => invoicing.year_of(date(@day_of(entry))) <= year),
   }
+}
+
+// The first award spends on every day, since generated worlds seldom have many years.
+pub fn busy(take world: World, entries: [Entry; 12], invoicing: Invoicing) -> World {
+  for day, entry in entries {
+    world.entries.push(Entry { ..entry, is_first_award: true, day })
+  }
+
+  World { ..world, invoicing }
+}
+
+// The first award has early years that are final, and a last one that isn't. That one is invoiced
+// until no more than `room` is left under the ceiling, so the early years' bills often don't fit.
+pub fn prepaid(
+  take world: World,
+  entries: [Entry; 12],
+  take invoicing: Invoicing,
+  room: Cents,
+) -> World {
+  world.terms[0] = Terms { ..world.terms[0], ceiling: 600, activity: :campus, locked: none }
+  first = world.calendars[0].provisional.first
+  world.calendars[0] = Calendars {
+    provisional: Calendar { first: Step { ..first, gap: 0 }, later: [], has_no_end: true },
+    final: Calendar { first: Step { ..first, length: 5 }, later: [], has_no_end: false },
+  }
+
+  var rest =
+    600 - room - invoicing.bills.filter(bill => bill.is_first_award).sum(bill => Int(bill.cents))
+  while rest > 0 {
+    cents = min(rest, 120)
+    is_for_next_year = invoicing.first_month != 1
+    invoicing.bills.push(Bill { is_first_award: true, day: last_day, is_for_next_year, cents })
+    rest -= cents
+  }
+
+  busy(world, entries, invoicing)
 }
 
 // They're listed with the latest first, since the books needn't be in order.
