@@ -30,9 +30,9 @@ These show how one award's figures were reached, and give every figure and charg
     out/overhead examples/books.json --award CORAL
     out/overhead --json < examples/books.json
 
-It exits with 1 for a mistake in the books, an unknown `--award` or `--years` without `invoices`,
-with 2 for a wrong option or an unreadable file, and with 3 if output was lost, or 141 if that's
-because a pipe was closed. The books are held in memory, and two million expenses take about 4
+It exits with 1 for a mistake in the books, an unknown `--award`, or `--years` or `--to-send` without
+`invoices`, with 2 for a wrong option or an unreadable file, and with 3 if output was lost, or 141 if
+that's because a pipe was closed. The books are held in memory, and two million expenses take about 4
 seconds and 2.5 GB, or 3.5 GB if most are refunds that name an expense.
 
 ## Year by year
@@ -58,6 +58,16 @@ Total           200,000.00  105,000.00      0.00  305,000.00    5,000.00  300,00
 * Some of that year's expenses have no final rate yet, and keep the provisional one.
 ```
 
+`--to-send` lists the invoices to send now, for the years that have no `*`:
+
+    out/overhead examples/first-year.json --to-send
+
+```text
+Award   Year    Amount
+TUNDRA  2024  5,000.00
+Total         5,000.00
+```
+
 Bill the 5,000.00, and enter it as an invoice for 2024, whenever it's sent. A year later, 2025 is
 final at 48%:
 
@@ -72,8 +82,17 @@ Total   2025  100,000.00   48,000.00      0.00  148,000.00   -2,000.00  150,000.
 Total         200,000.00  103,000.00      0.00  303,000.00    3,000.00  305,000.00  -2,000.00
 ```
 
-The total Adjustment is 3,000.00, but the sponsor is owed 2,000.00. Enter that as an invoice of -2000
-for 2025, and nothing is due.
+The total Adjustment is 3,000.00, but the sponsor is owed 2,000.00:
+
+    out/overhead examples/second-year.json --to-send
+
+```text
+Award   Year     Amount
+TUNDRA  2025  -2,000.00
+Total         -2,000.00
+```
+
+Enter that as an invoice of -2000 for 2025, and nothing is due.
 
 - A fiscal year begins on the first day of the month `fiscal_year_starts`, and is named for the
   calendar year in which it ends. An award has a row for each year that one of its expenses counts in
@@ -83,14 +102,25 @@ for 2025, and nothing is due.
   ceiling and the first portions, and any of them can be negative.
 - A year with a `*` has an expense at a provisional rate. It still has a due, which a final rate may
   change.
-- Enter all of an award's dues together. Near its ceiling, one year's bill can be offset by another's
-  credit, and sending just the bill would pass the ceiling.
+- Near an award's ceiling, one year's bill can be offset by another's credit, and sending just the
+  bill would pass the ceiling. So enter all of its dues together, or all of its `--to-send` lines.
 - The summary gains the columns Invoiced and Due, and puts a `!` after an award that has been invoiced
   beyond its ceiling. Remaining still goes by the final bill, and not by the invoices.
 - `--award` ends with the award's years. With `--json`, each settlement has an `account`, with
   `invoiced`, `due`, `over_ceiling` and `years`. Each year has `year`, `direct`, `overhead`,
   `absorbed`, `billable`, `adjustment`, `invoiced`, `due` and `awaits_final_rates`. Both options
   override `--years`.
+
+### The invoices to send
+`--to-send` has a line for each year that has a due and no `*`, in the awards' order and then by year.
+It overrides `--years`. With `--award` it lists just that award. With `--json` it prints a list of
+the lines, each with `award`, `fiscal_year` and `amount`, which only need an `id` to be `invoices`.
+
+**A bill is cut, or left out, if it would take its award's invoices past the ceiling.** That happens
+when it's offset by the credit of a year with a `*`, which can't be sent yet. Credits are listed
+whole, and then the earliest years' bills use the room that's left. The list doesn't mark a bill
+that's cut. The rest of it stays due in `--years`, and is listed once there's room, at the latest when
+all of the award's years are final.
 
 ## The books
 [examples/books.json](examples/books.json) is a place to start. A field marked ? may be left out.
@@ -148,6 +178,9 @@ or fails with a `Mistake` or a `RateProblem`. [examples/demo.stet](examples/demo
 program that does so. An unknown category, or an unknown or missing subcontract, is a
 `bad_reclassification` if it's a reclassification's, with the expense's id and what's wrong. A
 settlement's `account` is none unless the books have `invoices`.
+
+Pass the settlements, or some of them, to `to_send` for the invoices to send. It returns a `Draft` for
+each line, or fails with `NoAccount` if a settlement has no account.
 
 ## What's proved, and what's tested
 The proofs start at the `Books` that `finalize` is given, and stop at what it returns.

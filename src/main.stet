@@ -7,15 +7,16 @@ import cli
 import io
 import json
 import system
-import ./overhead/overhead { Books }
+import ./overhead/overhead { Books, Settlement }
 import ./report
 
 // Replaces provisional overhead rates with final ones. Reads the books from FILE or standard input.
 data Options {
   file: cli.File? = none,
-  award: Text? = none,  // show how this one award's figures were reached
-  json: Bool = false,   // print every figure and each expense's charge, as JSON
-  years: Bool = false,  // show what's billable, invoiced and due for each fiscal year
+  award: Text? = none,    // show how this one award's figures were reached
+  json: Bool = false,     // print every figure and each expense's charge, as JSON
+  years: Bool = false,    // show what's billable, invoiced and due for each fiscal year
+  to_send: Bool = false,  // list the invoices to send for the years whose rates are final
 }
 
 Options is cli.Cli { file as "FILE", award as "--award ID" }
@@ -26,11 +27,11 @@ NoSuchAward is Shown {
   fn text(self) -> Text { "there's no award {@id}" }
 }
 
-data NoInvoices {}
+data NoInvoices { option: Text }
 
 NoInvoices is Shown {
   fn text(self) -> Text {
-    `--years needs books with "invoices" and "fiscal_year_starts"`
+    @option + ` needs books with "invoices" and "fiscal_year_starts"`
   }
 }
 
@@ -38,22 +39,31 @@ fn output_for(input: [u8], options: Options) -> Text {
   // A misspelled field, such as "reclasifications", mustn't be skipped.
   books = json.decode_strict<Books>(input)
   has_invoices = books.invoices is not none
-  if options.years and not has_invoices { fail NoInvoices {} }
+  if options.to_send and not has_invoices { fail NoInvoices { option: "--to-send" } }
+  if options.years and not has_invoices { fail NoInvoices { option: "--years" } }
 
   settlements = overhead.finalize(books)
   if options.award is some(id) {
     settlement = settlements.first_where(settlement => settlement.award == id)
       else fail NoSuchAward { id }
+    if options.to_send { return list_to_send([settlement], options) }
     return if options.json { json.encode(settlement) + "\n" } else { report.worksheet(settlement) }
   }
 
-  if options.json {
+  if options.to_send {
+    list_to_send(settlements, options)
+  } else if options.json {
     json.encode(settlements) + "\n"
   } else if options.years {
     report.years(settlements, has_yearly_totals: true)
   } else {
     report.summary(settlements, has_invoices)
   }
+}
+
+fn list_to_send(settlements: [Settlement], options: Options) -> Text {
+  drafts = overhead.to_send(settlements)
+  if options.json { json.encode(drafts) + "\n" } else { report.to_send(drafts) }
 }
 
 fn report_error(exit_code: u8, message: Str) -> u8 {

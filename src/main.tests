@@ -230,7 +230,8 @@ const first_year: Str = embed "../examples/first-year.json"
 const second_year: Str = embed "../examples/second-year.json"
 
 test "README.md shows what the two yearly runs print" {
-  table = output_for(each(first_year, second_year).bytes, Options { years: true })
+  options = each(Options { years: true }, Options { to_send: true })
+  table = output_for(each(first_year, second_year).bytes, options)
   expect readme.contains("```text\n{table}```")
 }
 
@@ -275,10 +276,104 @@ test "--years needs invoices, and otherwise gives way to --award and --json" wit
   })
 }
 
+// A's 2023 and 2024 are final, and its 2025 isn't.
+fn partly_final() -> Books {
+  helpers.invoiced(helpers.each_march([2023, 2024, 2025], 100_000), [
+    (2023, 150_000),
+    (2024, 150_000),
+    (2025, 120_000),
+  ])
+}
+
+fn with_locked_award_first() -> Books {
+  var books = partly_final()
+  books.awards.insert(0, Award { id: "B", ceiling: 50_000, rate: :locked(10) })
+  books.expenses.push(supplies("B", "2025-05-01", 20_000))
+  if edit books.invoices is some(invoices) { invoices.push(invoice("B", 2022, 700)) }
+  books
+}
+
+fn expect_output(options: Str, books: Books, expected: Str) {
+  expect run_command(options, input: json.encode(books))
+    == CommandResult { stdout: expected + "\n" }
+}
+
+test "--to-send lists the dues of the final years, and overrides --years" with scenarios {
+  expected = """
+    Award  Year     Amount
+    A      2023  -2,000.00
+    A      2024   5,000.00
+    Total         3,000.00
+    """
+
+  with_tool(() => {
+    expect_output("--to-send", partly_final(), expected)
+    expect_output("--to-send --years", partly_final(), expected)
+    expect run_command("", input: json.encode(partly_final())).stdout
+      .contains("420,000.00  33,000.00\n")
+  })
+}
+
+test "--to-send goes by the awards' order, or lists just one award" with scenarios {
+  both = """
+    Award  Year     Amount
+    B      2022    -700.00
+    B      2025  22,000.00
+    A      2023  -2,000.00
+    A      2024   5,000.00
+    Total        24,300.00
+    """
+
+  one = """
+    Award  Year     Amount
+    B      2022    -700.00
+    B      2025  22,000.00
+    Total        21,300.00
+    """
+
+  as_json = `[{"award":"B","fiscal_year":2022,"amount":-700.00},`
+    + `{"award":"B","fiscal_year":2025,"amount":22000.00}]`
+  with_tool(() => {
+    expect_output("--to-send", with_locked_award_first(), both)
+    expect_output("--to-send --award B", with_locked_award_first(), one)
+    expect_output("--to-send --award B --json", with_locked_award_first(), as_json)
+  })
+}
+
+test "the JSON lines only need ids to be entered, and then there's nothing to send" with scenarios {
+  with_tool(() => {
+    input = json.encode(partly_final())
+    with_ids = run_command("--to-send --json", input: input).stdout
+      .replace(`"fiscal_year":2023`, `"id":"N1","fiscal_year":2023`)
+      .replace(`"fiscal_year":2024`, `"id":"N2","fiscal_year":2024`)
+    entered = input.replace(`"invoices":[`, `"invoices":` + with_ids.replace("]", ","))
+    books = json.decode_strict<Books>(entered)
+    expect_output("--to-send", books, "Award  Year  Amount\nTotal          0.00")
+    expect_output("--to-send --json", books, "[]")
+  })
+}
+
+test "--to-send needs invoices, an award that exists and books with no mistake" with scenarios {
+  no_invoices = `--to-send needs books with "invoices" and "fiscal_year_starts"`
+  valid = partly_final()
+  with_tool(() => {
+    for (options, books, message) in [
+      ("", helpers.books_of([]), no_invoices),
+      ("--years --json", helpers.books_of([]), no_invoices),
+      ("", Books { ..helpers.books_of([]), awards: [] }, no_invoices),
+      ("--award Z", valid, "there's no award Z"),
+      ("", Books { ..valid, awards: valid.awards + valid.awards }, "award A is listed twice"),
+    ] {
+      expect run_command("--to-send {options}", input: json.encode(books))
+        == CommandResult { exit_code: 1, stderr: "overhead: {message}\n" }
+    }
+  })
+}
+
 test "a total of invoices that doesn't fit is refused" {
   var books = by_calendar_year([], ["A", "B"].map(id => invoice(id, 2024, 50_000_000_000_000_000)))
   books.awards.push(Award { ..books.awards[0], id: "B" })
-  options = Options { years: each(false, true) }
+  options = each(Options {}, Options { years: true }, Options { to_send: true })
   expect output_for(json.encode(books).bytes, options) fails report.TotalTooLarge {}
 }
 
@@ -513,6 +608,12 @@ test "damaged invoices don't crash the table of years" (position: u16, new_byte:
   var input = invoiced_example().into_bytes()
   input[Int(position) % input.size] = new_byte
   _ = output_for(input, Options { years: true }) catch e { "{e}" }
+}
+
+test "damaged invoices don't crash the list to send" (position: u16, new_byte: u8) {
+  var input = invoiced_example().into_bytes()
+  input[Int(position) % input.size] = new_byte
+  _ = output_for(input, Options { to_send: true }) catch e { "{e}" }
 }
 
 test "a missing file exits with 2" with scenarios {

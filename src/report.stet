@@ -1,7 +1,7 @@
 // Lays settlements out as tables for people to read.
 
 import unicode { Align }
-import ./overhead/overhead { Money, Percent, Settlement, Statement, Year }
+import ./overhead/overhead { Draft, Money, Percent, Settlement, Statement, Year }
 
 pub data TotalTooLarge {}
 
@@ -84,6 +84,18 @@ pub fn years(settlements: [Settlement], has_yearly_totals: Bool) -> Text {
 
   rows.push(year_row("Total", "", totals))
   format_table(rows, text_columns: 2) + if has_star { "\n{year_note}" } else { "" }
+}
+
+// One row for each invoice to send, and their total.
+pub fn to_send(drafts: [Draft]) -> Text {
+  var rows: List<List<Text>> = [["Award", "Year", "Amount"]], total: [Money; 1] = [0]
+  for draft in drafts {
+    rows.push(year_row(draft.award, "{draft.fiscal_year}", [draft.amount]))
+    add_to(edit total, [draft.amount])
+  }
+
+  rows.push(year_row("Total", "", total))
+  format_table(rows, text_columns: 2)
 }
 
 fn amounts_of(year: Year) -> [Money; 7] {
