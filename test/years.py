@@ -9,6 +9,14 @@ import os
 import subprocess
 
 
+def expect_rows(option, expected):
+    command = [os.environ["PROGRAM"], "books.json", option]
+    rows = subprocess.check_output(command, text=True, timeout=60).splitlines()[1:]
+    assert len(rows) == len(expected), f"expected {len(expected)} rows, but got {len(rows)}"
+    for row, cells in zip(rows, expected):
+        assert row.split() == cells, f"expected {cells}, but got {row}"
+
+
 def expect_years(years, per_year):
     """Each year has `per_year` expenses of 1,000 at a final 60%, and every tenth was invoiced."""
     entries = [(f"E{n}", years[n % len(years)]) for n in range(len(years) * per_year)]
@@ -36,12 +44,10 @@ def expect_years(years, per_year):
         return [f"{count * each:,}.00" for each in [1000, 600, 0, 1600, 100, 150, 1450]]
 
     expected = [[label, str(year), *amounts(per_year)] for label in ["A", "Total"] for year in years]
-    expected.append(["Total", *amounts(len(entries))])
-    command = [os.environ["PROGRAM"], "books.json", "--years"]
-    rows = subprocess.check_output(command, text=True, timeout=60).splitlines()[1:]
-    assert len(rows) == len(expected), f"expected {len(expected)} rows, but got {len(rows)}"
-    for row, cells in zip(rows, expected):
-        assert row.split() == cells, f"expected {cells}, but got {row}"
+    expect_rows("--years", [*expected, ["Total", *amounts(len(entries))]])
+
+    expected = [["A", str(year), amounts(per_year)[-1]] for year in years]
+    expect_rows("--to-send", [*expected, ["Total", amounts(len(entries))[-1]]])
 
 
 expect_years(range(2000, 2030), per_year=33_340)
