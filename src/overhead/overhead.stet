@@ -9,6 +9,7 @@ part proofs/earlier
 part proofs/figures
 part proofs/netting
 part proofs/overhead
+part proofs/sending
 part proofs/years
 
 import json { Json }
@@ -155,10 +156,23 @@ NoAccount is Shown {
 // Returns the invoices to send now, for the dues of the years that don't await final rates. They're
 // in the settlements' order, and then by year. A bill is cut if it would pass its award's ceiling.
 pub fn to_send(settlements: [Settlement]) -> List<Draft> fails NoAccount {
-  settlements.flat_map(settlement => {
+  claim never panics
+  claim terminates
+  claim succeeds == every settlement in settlements { settlement.account is not none }
+  claim if succeeds and are_tidy(settlements) { is_list_for(result, settlements) }
+
+  var lines = List<Draft>()
+  for at, settlement in settlements {
+    invariant every done in settlements[..at] { done.account is not none }
+    invariant if are_tidy(settlements) { is_list_for(lines, settlements[..at]) }
+
     found = settlement.account else fail NoAccount { award: settlement.award }
-    drafts.for_account(settlement.award, found, settlement.final.billing.ceiling)
-  })
+    own = drafts.for_account(settlement.award, found, settlement.final.billing.ceiling)
+    proof one_more_award(lines, own, settlements, at)
+    lines.append(own)
+  }
+
+  lines
 }
 
 fn settle(

@@ -1,6 +1,6 @@
-// What `finalize` promises, in terms of the books alone: see `settles`, `keeps_subcontracts`,
-// `years_add_up`, `are_valid`, `is_modest` and the three public proofs. The spec functions mustn't
-// call the code that they judge, or one slip would change both.
+// What `finalize` and `to_send` promise: see `settles`, `keeps_subcontracts`, `years_add_up`,
+// `are_valid`, `is_modest`, `is_list_for` and the public proofs. The spec functions mustn't call
+// the code that they judge, or one slip would change both.
 
 part of overhead
 
@@ -333,4 +333,50 @@ pub proof fn dues_clear_the_account(input: Books, billed: Books) {
   if finalize(input) returns before and finalize(billed) returns after {
     accounts_are_cleared(before, after, input, billed)
   }
+}
+
+spec fn lines_of(award: Str, lines: [Draft]) -> List<Draft> {
+  lines.filter(line => line.award == award)
+}
+
+// Whether no award is there twice, and each one's years are in order, as `finalize` leaves them.
+spec fn are_tidy(settlements: [Settlement]) -> Bool {
+  (every j in 0..settlements.size {
+    every i in 0..j { settlements[i].award != settlements[j].award }
+  })
+    and every settlement in settlements {
+      if settlement.account is some(found) { drafts.is_in_order(found.years) }
+    }
+}
+
+// Whether the list has the lines that each account calls for, in the awards' order, and no others.
+spec fn is_list_for(lines: [Draft], settlements: [Settlement]) -> Bool {
+  lines == settlements.flat_map(settlement => lines_of(settlement.award, lines))
+    and every settlement in settlements {
+      settlement.account is some(found)
+        and drafts.are_drafts_of(
+          lines_of(settlement.award, lines),
+          found,
+          settlement.final.billing.ceiling,
+        )
+    }
+}
+
+// Whether an award that's sent a bill has then been invoiced no more than its ceiling.
+spec fn stays_within_ceiling(award: Award, lines: [Draft], input: Books) -> Bool {
+  own = lines_of(award.id, lines)
+  invoiced = invoices_of(award, input).sum(invoice => invoice.amount.units)
+  (every line in own { line.amount < 0 }) or invoiced + drafts.total_of(own) <= award.ceiling.units
+}
+
+// Books with invoices that are settled have a list to send, and it bills nobody beyond a ceiling.
+pub proof fn sending_keeps_ceilings(input: Books) {
+  require input.invoices is not none
+  claim if finalize(input) returns settled {
+    to_send(settled) returns lines
+      and is_list_for(lines, settled)
+      and every award in input.awards { stays_within_ceiling(award, lines, input) }
+  }
+
+  if finalize(input) returns settled { settled_books_are_tidy(settled, input) }
 }
