@@ -380,3 +380,38 @@ pub proof fn sending_keeps_ceilings(input: Books) {
 
   if finalize(input) returns settled { settled_books_are_tidy(settled, input) }
 }
+
+// Whether each award's invoices for each year in `billed` come to those in `input`, plus its line.
+// So they can have any ids, and be in any order.
+spec fn has_lines_entered(lines: [Draft], input: Books, billed: Books) -> Bool {
+  every award in input.awards {
+    every year: Int {
+      account.invoiced_for(year, invoices_of(award, billed))
+        == account.invoiced_for(year, invoices_of(award, input))
+          + drafts.sent_for(year, lines_of(award.id, lines))
+    }
+  }
+}
+
+// Once the lines are entered as invoices, there's nothing left to send.
+pub proof fn sending_leaves_nothing(input: Books, billed: Books) {
+  require identical(billed, Books { ..input, invoices: billed.invoices })
+  claim if finalize(input) returns before
+      and to_send(before) returns lines
+      and has_lines_entered(lines, input, billed)
+      and finalize(billed) returns after {
+    to_send(after) returns rest and rest.is_empty()
+  }
+
+  if finalize(input) returns before
+      and to_send(before) returns lines
+      and has_lines_entered(lines, input, billed)
+      and finalize(billed) returns after {
+    if input.awards.size > 0 {
+      prove before[0].account is not none
+      settled_books_are_tidy(before, input)
+      settled_books_are_tidy(after, billed)
+      if to_send(after) returns rest { list_is_empty(rest, lines, before, after, input, billed) }
+    }
+  }
+}

@@ -40,3 +40,135 @@ proof fn settled_books_are_tidy(settled: [Settlement], input: Books) {
   claim are_tidy(settled)
   claim every settlement in settled { settlement.account is not none }
 }
+
+// The same sum for each year gives the same sum over all years.
+proof fn lines_add_to_invoices(own: [Draft], before: [Invoice], after: [Invoice]) {
+  require every year: Int {
+    account.invoiced_for(year, after)
+      == account.invoiced_for(year, before) + drafts.sent_for(year, own)
+  }
+
+  claim after.sum(invoice => invoice.amount.units)
+    == before.sum(invoice => invoice.amount.units) + drafts.total_of(own)
+
+  spec entered = before.map(invoice => (invoice.fiscal_year, invoice.amount))
+    + own.map(line => (line.fiscal_year, line.amount))
+  totals_agree(
+    after.map(invoice => (invoice.fiscal_year, invoice.amount)),
+    entered,
+    entry => entry.0,
+    entry => entry.1.units,
+    _ => true,
+  )
+}
+
+// A final year is only left with a due if that's a bill, and the ceiling has been reached.
+proof fn only_cut_bills_remain(
+  row: Year,
+  own: [Draft],
+  found: Account,
+  later: Account,
+  before: Settlement,
+  after: Settlement,
+  invoices: [Invoice],
+  entered: [Invoice],
+  ceiling: Limit,
+  starts: Month,
+) {
+  require account.is_account_of(found, before.provisional, before.final, invoices, starts)
+  require account.is_account_of(later, after.provisional, after.final, entered, starts)
+  require drafts.are_drafts_of(own, found, ceiling)
+  require later.years.has(row),
+    not row.awaits_final_rates,
+    match_in(row.year, before, after, starts)
+  require account.invoiced_for(row.year, entered)
+    == account.invoiced_for(row.year, invoices) + drafts.sent_for(row.year, own)
+  claim row.due == 0
+    or (row.due > 0 and found.invoiced.units + drafts.total_of(own) >= ceiling.units)
+
+  if found.years.first_where(each => each.year == row.year) is some(earlier) {
+    prove row.due.units == earlier.due.units - drafts.sent_for(row.year, own)
+    prove drafts.sent_for(row.year, own) <= max(earlier.due.units, 0) by {
+      if own.find_where(line => line.fiscal_year == row.year) is some(at) {
+        prove drafts.sent_for(row.year, own) == own[at].amount.units
+      }
+    }
+  } else {
+    due_is_the_rest(row.year, found, before, invoices, starts)
+    prove every line in own { line.fiscal_year != row.year }
+  }
+}
+
+proof fn award_has_nothing_left(
+  rest: [Draft],
+  own: [Draft],
+  before: Settlement,
+  after: Settlement,
+  award: Award,
+  input: Books,
+  billed: Books,
+) {
+  require identical(billed, Books { ..input, invoices: billed.invoices })
+  require are_valid(input), are_valid(billed), can_settle(award, input), can_settle(award, billed)
+  require settles(before, award, input), settles(after, award, billed)
+  require before.account is some(found) and drafts.are_drafts_of(own, found, award.ceiling)
+  require after.account is some(later) and drafts.are_drafts_of(rest, later, award.ceiling)
+  require every year: Int {
+    account.invoiced_for(year, invoices_of(award, billed))
+      == account.invoiced_for(year, invoices_of(award, input)) + drafts.sent_for(year, own)
+  }
+
+  claim rest.is_empty()
+
+  if input.rules.fiscal_year_starts is some(starts)
+      and before.account is some(found)
+      and after.account is some(later) {
+    spec invoices = invoices_of(award, input)
+    spec entered = invoices_of(award, billed)
+    lines_add_to_invoices(own, invoices, entered)
+    prove every row in later.years {
+      if not row.awaits_final_rates {
+        row.due == 0 or (row.due > 0 and later.invoiced >= award.ceiling)
+      }
+    } by {
+      early_year_matches(row.year, row.year, before, after, award, input, billed, starts)
+      only_cut_bills_remain(
+        row, own, found, later, before, after, invoices, entered, award.ceiling, starts,
+      )
+    }
+
+    prove every line in rest { line.amount > 0 and later.invoiced >= award.ceiling }
+    prove drafts.total_of(rest) >= rest.size
+  }
+}
+
+proof fn list_is_empty(
+  rest: [Draft],
+  lines: [Draft],
+  before: [Settlement],
+  after: [Settlement],
+  input: Books,
+  billed: Books,
+) {
+  require identical(billed, Books { ..input, invoices: billed.invoices })
+  require are_valid(input), are_valid(billed), has_lines_entered(lines, input, billed)
+  require before.size == input.awards.size, after.size == before.size
+  require every i, award in input.awards {
+    settles(before[i], award, input) and settles(after[i], award, billed)
+  }
+
+  require is_list_for(lines, before), is_list_for(rest, after)
+  claim rest.is_empty()
+
+  prove every i, award in input.awards { lines_of(award.id, rest).is_empty() } by {
+    award_has_nothing_left(
+      lines_of(award.id, rest),
+      lines_of(award.id, lines),
+      before[i],
+      after[i],
+      award,
+      input,
+      billed,
+    )
+  }
+}
