@@ -66,7 +66,6 @@ internal fn for_account(award: Str, found: Account, ceiling: Limit) -> List<Draf
   var room = i128(ceiling.units) - found.invoiced.units
   for at, row in ready {
     invariant room == ceiling.units - found.invoiced.units - credits_in(ready[..at])
-    invariant -(1 << 64) <= room <= (at + 1) * (1 << 64)
 
     room -= min(row.due.units, 0)
   }

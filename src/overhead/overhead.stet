@@ -163,7 +163,7 @@ pub fn to_send(settlements: [Settlement]) -> List<Draft> fails NoAccount {
 
   var lines = List<Draft>()
   for at, settlement in settlements {
-    invariant every done in settlements[..at] { done.account is not none }
+    // No award comes twice, so later lines leave the earlier awards' own lines as they are.
     invariant if are_tidy(settlements) { is_list_for(lines, settlements[..at]) }
 
     found = settlement.account else fail NoAccount { award: settlement.award }

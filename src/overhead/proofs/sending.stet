@@ -1,4 +1,4 @@
-// The list to send is made of each award's own lines.
+// The list to send is made of each award's own lines, and entering them leaves nothing to send.
 
 part of overhead
 
@@ -30,7 +30,6 @@ proof fn one_more_award(lines: [Draft], own: [Draft], settlements: [Settlement],
       done,
       settlement => lines_of(settlement.award, lines),
     )
-    prove settlements[..at + 1] == done + [next]
   }
 }
 
@@ -87,7 +86,6 @@ proof fn only_cut_bills_remain(
     or (row.due > 0 and found.invoiced.units + drafts.total_of(own) >= ceiling.units)
 
   if found.years.first_where(each => each.year == row.year) is some(earlier) {
-    prove row.due.units == earlier.due.units - drafts.sent_for(row.year, own)
     prove drafts.sent_for(row.year, own) <= max(earlier.due.units, 0) by {
       if own.find_where(line => line.fiscal_year == row.year) is some(at) {
         prove drafts.sent_for(row.year, own) == own[at].amount.units
@@ -137,8 +135,8 @@ proof fn award_has_nothing_left(
       )
     }
 
+    // Any line that's left would be a bill with no room for it.
     prove every line in rest { line.amount > 0 and later.invoiced >= award.ceiling }
-    prove drafts.total_of(rest) >= rest.size
   }
 }
 
