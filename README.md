@@ -183,7 +183,7 @@ Pass the settlements, or some of them, to `to_send` for the invoices to send. It
 each line, or fails with `NoAccount` if a settlement has no account.
 
 ## What's proved, and what's tested
-The proofs start at the `Books` that `finalize` is given, and stop at what it returns.
+The proofs start at the `Books` that `finalize` is given, and stop at what it and `to_send` return.
 [promises.stet](src/overhead/promises.stet) states them. These are proved of every award that's
 settled, both before and after settling:
 
@@ -243,6 +243,17 @@ These are proved of accounts, which a settlement has exactly when the books have
 - Adding, removing, changing or reclassifying expenses that count in later years changes no earlier
   year's row. This rule and the one above it are for books that are settled both ways.
 
+These are proved of what `to_send` lists, for any books with `invoices` that are settled:
+
+- The lines are in the awards' order and then by year, with at most one for an award's year.
+- No line is for a year that awaits final rates. A line goes the same way as its year's due, isn't
+  0.00, and is never larger than that due.
+- If an award's lines have a bill, they and its invoices add up to no more than its ceiling.
+- Every year that isn't flagged is sent its whole due, unless that's a bill and the ceiling is
+  reached. Then no later year of that award is sent a bill.
+- Once the lines are entered as invoices, there's nothing left to send, if those books are settled.
+- `to_send` always ends, and doesn't panic.
+
 Sums are checked at run time, and books are refused if one passes about 92 quadrillion, even on the
 way to a smaller total. These are only tested:
 
@@ -252,10 +263,11 @@ way to a smaller total. These are only tested:
 - that invoices change nothing in a settlement but its account
 - which mistake a refusal names, and its wording
 - the order of charges on one day, which decides which of them use a first portion
+- that the rest of a bill that was cut is listed once all of its award's years are final
 - reading and writing JSON, the tables with their totals, and the exit codes
 - speed, on 400,000 expenses, and with invoices on a million over thirty years
 
-Every figure, line, charge and account is also compared with a slow model. Its generated books have two
-awards and two activities, twelve dates from 1969 to 9999, rate periods with gaps and open ends,
-fractional percentages, fiscal years that start in any month, refunds that name nothing, and up to
-three refunds and three reclassifications of an expense. Their amounts are small.
+Every figure, line, charge, account and invoice to send is also compared with a slow model. Its
+generated books have two awards and two activities, twelve dates from 1969 to 9999, rate periods with
+gaps and open ends, fractional percentages, fiscal years that start in any month, refunds that name
+nothing, and up to three refunds and three reclassifications of an expense. Their amounts are small.
