@@ -184,87 +184,103 @@ each line, or fails with `NoAccount` if a settlement has no account.
 
 ## What's proved, and what's tested
 The proofs start at the `Books` that `finalize` is given, and stop at what it and `to_send` return.
-[promises.stet](src/overhead/promises.stet) states them. These are proved of every award that's
-settled, both before and after settling:
+So they cover the library, and the command is only tested.
+[promises.stet](src/overhead/promises.stet) states them. Where a rule compares two sets of books, it
+applies if neither is refused.
 
-- The sponsor isn't billed beyond the ceiling, and nothing is absorbed while any budget remains.
-  Overhead is absorbed before any expenses are.
-- The billed and absorbed amounts add up exactly to the award's expenses and overhead, and
-  reclassifications leave the total of those expenses as it was.
-- There's one charge for each of the award's expenses in the books, and no other. It has that
-  expense's id, date and amount, and the treatment that its category and subcontract call for. The
-  provisional statement has the expenses as booked, and the final one has their reclassified parts.
-- A refund that names an expense takes that expense's date in place of its own, here and below. It
-  moves with the expense if a reclassification has no amount, and otherwise stays as booked.
+### Proved of each statement
+An award has two statements. The provisional one has its expenses as booked, at the provisional
+rates, and the final one has them as reclassified, at the final rates. In both:
+
+- The bill is never more than the ceiling, though the invoices in the books can be. Nothing is
+  absorbed while any budget remains, and overhead is absorbed before any expenses are.
+- The billed and absorbed amounts add up exactly to the award's expenses and overhead.
+  Reclassifications don't change the total of those expenses.
+- Each of the award's expenses, or each part of a reclassified one, is there once, and nothing else
+  is. It has the right id, date, amount and subcontract, and is excluded just if its category is.
+- A refund that names an expense counts on that expense's date, in all of these rules. It moves with
+  the expense if a reclassification has no amount, and otherwise stays as booked.
 - An award with a locked rate bears no other rate. On any other award, an expense bears the rate
-  that the books list for its activity and date. After settling that's the final one, if it has one.
-- Each of the books' subcontracts is chargeable, over all years, for what it was paid outside
-  excluded categories, but for at least zero and at most one first portion. Its earliest costs use
-  that portion.
+  that the books list for its activity and date. In the final statement that's the final rate, if
+  there is one.
+- An excluded expense adds nothing to the base. Any other adds all of its amount, unless it's in a
+  subcontract.
+- Over all years, a subcontract adds to the base what it was paid outside excluded categories, but
+  at least zero and at most one first portion. Its earliest costs use that portion.
 - A cost that was booked to a subcontract bears no overhead outside it, unless a reclassification of
   that cost names another subcontract or says that it leaves.
-- An excluded expense adds nothing to the base, and any other that's in no subcontract adds all of
-  its amount.
-- Each charge is in just one line. A line adds up all of the expenses and the base that bear one
-  period's rate, or the locked one, and runs from its first charge's date to its last one's.
-- The overhead is the sum of its lines, each of which is its base times its rate to the nearest
-  cent, with half a cent going away from zero. So a rate period is rounded once.
+- Each rate period that's used, or the locked rate, has one line. It has the totals of the expenses
+  and the base at that rate, and their first and last dates.
+- The overhead is the sum of those lines' overhead. Each is the line's base times its rate, rounded
+  once to the nearest cent, with half a cent going away from zero.
+- An expense and the refunds that name it give the same base, overhead and bill as one expense of
+  their sum, on the expense's date, with the same reclassifications.
 
-These are proved of each settlement, and of the call:
+### Proved of each award
+- The adjustment is the final bill less the provisional one.
+- It awaits final rates (`*`) exactly when its final statement has an expense at a provisional rate.
+- The money for research is the most that fits in the remaining budget, with unrounded overhead at
+  the locked rate, or else at the activity's rate that ends last. That can be a provisional rate with
+  no end, even while a final one is in force.
 
-- The adjustment is the difference between the two bills.
-- The award is flagged exactly when a charge in its final statement is at a provisional rate.
-- The latest rate is the locked one, or else the one for the activity that ends last. The money for
-  research is the most that fits in the remaining budget with unrounded overhead at that rate.
-- An expense and the refunds that name it give the same base, overhead and bill, in both statements,
-  as one expense of their sum, on the expense's date, with the same reclassifications. That's for
-  books that are settled both ways.
-- Books with a mistake in their ids, rates, activities, categories, subcontracts, refunds,
-  reclassifications or invoices are refused, as are those with an expense that has no rate, or with
-  just one of `invoices` and `fiscal_year_starts`. Any others are settled, unless they're refused as
-  too large.
-- Books aren't refused as too large if no rate is over 1,000%, and none of an award's ceiling, its
-  expenses and its invoices is over one quadrillion, with refunds and credits counted as positive.
-- `finalize` always ends, and doesn't panic. That doesn't cover running out of memory.
-
-These are proved of accounts, which a settlement has exactly when the books have `invoices`:
-
-- There's one row, in order, for each fiscal year that one of the award's charges is in or one of
-  its invoices names, and no other.
-- A year's expenses, overhead, absorbed amount, billable amount and adjustment are what the charges
-  through that year come to, less those through the year before. Both totals round each rate period
-  once, and bill no more than the ceiling.
-- A year's invoiced is the sum of the award's invoices for it, and its due is billable less invoiced.
-  It's flagged exactly when one of its own final charges is at a provisional rate.
-- The years add up to the award's own figures, to the cent, including its invoiced and due. It's
-  marked exactly when its invoices add up to more than its ceiling.
+### Proved of the years
+- An award has an account exactly when the books have `invoices`. It has one row, in order, for each
+  fiscal year that one of its expenses counts in or one of its invoices names, and no other.
+- A year's Expenses, Overhead, Absorbed, Billable and Adjustment are the award's figures through that
+  year, less those through the year before. Each of the two rounds a rate period once, and bills no
+  more than the ceiling.
+- A year's Invoiced is the sum of the award's invoices for it, and its Due is Billable less Invoiced.
+- A year has a `*` exactly when one of its own expenses is still at a provisional rate. So a year with
+  no expenses has none, even if it has no final rate.
+- The years add up to the award's own figures, to the cent, including Invoiced and Due.
+- An award is over its ceiling (`!`) exactly when its invoices add up to more than that.
 - Once each year's due is entered as an invoice, nothing is due for any year, and the award's
   invoices add up to its final bill, within its ceiling.
 - Adding, removing, changing or reclassifying expenses that count in later years changes no earlier
-  year's row. This rule and the one above it are for books that are settled both ways.
+  year's row.
 
-These are proved of what `to_send` lists, for any books with `invoices` that are settled:
+That doesn't mean that a year with no `*` is closed. A later refund that names one of its expenses
+changes it, and near the ceiling so can an earlier year's final rate.
+
+### Proved of the invoices to send
+These hold for the settlements that `finalize` returns. If you pass your own list to `to_send`, give
+each award only once, since a repeat is listed again.
 
 - The lines are in the awards' order and then by year, with at most one for an award's year.
-- No line is for a year that awaits final rates. A line goes the same way as its year's due, isn't
-  0.00, and is never larger than that due.
-- If an award's lines have a bill, they and its invoices add up to no more than its ceiling.
-- Every year that isn't flagged is sent its whole due, unless that's a bill and the ceiling is
-  reached. Then no later year of that award is sent a bill.
-- Once the lines are entered as invoices, there's nothing left to send, if those books are settled.
-- `to_send` always ends, and doesn't panic.
+- No line is for a year with a `*`. A line goes the same way as its year's due, isn't 0.00, and is
+  never larger than that due.
+- Every other year that has a due is sent all of it, except that bills stop at the ceiling, and the
+  earliest years' bills go first. So an advance for a year with no expenses is listed as a credit.
+- If an award is sent a bill, all of its lines and its invoices add up to no more than its ceiling.
+- Once the lines are entered as invoices, there's nothing left to send.
 
+### Proved of refusals
+- Books are refused if they have any of these:
+  - a repeated id, or an unknown award, expense, activity, category or subcontract
+  - an expense that needs a rate or a subcontract, and has none
+  - a rate that ends before it starts, or overlaps another in its set for the same activity
+  - a refund or a reclassification that breaks the rules under [The books](#the-books), or moves
+    more than its expense has
+  - just one of `invoices` and `fiscal_year_starts`
+- Any other books are settled, unless they're too large. So a slip such as a mistyped year on an
+  invoice, or a part of an expense that's reclassified twice, can go unnoticed.
+- Books aren't too large if no rate is over 1,000%, and each award's ceiling, total expenses and total
+  invoices are at most one quadrillion, with refunds and credits counted as positive.
+- `finalize` and `to_send` always end, and don't panic. That doesn't cover running out of memory.
+
+### Only tested
 Sums are checked at run time, and books are refused if one passes about 92 quadrillion, even on the
 way to a smaller total. These are only tested:
 
-- that books between one quadrillion and that limit aren't refused as too large
+- reading and writing JSON, including the refusal of unknown fields and blank ids
+- the options, the tables with their totals and marks, and the exit codes
+- that books between one quadrillion and 92 quadrillion aren't refused as too large
 - that adding refunds into their expenses leaves the books valid, and their lines and accounts
   the same
 - that invoices change nothing in a settlement but its account
 - which mistake a refusal names, and its wording
-- the order of charges on one day, which decides which of them use a first portion
+- the order of expenses on one day, which decides which of them use a first portion
 - that the rest of a bill that was cut is listed once all of its award's years are final
-- reading and writing JSON, the tables with their totals, and the exit codes
 - speed, on 400,000 expenses, and with invoices on a million over thirty years
 
 Every figure, line, charge, account and invoice to send is also compared with a slow model. Its
