@@ -48,3 +48,54 @@ end, the final rates are 48% for 2023 and 55% for 2024, and the ceiling is 500,0
    10,000.00 for 2024. Once 2023 is final at 60%, it credits that back and bills it for 2023.
 9. **In the library, `to_send` lists an award twice if it's given its settlement twice.** An award
    with a ceiling of 105 got two bills of 105.00. The command can't do this.
+
+## 2027-01-09, at f44c3b3
+**No wrong figure found, and one very small bug, in an exit code.** This review looked where the one
+above didn't:
+
+- 1,000 random awards, each followed through five runs as its final rates came in out of order, with
+  the lines entered each time. In 265 runs the ceiling cut a bill. No bill passed a ceiling, and every
+  account ended at 0.00. The worksheet always matched `--json`, and shuffling the books never changed
+  it. In the library, settlements saved as JSON and read back gave the same lines.
+- 20,000 spellings of an amount and 40,000 damaged books, against another JSON parser. Each was read
+  rightly or refused. Also nulls, escaped and repeated names, other encodings, the most extreme
+  invoice years, odd award ids, and which entry each of 14 mistakes is blamed on.
+- 500,000 awards, and 200,000 activities (under 6 seconds), a file of 1.1 GB, and eight million
+  expenses (18 seconds and 8.3 GB with `--json`, which printed 2.8 GB).
+
+### Bug
+1. **`--help` exits with 101 if its output is lost.** Run `tmp/main --help > /dev/full`. README.md
+   says that the command exits "with 3 if output was lost", as it does for a report. It printed "The
+   program couldn't write its standard output." and exited with 101. No figure is affected.
+
+### For the owner to decide
+These go on from the list above, with the same defaults. Each follows the written rules. "The usual
+award" spends 100,000 on 2024-03-01 and was invoiced 150,000 for 2024, so its list is 5,000.00.
+
+10. **A mistyped expense date pays the sponsor back.** Date the usual award's expense 2042-03-01. The
+    list has just -150,000.00 for 2024, since the matching bill waits in a year with a `*`. The
+    summary's Due is 0.00. Should a credit wait if its year has no expenses at all?
+11. **Books without their old expenses bill past the ceiling.** The ceiling is 150,000. An award pays
+    one subcontract 100,000 in each of 2023 and 2024, and was invoiced 112,000 for 2023. The list
+    rightly has 38,000.00. With 2023's expense and invoice archived it has 113,750.00, which takes
+    the sponsor to 225,750.00. With just the expense archived, it also credits all of 2023. NOTES.md
+    asks for all of an award's expenses, but README.md doesn't, and the books can't say when it began.
+12. **A final rate with no `through` makes every later year final.** Leave it off 2024's 55%, and let
+    the usual award spend and be invoiced the same in 2025. The list bills 5,000.00 for 2025 too,
+    with no `*` anywhere. Should a final rate have to end?
+13. **A returned part that was reclassified still bears overhead.** Of 10,000 of equipment in 2024,
+    4,000 is moved to supplies. Those supplies are returned, by a refund that `reverses` the expense.
+    The refund stays in equipment, so the sponsor is billed 2,200.00 of overhead on goods that went
+    back. A refund can't say which part it returns. Deleting the reclassification gives 0.00.
+14. **A reclassification whose `amount` is null moves everything.** An export may write that for an
+    empty cell. With one to equipment, the usual award's list is -50,000.00. An amount of "" is refused.
+15. **A rate written as a fraction is taken as a percentage.** With 0.55 for 2024's 55%, the usual
+    award's list is -49,450.00. Should a final rate that far from the provisional one be refused?
+16. **A second `--award` replaces the first.** `--to-send --award A --award B` exits with 0, and has
+    only B's lines and total, so A looks as if it had nothing to send. A second file is refused.
+17. **An excluded expense can hold back its whole year.** The final rate for 2024 is 45%, and ends on
+    December 30. The usual award also buys 1.00 of equipment on December 31, and is invoiced for it.
+    No rate can change that year's due of -5,000.00, but it has a `*`, so there's nothing to send.
+18. **A renewal that's entered as a new award gets a new first portion.** A subcontract is paid 25,000
+    in 2023, and 25,000 under the renewal in 2024. The second bears 13,750.00 of overhead, where under
+    one award it bears none. Only NOTES.md warns of this.
