@@ -59,6 +59,13 @@ test "a final year is sent, even after a flagged one" {
   expect lines(input) == [(2024, 5000)]
 }
 
+test "an advance isn't sent as a credit, even if its year has a final rate" {
+  var input = invoiced(each_march([2024], 100_000), [(2024, 155_000), (2026, 80_000)])
+  expect lines(input) == []
+  input.final_rates.push(research("2026-01-01", "2026-12-31", 52))
+  expect lines(input) == []
+}
+
 test "books without invoices have no list" {
   expect to_send(books_of([])) fails overhead.NoAccount { award: "A" }
 }
