@@ -227,11 +227,16 @@ fn account_of(world: World, award: Int, invoicing: Invoicing) -> Account {
   }
 }
 
-// Starts with every due that isn't flagged, and takes cents off the latest bill until they fit.
+fn is_advance(world: World, award: Int, year: Int, invoicing: Invoicing) -> Bool {
+  pieces_of(world, award, is_final: true).all(piece => invoicing.year_of(date(piece.day)) < year)
+}
+
+// Starts with every due that isn't flagged or an advance, and takes cents off the latest bill until
+// they fit.
 fn drafts_of(world: World, award: Int, invoicing: Invoicing) -> List<Draft> {
   found = account_of(world, award, invoicing)
   var lines = found.years
-    .filter(row => not row.awaits_final_rates)
+    .filter(row => not row.awaits_final_rates and not is_advance(world, award, row.year, invoicing))
     .map(row => Draft { award: "A{award}", fiscal_year: row.year, amount: row.due })
   while (found.invoiced + lines.sum(line => line.amount)).units > world.terms[award].ceiling {
     latest = lines.find_last_where(line => line.amount > 0) else break

@@ -381,6 +381,25 @@ pub proof fn sending_keeps_ceilings(input: Books) {
   if finalize(input) returns settled { settled_books_are_tidy(settled, input) }
 }
 
+// Whether one of an award's expenses counts in this fiscal year or a later one. If none does, it's
+// an advance year.
+spec fn has_reached(year: Int, award: Award, input: Books) -> Bool {
+  starts = input.rules.fiscal_year_starts else return false
+  any expense in input.expenses {
+    expense.award == award.id
+      and account.year_of(refunds.proper_date(expense, input.expenses), starts) >= year
+  }
+}
+
+// Nobody is billed or credited for a year that the award's spending hasn't reached.
+pub proof fn advances_are_not_sent(input: Books) {
+  claim if finalize(input) returns settled and to_send(settled) returns lines {
+    every award in input.awards {
+      every line in lines_of(award.id, lines) { has_reached(line.fiscal_year, award, input) }
+    }
+  }
+}
+
 // Whether each award's invoices for each year in `billed` come to those in `input`, plus its line.
 // So they can have any ids, and be in any order.
 spec fn has_lines_entered(lines: [Draft], input: Books, billed: Books) -> Bool {
