@@ -25,7 +25,8 @@
     invoices add up to its final bill, within its ceiling.
 11. An award's years add up to its own figures, to the cent.
 12. Spending that counts in a later year never changes an earlier year's figures.
-13. No invoice to send is for a year that awaits final rates.
+13. No invoice to send is for a year that awaits final rates, or for an advance year, which is one
+    that's later than every year in which one of its award's expenses counts.
 14. An invoice to send goes the same way as its year's due, and is never larger.
 15. Once the invoices to send are entered, there's nothing left to send.
 
@@ -67,8 +68,10 @@
 - Of the invoices to send, a credit is always its year's whole due. Bills share what's left under the
   ceiling after the award's invoices and those credits, and the earliest years go first. So an award
   that's still over its ceiling gets only credits.
-- A year with invoices and no expenses isn't flagged, even if it's yet to come. So what was invoiced
-  for it in advance is listed as a credit to send.
+- A year with invoices and no expenses isn't flagged. It stops being an advance year once any expense
+  counts in a later one, even an excluded one or one of 0.00, and then its due is listed.
+- In the library, a settlement that was saved as JSON without `has_expenses` still reads, but all of
+  its years count as advance years. Run `finalize` again to get its invoices to send.
 - An invoice with a blank id or a blank award is named by its place in the list, counting from 0.
 - Names are compared exactly. An unknown name or field, a blank or repeated id, or two rates for one
   activity and day in the same set, is refused. Then no award is settled, and only the first

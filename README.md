@@ -108,19 +108,25 @@ Enter that as an invoice of -2000 for 2025, and nothing is due.
   beyond its ceiling. Remaining still goes by the final bill, and not by the invoices.
 - `--award` ends with the award's years. With `--json`, each settlement has an `account`, with
   `invoiced`, `due`, `over_ceiling` and `years`. Each year has `year`, `direct`, `overhead`,
-  `absorbed`, `billable`, `adjustment`, `invoiced`, `due` and `awaits_final_rates`. Both options
-  override `--years`.
+  `absorbed`, `billable`, `adjustment`, `invoiced`, `due`, `awaits_final_rates` and `has_expenses`.
+  Both options override `--years`.
 
 ### The invoices to send
-`--to-send` has a line for each year that has a due and no `*`, in the awards' order and then by year.
-It overrides `--years`. With `--award` it lists just that award. With `--json` it prints a list of
-the lines, each with `award`, `fiscal_year` and `amount`, which only need an `id` to be `invoices`.
+`--to-send` has a line for each year that has a due, has no `*` and isn't an advance year, in the
+awards' order and then by year. It overrides `--years`. With `--award` it lists just that award. With
+`--json` it prints a list of the lines, each with `award`, `fiscal_year` and `amount`, which only need
+an `id` to be `invoices`.
+
+**An advance year gets no line,** whichever way its due goes and whatever its rates. That's a year
+later than every one in which the award's expenses count, or any year if it has no expenses. Its
+invoices still count toward the ceiling, and its credit makes no room for a bill. The books don't know
+today's date, so **after an award's last spending, such a credit has to be sent by hand.**
 
 **A bill is cut, or left out, if it would take its award's invoices past the ceiling.** That happens
-when it's offset by the credit of a year with a `*`, which can't be sent yet. Credits are listed
-whole, and then the earliest years' bills use the room that's left. The list doesn't mark a bill
-that's cut. The rest of it stays due in `--years`, and is listed once there's room, at the latest when
-all of the award's years are final.
+when it's offset by the credit of an advance year or a year with a `*`, which can't be sent yet. Other
+credits are listed whole, and then the earliest years' bills use the room that's left. The list
+doesn't mark a bill that's cut. The rest of it stays due in `--years`, and is listed once there's
+room, at the latest when all of the award's years are final and no advance year has a credit due.
 
 ## The books
 [examples/books.json](examples/books.json) is a place to start. A field marked ? may be left out.
@@ -232,6 +238,7 @@ rates, and the final one has them as reclassified, at the final rates. In both:
 - A year's Invoiced is the sum of the award's invoices for it, and its Due is Billable less Invoiced.
 - A year has a `*` exactly when one of its own expenses is still at a provisional rate. So a year with
   no expenses has none, even if it has no final rate.
+- A year's `has_expenses` is true exactly when an expense counts in it, even if they come to 0.00.
 - The years add up to the award's own figures, to the cent, including Invoiced and Due.
 - An award is over its ceiling (`!`) exactly when its invoices add up to more than that.
 - Once each year's due is entered as an invoice, nothing is due for any year, and the award's
@@ -247,10 +254,10 @@ These hold for the settlements that `finalize` returns. If you pass your own lis
 each award only once, since a repeat is listed again.
 
 - The lines are in the awards' order and then by year, with at most one for an award's year.
-- No line is for a year with a `*`. A line goes the same way as its year's due, isn't 0.00, and is
-  never larger than that due.
+- No line is for a year with a `*`, or for an advance year. A line goes the same way as its year's
+  due, isn't 0.00, and is never larger than that due.
 - Every other year that has a due is sent all of it, except that bills stop at the ceiling, and the
-  earliest years' bills go first. So an advance for a year with no expenses is listed as a credit.
+  earliest years' bills go first.
 - If an award is sent a bill, all of its lines and its invoices add up to no more than its ceiling.
 - Once the lines are entered as invoices, there's nothing left to send.
 
@@ -280,7 +287,7 @@ way to a smaller total. These are only tested:
 - that invoices change nothing in a settlement but its account
 - which mistake a refusal names, and its wording
 - the order of expenses on one day, which decides which of them use a first portion
-- that the rest of a bill that was cut is listed once all of its award's years are final
+- that the rest of a bill that was cut is listed once there's room for it
 - speed, on 400,000 expenses, and with invoices on a million over thirty years
 
 Every figure, line, charge, account and invoice to send is also compared with a slow model. Its

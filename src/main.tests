@@ -371,7 +371,10 @@ test "--to-send needs invoices, an award that exists and books with no mistake" 
 }
 
 test "a total of invoices that doesn't fit is refused" {
-  var books = by_calendar_year([], ["A", "B"].map(id => invoice(id, 2024, 50_000_000_000_000_000)))
+  var books = by_calendar_year(
+    ["A", "B"].map(id => supplies(id, "2024-03-01", 1)),
+    ["A", "B"].map(id => invoice(id, 2024, 50_000_000_000_000_000)),
+  )
   books.awards.push(Award { ..books.awards[0], id: "B" })
   options = each(Options {}, Options { years: true }, Options { to_send: true })
   expect output_for(json.encode(books).bytes, options) fails report.TotalTooLarge {}
@@ -380,9 +383,11 @@ test "a total of invoices that doesn't fit is refused" {
 test "the JSON has an account just if the books have invoices" with scenarios {
   account = `"account":{"invoiced":700.00,"due":20800.00,"over_ceiling":false,"years":[`
     + `{"year":2022,"direct":0.00,"overhead":0.00,"absorbed":0.00,"billable":0.00,`
-    + `"adjustment":0.00,"invoiced":700.00,"due":-700.00,"awaits_final_rates":false},`
+    + `"adjustment":0.00,"invoiced":700.00,"due":-700.00,"awaits_final_rates":false,`
+    + `"has_expenses":false},`
     + `{"year":2024,"direct":20000.00,"overhead":1500.00,"absorbed":0.00,"billable":21500.00,`
-    + `"adjustment":-500.00,"invoiced":0.00,"due":21500.00,"awaits_final_rates":false}]}}`
+    + `"adjustment":-500.00,"invoiced":0.00,"due":21500.00,"awaits_final_rates":false,`
+    + `"has_expenses":true}]}}`
   with_tool(() => {
     expect run_command("--json --award B", input: three_awards()).stdout.ends_with(account + "\n")
     expect not run_command("books.json --json").stdout.contains("account")

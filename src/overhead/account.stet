@@ -29,6 +29,10 @@ pub data Year {
   invoiced: Money,
   due: Money,                // What's billable, less what's invoiced.
   awaits_final_rates: Bool,  // Some of its own expenses are still at a provisional rate.
+
+  // An expense counts in it, even if they come to 0.00. A settlement that was saved without this
+  // still reads, and has nothing sent from it.
+  has_expenses: Bool = false,
 }
 
 // A fiscal year is named for the calendar year in which it ends.
@@ -69,6 +73,10 @@ pub spec fn figures_in(year: Int, sheet: Statement, starts: Month) -> Figures {
   }
 }
 
+pub spec fn has_charge_in(year: Int, charges: [Charge], starts: Month) -> Bool {
+  any charge in charges { year_of(charge.cost.date, starts) == year }
+}
+
 pub spec fn is_provisional_in(year: Int, charges: [Charge], starts: Month) -> Bool {
   any charge in charges {
     year_of(charge.cost.date, starts) == year and charge.cost.rate.source == :provisional
@@ -100,6 +108,7 @@ pub spec fn is_row_of(
     and row.invoiced.units == invoiced_for(row.year, invoices)
     and row.due.units == row.billable.units - row.invoiced.units
     and row.awaits_final_rates == is_provisional_in(row.year, final.charges, starts)
+    and row.has_expenses == has_charge_in(row.year, final.charges, starts)
 }
 
 // Whether the years are in order, and are just those that have a charge or an invoice.
@@ -212,11 +221,19 @@ fn Year.new(year: Int, provisional: Share, final: Share, invoices: [Invoice]) ->
     invoiced,
     due: money.subtract(final.billed, invoiced),
     awaits_final_rates: final.is_provisional,
+    has_expenses: final.has_charges,
   }
 }
 
 // What one year adds to a statement.
-data Share { direct: Money, overhead: Money, absorbed: Money, billed: Money, is_provisional: Bool }
+data Share {
+  direct: Money,
+  overhead: Money,
+  absorbed: Money,
+  billed: Money,
+  is_provisional: Bool,
+  has_charges: Bool,
+}
 
 fn share_of(year: Int, sheet: Statement, totals: [Totals], starts: Month) -> Share {
   proved require is_orderly(sheet), are_totals_of(totals, sheet)
@@ -240,6 +257,7 @@ fn share_of(year: Int, sheet: Statement, totals: [Totals], starts: Month) -> Sha
     is_provisional: sheet.charges[start..end].any(
       charge => charge.cost.rate.source == :provisional
     ),
+    has_charges: start < end,
   }
 }
 

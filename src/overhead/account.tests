@@ -110,6 +110,13 @@ test "a locked award has an account, with a row for a year that was only invoice
     == [(2022, 0, 0, -700), (2024, 21_500, -500, 21_500)]
 }
 
+test "an advance keeps its row and its due, and has no expenses" {
+  input = invoiced(each_march([2024], 100_000), [(2024, 150_000), (2026, 80_000)])
+  expect account_of(input).years
+      .map(row => (row.year, row.due, row.awaits_final_rates, row.has_expenses))
+    == [(2024, 5000, false, true), (2026, -80_000, false, false)]
+}
+
 test "an award with no expenses and no invoices has no years" {
   expect account_of(invoiced([])) == Account { invoiced: 0, due: 0, over_ceiling: false, years: [] }
 }

@@ -24,6 +24,13 @@ pub spec fn is_due(line: Draft, rows: [Year]) -> Bool {
   }
 }
 
+// Whether a year is later than every one in which an expense counts.
+pub spec fn is_advance(year: Int, rows: [Year]) -> Bool {
+  every row in rows {
+    if row.has_expenses { row.year < year }
+  }
+}
+
 pub spec fn is_by_year(lines: [Draft]) -> Bool {
   every j in 0..lines.size {
     every i in 0..j { lines[i].fiscal_year < lines[j].fiscal_year }
@@ -38,11 +45,13 @@ pub spec fn are_drafts_of(lines: [Draft], found: Account, ceiling: Limit) -> Boo
   invoiced = found.invoiced.units + total_of(lines)
   is_by_year(lines)
     and (every line in lines { is_due(line, found.years) })
+    and (every line in lines { not is_advance(line.fiscal_year, found.years) })
     // No bill takes the award past its ceiling.
     and (every line in lines { line.amount < 0 or invoiced <= ceiling.units })
-    // Nothing is held back, except the latest bills once the ceiling is reached.
+    // Nothing is held back, except advances, and the latest bills once the ceiling is reached.
     and every row in found.years {
       row.awaits_final_rates
+        or is_advance(row.year, found.years)
         or sent_for(row.year, lines) == row.due.units
         or (row.due > 0 and invoiced >= ceiling.units and not has_bill_after(row.year, lines))
     }
@@ -56,13 +65,15 @@ pub spec fn is_in_order(rows: [Year]) -> Bool {
 
 spec fn credits_in(rows: [Year]) -> Int { rows.sum(row => min(row.due.units, 0)) }
 
-// A year's bill may only fit under the ceiling because of a flagged year's credit, which can't be
-// sent yet. So bills are cut to the room that there is now, and the earliest years use it first.
+// A year's bill may only fit under the ceiling because of a credit that can't be sent yet, for a
+// flagged year or an advance. So bills are cut to the room that there is now, and the earliest
+// years use it first.
 internal fn for_account(award: Str, found: Account, ceiling: Limit) -> List<Draft> {
   claim every line in result { line.award == award }
   claim if is_in_order(found.years) { are_drafts_of(result, found, ceiling) }
 
-  ready = found.years.filter(row => not row.awaits_final_rates)
+  last_spent = found.years.filter(row => row.has_expenses).map(row => row.year).max() else return []
+  ready = found.years.filter(row => not row.awaits_final_rates and row.year <= last_spent)
   var room = i128(ceiling.units) - found.invoiced.units
   for at, row in ready {
     invariant room == ceiling.units - found.invoiced.units - credits_in(ready[..at])

@@ -1,3 +1,4 @@
+import json
 import ./books { Award, Books, Invoice }
 import ./helpers { books_of, each_march, invoiced, research, spent }
 import ./overhead
@@ -66,6 +67,40 @@ test "an advance isn't sent as a credit, even if its year has a final rate" {
   expect lines(input) == []
 }
 
+test "an advance year gets no bill either" {
+  expect lines(invoiced(each_march([2024], 100_000), [(2024, 155_000), (2026, -500)])) == []
+}
+
+test "an advance counts toward the ceiling, and its credit makes no room" {
+  var input = invoiced(each_march([2024], 100_000), [(2024, 150_000), (2026, 80_000)])
+  expect lines(input) == [(2024, 5000)]
+  input.awards[0].ceiling = 232_000
+  expect lines(input) == [(2024, 2000)]
+}
+
+test "an advance is credited once the award has spent in a later year, even a flagged one" {
+  input = invoiced(each_march([2024, 2027], 100_000), [(2024, 155_000), (2026, 80_000)])
+  expect lines(input) == [(2026, -80_000)]
+}
+
+test "a year whose expenses were all refunded isn't an advance" {
+  expect lines(helpers.all_refunded()) == [(2024, -15_500)]
+}
+
+test "every year is an advance for an award with no expenses, and a locked award has them too" {
+  expect to_send(helpers.with_advances()) == [
+    Draft { award: "B", fiscal_year: 2022, amount: -700 },
+    Draft { award: "B", fiscal_year: 2025, amount: 22_000 },
+  ]
+}
+
+test "a settlement that was saved without has_expenses still reads, and sends no advance" {
+  saved = json.encode(overhead.finalize(helpers.with_advances()))
+    .replace(`,"has_expenses":true`, "")
+    .replace(`,"has_expenses":false`, "")
+  expect overhead.to_send(json.decode_strict<List<overhead.Settlement>>(saved)) == []
+}
+
 test "books without invoices have no list" {
   expect to_send(books_of([])) fails overhead.NoAccount { award: "A" }
 }
@@ -99,6 +134,8 @@ test "the earliest bills use the room, and any year's credit adds to it" {
     (2026, 1000),
   ])
 
+  // With no spending after it, 2026 would be an advance.
+  input.expenses.append(each_march([2027], 0))
   expect lines(input) == [(2023, 1000), (2026, -1000)]
   input.awards[0].ceiling = 504_000
   expect lines(input) == [(2023, 3000), (2024, 2000), (2026, -1000)]
@@ -119,6 +156,7 @@ test "a flagged year's refund makes no room until it's credited" {
 test "the room under a ceiling can be more than an amount holds" {
   largest = Money.units(Int.max_value())
   var input = invoiced(each_march([2024], 100), [(2022, largest), (2025, -largest)])
+  input.expenses.append(each_march([2025], 0))
   input.awards[0] = Award { id: "A", ceiling: largest, rate: :locked(0) }
   expect lines(input) == [(2022, -largest), (2024, 100), (2025, largest)]
 }

@@ -72,6 +72,25 @@ pub fn each_march(years: [Int], amount: Money) -> List<Expense> {
   years.map(year => spent("E{year}", "{year}-03-01", amount, "supplies"))
 }
 
+// A has no expenses. B is locked, and was invoiced both before and after its only spending.
+pub fn with_advances() -> Books {
+  var input = invoiced([Expense { ..spent("E", "2025-03-01", 20_000, "supplies"), award: "B" }])
+  input.awards.push(Award { id: "B", ceiling: 50_000, rate: :locked(10) })
+  input.invoices = [
+    Invoice { id: "I0", award: "A", fiscal_year: 2023, amount: 10_000 },
+    Invoice { id: "I1", award: "B", fiscal_year: 2022, amount: 700 },
+    Invoice { id: "I2", award: "B", fiscal_year: 2026, amount: 5000 },
+  ]
+
+  input
+}
+
+// The only expense was invoiced for 2024, and was given back in 2025.
+pub fn all_refunded() -> Books {
+  refund = Expense { ..spent("R", "2025-03-01", -10_000, "supplies"), reverses: "E2024" }
+  invoiced(each_march([2024], 10_000) + [refund], [(2024, 15_500)])
+}
+
 pub fn base_and_adjustment(input: Books) -> List<Money> {
   settlement = overhead.finalize(input)[0]
   [settlement.final.base, settlement.adjustment]

@@ -202,6 +202,7 @@ fn year_of(world: World, award: Int, year: Int, invoicing: Invoicing) -> Year {
       charge => invoicing.year_of(charge.cost.date) == year
         and charge.cost.rate.source == :provisional
     ),
+    has_expenses: after.charges.size > before.charges.size,
   }
 }
 

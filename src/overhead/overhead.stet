@@ -153,8 +153,9 @@ NoAccount is Shown {
   }
 }
 
-// Returns the invoices to send now, for the dues of the years that don't await final rates. They're
-// in the settlements' order, and then by year. A bill is cut if it would pass its award's ceiling.
+// Returns the invoices to send now, for the dues of the years that don't await final rates and
+// aren't after their award's last spending. They're in the settlements' order, and then by year. A
+// bill is cut if it would pass its award's ceiling.
 pub fn to_send(settlements: [Settlement]) -> List<Draft> fails NoAccount {
   claim never panics
   claim terminates

@@ -398,6 +398,12 @@ pub proof fn advances_are_not_sent(input: Books) {
       every line in lines_of(award.id, lines) { has_reached(line.fiscal_year, award, input) }
     }
   }
+
+  if finalize(input) returns settled and to_send(settled) returns lines and input.awards.size > 0 {
+    prove settled[0].account is not none
+    settled_books_are_tidy(settled, input)
+    lines_are_reached(lines, settled, input)
+  }
 }
 
 // Whether each award's invoices for each year in `billed` come to those in `input`, plus its line.

@@ -41,6 +41,7 @@ spec fn is_share_of(share: Share, year: Int, sheet: Statement, starts: Month) ->
     and share.absorbed.units == figures.absorbed
     and share.billed.units == figures.billed
     and share.is_provisional == is_provisional_in(year, sheet.charges, starts)
+    and share.has_charges == has_charge_in(year, sheet.charges, starts)
 }
 
 pub proof fn years_ascend(charges: [Charge], starts: Month) {

@@ -3,7 +3,7 @@
 part of overhead
 
 proof fn empty_year_bills_nothing(year: Int, sheet: Statement, starts: Month) {
-  require not has_charge_in(year, sheet.charges, starts)
+  require not account.has_charge_in(year, sheet.charges, starts)
   claim account.figures_in(year, sheet, starts).billed == 0
 
   prove account.through(year, sheet.charges, starts)

@@ -289,10 +289,6 @@ proof fn early_charges_are_shared(
   rates_go_by_date(y, :final, award, b)
 }
 
-spec fn has_charge_in(year: Int, charges: [Charge], starts: Month) -> Bool {
-  any charge in charges { account.year_of(charge.cost.date, starts) == year }
-}
-
 // Whether two settlements give a year the same row, apart from its invoices.
 spec fn match_in(year: Int, x: Settlement, y: Settlement, starts: Month) -> Bool {
   account.figures_in(year, x.final, starts) == account.figures_in(year, y.final, starts)
@@ -300,7 +296,8 @@ spec fn match_in(year: Int, x: Settlement, y: Settlement, starts: Month) -> Bool
       == account.figures_in(year, y.provisional, starts)
     and account.is_provisional_in(year, x.final.charges, starts)
       == account.is_provisional_in(year, y.final.charges, starts)
-    and has_charge_in(year, x.final.charges, starts) == has_charge_in(year, y.final.charges, starts)
+    and account.has_charge_in(year, x.final.charges, starts)
+      == account.has_charge_in(year, y.final.charges, starts)
 }
 
 proof fn early_year_matches(

@@ -40,6 +40,50 @@ proof fn settled_books_are_tidy(settled: [Settlement], input: Books) {
   claim every settlement in settled { settlement.account is not none }
 }
 
+// The rows and the books agree on which years are advances.
+proof fn advances_match_books(
+  year: Int,
+  found: Account,
+  settlement: Settlement,
+  award: Award,
+  input: Books,
+) {
+  require settles(settlement, award, input), settlement.account == found
+  claim drafts.is_advance(year, found.years) == not has_reached(year, award, input)
+
+  spec charges = settlement.final.charges
+  if input.rules.fiscal_year_starts is some(starts) {
+    if charges.first_where(charge => account.year_of(charge.cost.date, starts) >= year)
+        is some(charge) {
+      dates_are_kept(charge.cost.date, charges, :final, award, input)
+      prove has_reached(year, award, input)
+      prove found.years.map(row => row.year).has(account.year_of(charge.cost.date, starts))
+      prove not drafts.is_advance(year, found.years)
+    } else {
+      prove drafts.is_advance(year, found.years)
+      prove every expense in input.expenses {
+        if expense.award == award.id {
+          account.year_of(refunds.proper_date(expense, input.expenses), starts) < year
+        }
+      } by {
+        dates_are_kept(refunds.proper_date(expense, input.expenses), charges, :final, award, input)
+      }
+    }
+  }
+}
+
+proof fn lines_are_reached(lines: [Draft], settled: [Settlement], input: Books) {
+  require is_list_for(lines, settled), settled.size == input.awards.size
+  require every i, award in input.awards { settles(settled[i], award, input) }
+  claim every i, award in input.awards {
+    every line in lines_of(award.id, lines) { has_reached(line.fiscal_year, award, input) }
+  } by {
+    if settled[i].account is some(found) {
+      advances_match_books(line.fiscal_year, found, settled[i], award, input)
+    }
+  }
+}
+
 // The same sum for each year gives the same sum over all years.
 proof fn lines_add_to_invoices(own: [Draft], before: [Invoice], after: [Invoice]) {
   require every year: Int {
@@ -61,7 +105,8 @@ proof fn lines_add_to_invoices(own: [Draft], before: [Invoice], after: [Invoice]
   )
 }
 
-// A final year is only left with a due if that's a bill, and the ceiling has been reached.
+// Advances aside, a final year is only left with a due if that's a bill, and the ceiling has been
+// reached.
 proof fn only_cut_bills_remain(
   row: Year,
   own: [Draft],
@@ -79,6 +124,7 @@ proof fn only_cut_bills_remain(
   require drafts.are_drafts_of(own, found, ceiling)
   require later.years.has(row),
     not row.awaits_final_rates,
+    not drafts.is_advance(row.year, found.years),
     match_in(row.year, before, after, starts)
   require account.invoiced_for(row.year, entered)
     == account.invoiced_for(row.year, invoices) + drafts.sent_for(row.year, own)
@@ -125,10 +171,12 @@ proof fn award_has_nothing_left(
     spec entered = invoices_of(award, billed)
     lines_add_to_invoices(own, invoices, entered)
     prove every row in later.years {
-      if not row.awaits_final_rates {
+      if not row.awaits_final_rates and not drafts.is_advance(row.year, later.years) {
         row.due == 0 or (row.due > 0 and later.invoiced >= award.ceiling)
       }
     } by {
+      advances_match_books(row.year, found, before, award, input)
+      advances_match_books(row.year, later, after, award, billed)
       early_year_matches(row.year, row.year, before, after, award, input, billed, starts)
       only_cut_bills_remain(
         row, own, found, later, before, after, invoices, entered, award.ceiling, starts,
