@@ -2,7 +2,7 @@
 import tasks
 import server/scenarios { CommandResult, run_command, start_command }
 import ./overhead/helpers
-import ./overhead/overhead { Award, Expense, Invoice, Money, Reclassification }
+import ./overhead/overhead { Award, Expense, Invoice, Limit, Money, Reclassification }
 import ./overhead/worlds
 
 const example: Str = embed "../examples/books.json"
@@ -338,6 +338,27 @@ test "--to-send goes by the awards' order, or lists just one award" with scenari
     expect_output("--to-send --award B", with_locked_award_first(), one)
     expect_output("--to-send --award B --json", with_locked_award_first(), as_json)
   })
+}
+
+// 2024 is final and due 5,000. 2025 is flagged, and was invoiced 150,000.
+fn near(ceiling: Limit) -> Books {
+  var books =
+    helpers.invoiced(helpers.each_march([2024, 2025], 100_000), [(2024, 150_000), (2025, 150_000)])
+  books.awards[0].ceiling = ceiling
+  books
+}
+
+test "--to-send says what the ceiling holds back" with scenarios {
+  expected = """
+    Award  Year    Amount
+    A      2024  2,000.00
+    Total        2,000.00
+
+    Held back  Year    Amount  Reason
+    A          2024  3,000.00  ceiling
+    """
+
+  with_tool(() => expect_output("--to-send", near(302_000), expected))
 }
 
 test "the JSON lines only need ids to be entered, and then there's nothing to send" with scenarios {
