@@ -3,7 +3,7 @@ import tasks
 import server/scenarios { CommandResult, run_command, start_command }
 import ./overhead/helpers
 import ./overhead/overhead { Award, Expense, Invoice, Limit, Money, Reclassification }
-import ./overhead/worlds
+import ./overhead/worlds { Cents, Entry, Invoicing, World }
 
 const example: Str = embed "../examples/books.json"
 
@@ -361,6 +361,33 @@ test "--to-send says what the ceiling holds back" with scenarios {
   with_tool(() => expect_output("--to-send", near(302_000), expected))
 }
 
+// Adds up the amounts in all of the printed rows for an award's year.
+fn printed_for(award: Str, year: Int, printed: Str) -> Money {
+  printed.lines()
+    .map(line => line.words().list())
+    .filter(cells => cells.get(0) == award and cells.get(1) == "{year}")
+    .sum(cells => json.decode<Money>(cells[2].replace(",", "")))
+}
+
+test "--to-send accounts for all that's due in each year without a *" (
+  world: World,
+  entries: [Entry; 12],
+  invoicing: Invoicing,
+  room: Cents,
+) with scenarios {
+  books = worlds.prepaid(world, entries, invoicing, room).books()
+  with_tool(() => {
+    printed = run_command("--to-send", input: json.encode(books)).stdout
+    for settlement in overhead.finalize(books) {
+      account = settlement.account else panic("the world has invoices")
+      for row in account.years {
+        expected: Money = if row.awaits_final_rates { 0 } else { row.due }
+        expect printed_for(settlement.award, row.year, printed) == expected
+      }
+    }
+  })
+}
+
 test "the JSON lines only need ids to be entered, and then there's nothing to send" with scenarios {
   with_tool(() => {
     input = json.encode(partly_final())
@@ -415,7 +442,7 @@ test "the JSON has an account just if the books have invoices" with scenarios {
   })
 }
 
-test "the JSON holds all that the library worked out" (world: worlds.World) {
+test "the JSON holds all that the library worked out" (world: World) {
   books = world.books()
   output = output_for(json.encode(books).bytes, Options { json: true })
   expect json.decode_strict<List<overhead.Settlement>>(output) == overhead.finalize(books)
