@@ -29,6 +29,8 @@
     that's later than every year in which one of its award's expenses counts.
 14. An invoice to send goes the same way as its year's due, and is never larger.
 15. Once the invoices to send are entered, there's nothing left to send.
+16. For every year that doesn't await final rates, its invoice to send and what's held back add up to
+    its due.
 
 ## Other rules
 - A locked rate is its award's proper rate, so what it forgoes isn't absorbed overhead. Only what

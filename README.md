@@ -186,11 +186,12 @@ program that does so. An unknown category, or an unknown or missing subcontract,
 settlement's `account` is none unless the books have `invoices`.
 
 Pass the settlements, or some of them, to `to_send` for the invoices to send. It returns a `Draft` for
-each line, or fails with `NoAccount` if a settlement has no account.
+each line, or fails with `NoAccount` if a settlement has no account. `held_back` takes the same, and
+returns a `HeldBack` for each row that's held back, with `award`, `fiscal_year`, `amount` and `reason`.
 
 ## What's proved, and what's tested
-The proofs start at the `Books` that `finalize` is given, and stop at what it and `to_send` return.
-So they cover the library, and the command is only tested.
+The proofs start at the `Books` that `finalize` is given, and stop at what it, `to_send` and
+`held_back` return. So they cover the library, and the command is only tested.
 [promises.stet](src/overhead/promises.stet) states them. Where a rule compares two sets of books, it
 applies if neither is refused.
 
@@ -250,8 +251,8 @@ That doesn't mean that a year with no `*` is closed. A later refund that names o
 changes it, and near the ceiling so can an earlier year's final rate.
 
 ### Proved of the invoices to send
-These hold for the settlements that `finalize` returns. If you pass your own list to `to_send`, give
-each award only once, since a repeat is listed again.
+These hold for the settlements that `finalize` returns. If you pass your own list to `to_send` or
+`held_back`, give each award only once, since a repeat is listed again.
 
 - The lines are in the awards' order and then by year, with at most one for an award's year.
 - No line is for a year with a `*`, or for an advance year. A line goes the same way as its year's
@@ -260,6 +261,10 @@ each award only once, since a repeat is listed again.
   earliest years' bills go first.
 - If an award is sent a bill, all of its lines and its invoices add up to no more than its ceiling.
 - Once the lines are entered as invoices, there's nothing left to send.
+- For every year without a `*`, its line and what's held back add up to its due. No other year has
+  anything held back, and no row is 0.00.
+- The rows that are held back are in the awards' order and then by year, with at most one for an
+  award's year. The reason is `advance` for an advance year, and otherwise `ceiling`.
 
 ### Proved of refusals
 - Books are refused if they have any of these:
@@ -273,7 +278,8 @@ each award only once, since a repeat is listed again.
   invoice, or a part of an expense that's reclassified twice, can go unnoticed.
 - Books aren't too large if no rate is over 1,000%, and each award's ceiling, total expenses and total
   invoices are at most one quadrillion, with refunds and credits counted as positive.
-- `finalize` and `to_send` always end, and don't panic. That doesn't cover running out of memory.
+- `finalize`, `to_send` and `held_back` always end, and don't panic. That doesn't cover running out of
+  memory.
 
 ### Only tested
 Sums are checked at run time, and books are refused if one passes about 92 quadrillion, even on the
@@ -290,7 +296,7 @@ way to a smaller total. These are only tested:
 - that the rest of a bill that was cut is listed once there's room for it
 - speed, on 400,000 expenses, and with invoices on a million over thirty years
 
-Every figure, line, charge, account and invoice to send is also compared with a slow model. Its
+Every figure, line, charge, account, invoice to send and amount held back is also compared with a slow model. Its
 generated books have two awards and two activities, twelve dates from 1969 to 9999, rate periods with
 gaps and open ends, fractional percentages, fiscal years that start in any month, refunds that name
 nothing, and up to three refunds and three reclassifications of an expense. Their amounts are small.

@@ -1,4 +1,4 @@
-// Lists the invoices that settle an account's dues, for the years whose rates are final.
+// Divides the dues of an account's final years into the invoices to send and what's held back.
 
 import json { Json }
 import ./account { Account, Year }
@@ -8,6 +8,14 @@ import ./money { Limit, Money }
 pub data Draft { award: Text, fiscal_year: Int, amount: Money }
 
 pub Draft is Json
+
+// The part of a final year's due that has no invoice to send. A credit is negative.
+pub data HeldBack { award: Text, fiscal_year: Int, amount: Money, reason: Reason }
+
+// The year is after its award's last spending, or else its bill doesn't fit under the ceiling.
+pub type Reason = advance | ceiling
+
+pub data Listing { lines: List<Draft> = [], held: List<HeldBack> = [] }
 
 pub spec fn total_of(lines: [Draft]) -> Int { lines.sum(line => line.amount.units) }
 
@@ -57,6 +65,34 @@ pub spec fn are_drafts_of(lines: [Draft], found: Account, ceiling: Limit) -> Boo
     }
 }
 
+pub spec fn held_for(year: Int, held: [HeldBack]) -> Int {
+  held.sum(rest => if rest.fiscal_year == year { rest.amount.units } else { 0 })
+}
+
+pub spec fn is_held_by_year(held: [HeldBack]) -> Bool {
+  every j in 0..held.size {
+    every i in 0..j { held[i].fiscal_year < held[j].fiscal_year }
+  }
+}
+
+// Whether something is held back, for a year that isn't flagged.
+pub spec fn is_unsettled(rest: HeldBack, rows: [Year]) -> Bool {
+  rest.amount != 0
+    and any row in rows { row.year == rest.fiscal_year and not row.awaits_final_rates }
+}
+
+pub spec fn are_held_of(held: [HeldBack], lines: [Draft], rows: [Year]) -> Bool {
+  is_held_by_year(held)
+    and (every rest in held { is_unsettled(rest, rows) })
+    and (every rest in held {
+      (rest.reason == :advance) == is_advance(rest.fiscal_year, rows)
+    })
+    and every row in rows {
+      row.awaits_final_rates
+        or sent_for(row.year, lines) + held_for(row.year, held) == row.due.units
+    }
+}
+
 pub spec fn is_in_order(rows: [Year]) -> Bool {
   every j in 0..rows.size {
     every i in 0..j { rows[i].year < rows[j].year }
@@ -68,12 +104,14 @@ spec fn credits_in(rows: [Year]) -> Int { rows.sum(row => min(row.due.units, 0))
 // A year's bill may only fit under the ceiling because of a credit that can't be sent yet, for a
 // flagged year or an advance. So bills are cut to the room that there is now, and the earliest
 // years use it first.
-internal fn for_account(award: Str, found: Account, ceiling: Limit) -> List<Draft> {
-  claim every line in result { line.award == award }
-  claim if is_in_order(found.years) { are_drafts_of(result, found, ceiling) }
+internal fn for_account(award: Str, found: Account, ceiling: Limit) -> Listing {
+  claim every line in result.lines { line.award == award }
+  claim every rest in result.held { rest.award == award }
+  claim if is_in_order(found.years) { are_drafts_of(result.lines, found, ceiling) }
+  claim if is_in_order(found.years) { are_held_of(result.held, result.lines, found.years) }
 
-  last_spent = found.years.filter(row => row.has_expenses).map(row => row.year).max() else return []
-  ready = found.years.filter(row => not row.awaits_final_rates and row.year <= last_spent)
+  last_spent = found.years.filter(row => row.has_expenses).map(row => row.year).max()
+  ready = found.years.filter(row => not row.awaits_final_rates and not is_after(row, last_spent))
   var room = i128(ceiling.units) - found.invoiced.units
   for at, row in ready {
     invariant room == ceiling.units - found.invoiced.units - credits_in(ready[..at])
@@ -81,7 +119,7 @@ internal fn for_account(award: Str, found: Account, ceiling: Limit) -> List<Draf
     room -= min(row.due.units, 0)
   }
 
-  var drafts = List<Draft>()
+  var drafts = List<Draft>(), held = List<HeldBack>()
   spec is_sorted = is_in_order(found.years)
   prove if is_sorted { is_in_order(ready) }
   for at, row in ready {
@@ -89,7 +127,11 @@ internal fn for_account(award: Str, found: Account, ceiling: Limit) -> List<Draf
       == ceiling.units - found.invoiced.units - total_of(drafts) - credits_in(ready[at..])
     invariant every line in drafts { line.award == award and is_due(line, ready[..at]) }
     invariant every line in drafts { line.amount < 0 or room >= 0 }
-    invariant if is_sorted { is_by_year(drafts) }
+    invariant every rest in held {
+      rest.award == award and rest.reason == :ceiling and is_unsettled(rest, ready[..at])
+    }
+
+    invariant if is_sorted { is_by_year(drafts) and is_held_by_year(held) }
     invariant if is_sorted {
       every done in ready[..at] {
         sent_for(done.year, drafts) == done.due.units
@@ -97,12 +139,61 @@ internal fn for_account(award: Str, found: Account, ceiling: Limit) -> List<Draf
       }
     }
 
+    invariant if is_sorted {
+      every done in ready[..at] {
+        sent_for(done.year, drafts) + held_for(done.year, held) == done.due.units
+      }
+    }
+
     cents = Int(min(i128(row.due.units), max(room, 0)))
     if cents > 0 { room -= cents }
-    if cents != 0 {
-      drafts.push(Draft { award, fiscal_year: row.year, amount: Money.units(cents) })
+    amount = Money.units(cents)
+    if amount != 0 { drafts.push(Draft { award, fiscal_year: row.year, amount }) }
+    if amount != row.due {
+      held.push(HeldBack {
+        award,
+        fiscal_year: row.year,
+        amount: row.due - amount,
+        reason: :ceiling,
+      })
     }
   }
 
-  drafts
+  advances = advances_of(award, found.years, last_spent)
+  prove every row in found.years {
+    if is_after(row, last_spent) {
+      sent_for(row.year, drafts) == 0 and held_for(row.year, held) == 0
+    }
+  } by {
+    prove every line in drafts { line.fiscal_year != row.year }
+    prove every rest in held { rest.fiscal_year != row.year }
+  }
+
+  Listing { lines: drafts, held: held + advances }
+}
+
+// An advance year's whole due is held back.
+fn advances_of(award: Str, rows: [Year], last_spent: Int?) -> List<HeldBack> {
+  claim every rest in result {
+    rest.award == award
+      and rest.reason == :advance
+      and is_unsettled(rest, rows)
+      and (if last_spent is some(last) { rest.fiscal_year > last })
+  }
+
+  claim if is_in_order(rows) { is_held_by_year(result) }
+  claim every row in rows {
+    if is_in_order(rows) and not row.awaits_final_rates {
+      held_for(row.year, result) == if is_after(row, last_spent) { row.due.units } else { 0 }
+    }
+  }
+
+  rows
+    .filter(row => not row.awaits_final_rates and is_after(row, last_spent) and row.due != 0)
+    .map(row => HeldBack { award, fiscal_year: row.year, amount: row.due, reason: :advance })
+}
+
+fn is_after(row: Year, last_spent: Int?) -> Bool {
+  last = last_spent else return true
+  row.year > last
 }

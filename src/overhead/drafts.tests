@@ -10,6 +10,11 @@ fn lines(input: Books) -> List<(Int, Money)> {
   to_send(input).map(draft => (draft.fiscal_year, draft.amount))
 }
 
+fn held(input: Books) -> List<(Int, Money, Reason)> {
+  overhead.held_back(overhead.finalize(input))
+    .map(rest => (rest.fiscal_year, rest.amount, rest.reason))
+}
+
 fn with_drafts_entered(input: Books) -> Books {
   sent = to_send(input).map(draft => Invoice {
     id: "{draft.award} {draft.fiscal_year}",
@@ -73,9 +78,15 @@ test "an advance year gets no bill either" {
 
 test "an advance counts toward the ceiling, and its credit makes no room" {
   var input = invoiced(each_march([2024], 100_000), [(2024, 150_000), (2026, 80_000)])
+  if each(false, true) {
+    input.final_rates.push(research("2026-01-01", "2026-12-31", 52))
+  }
+
   expect lines(input) == [(2024, 5000)]
+  expect held(input) == [(2026, -80_000, :advance)]
   input.awards[0].ceiling = 232_000
   expect lines(input) == [(2024, 2000)]
+  expect held(input) == [(2024, 3000, :ceiling), (2026, -80_000, :advance)]
 }
 
 test "an advance is credited once the award has spent in a later year, even a flagged one" {
@@ -103,6 +114,7 @@ test "a settlement that was saved without has_expenses still reads, and sends no
 
 test "books without invoices have no list" {
   expect to_send(books_of([])) fails overhead.NoAccount { award: "A" }
+  expect held(books_of([])) fails overhead.NoAccount { award: "A" }
 }
 
 // 2024 is final and due 5,000. 2025 is flagged, and was invoiced 150,000.
@@ -117,6 +129,17 @@ test "a bill is cut to what fits under the ceiling" {
   expect lines(near(304_999.99)) == [(2024, 4999.99)]
   expect lines(near(300_000.01)) == [(2024, 0.01)]
   expect lines(near(each(300_000, 299_000))) == []
+}
+
+test "what's cut from a bill is held back, even once the rest is entered" {
+  expect held(near(305_000)) == []
+  expect held(near(302_000)) == [(2024, 3000, :ceiling)]
+  expect held(with_drafts_entered(near(302_000))) == [(2024, 3000, :ceiling)]
+  expect held(near(300_000)) == [(2024, 5000, :ceiling)]
+}
+
+test "an advance year with nothing due holds nothing back" {
+  expect held(invoiced([], [(2026, 500), (2026, -500)])) == []
 }
 
 test "the rest of a bill is sent with the credit that makes room for it" {
@@ -159,6 +182,14 @@ test "the room under a ceiling can be more than an amount holds" {
   input.expenses.append(each_march([2025], 0))
   input.awards[0] = Award { id: "A", ceiling: largest, rate: :locked(0) }
   expect lines(input) == [(2022, -largest), (2024, 100), (2025, largest)]
+}
+
+test "a cut bill still waits for an advance once every year is final" {
+  var input = invoiced(each_march([2024], 100_000), [(2026, 500_000)])
+  expect lines(input) == []
+  input.invoices = (input.invoices else [])
+    + [Invoice { id: "by hand", award: "A", fiscal_year: 2026, amount: -500_000 }]
+  expect lines(input) == [(2024, 155_000)]
 }
 
 // This doesn't use the model.

@@ -1,10 +1,10 @@
-// Compares `finalize` and `to_send` with a slow model, in whole cents, that shares none of their
-// code.
+// Compares `finalize`, `to_send` and `held_back` with a slow model, in whole cents, that shares
+// none of their code.
 
 import random
 import ./overhead {
-  Account, Applied, Books, Charge, Cost, Draft, Expense, Line, Mistake, Money, Percent, Treatment,
-  Year,
+  Account, Applied, Books, Charge, Cost, Draft, Expense, HeldBack, Line, Mistake, Money, Percent,
+  Treatment, Year,
 }
 import ./worlds { Cents, Entry, Invoicing, Kind, Period, Terms, World, date, last_day }
 
@@ -247,6 +247,19 @@ fn drafts_of(world: World, award: Int, invoicing: Invoicing) -> List<Draft> {
   lines.filter(line => line.amount != 0)
 }
 
+fn held_of(world: World, award: Int, invoicing: Invoicing) -> List<HeldBack> {
+  lines = drafts_of(world, award, invoicing)
+  account_of(world, award, invoicing).years
+    .filter(row => not row.awaits_final_rates)
+    .map(row => HeldBack {
+      award: "A{award}",
+      fiscal_year: row.year,
+      amount: row.due - lines.filter(line => line.fiscal_year == row.year).sum(line => line.amount),
+      reason: if is_advance(world, award, row.year, invoicing) { :advance } else { :ceiling },
+    })
+    .filter(rest => rest.amount != 0)
+}
+
 fn expect_model(world: World) {
   settlements = overhead.finalize(world.books())
   expect settlements.map(settlement => settlement.award) == ["A0", "A1"]
@@ -270,6 +283,8 @@ fn expect_model(world: World) {
   if world.invoicing is some(invoicing) {
     expect overhead.to_send(settlements)
       == drafts_of(world, 0, invoicing) + drafts_of(world, 1, invoicing)
+    expect overhead.held_back(settlements)
+      == held_of(world, 0, invoicing) + held_of(world, 1, invoicing)
   }
 }
 

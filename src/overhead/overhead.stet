@@ -1,5 +1,6 @@
 // Replaces a university's provisional overhead rates with final ones. This is the module to import:
-// fill in a `Books`, and pass it to `finalize`. Then `to_send` lists the invoices to send.
+// fill in a `Books`, and pass it to `finalize`. Then `to_send` lists the invoices to send, and
+// `held_back` what it leaves out.
 
 pub module
 
@@ -18,7 +19,7 @@ import ./account
 import ./base { base_at }
 import ./billing
 import ./books { total_of }
-import ./drafts
+import ./drafts { Listing }
 import ./money
 import ./rates { Schedule }
 import ./reclassify { Changes }
@@ -54,6 +55,8 @@ pub type Source = rates.Source
 pub type Account = account.Account
 pub type Year = account.Year
 pub type Draft = drafts.Draft
+pub type HeldBack = drafts.HeldBack
+pub type Reason = drafts.Reason
 
 // What's refused.
 pub type Mistake = books.Mistake
@@ -162,18 +165,44 @@ pub fn to_send(settlements: [Settlement]) -> List<Draft> fails NoAccount {
   claim succeeds == every settlement in settlements { settlement.account is not none }
   claim if succeeds and are_tidy(settlements) { is_list_for(result, settlements) }
 
-  var lines = List<Draft>()
+  listing_for(settlements).lines
+}
+
+// Returns what `to_send` leaves of each due, for the years that don't await final rates, and why.
+// The rows are in the same order as its lines.
+pub fn held_back(settlements: [Settlement]) -> List<HeldBack> fails NoAccount {
+  claim never panics
+  claim terminates
+  claim succeeds == every settlement in settlements { settlement.account is not none }
+  claim if succeeds and are_tidy(settlements) and to_send(settlements) returns lines {
+    is_held_list_for(result, lines, settlements)
+  }
+
+  listing_for(settlements).held
+}
+
+fn listing_for(settlements: [Settlement]) -> Listing {
+  claim succeeds == every settlement in settlements { settlement.account is not none }
+  claim if succeeds and are_tidy(settlements) { is_list_for(result.lines, settlements) }
+  claim if succeeds and are_tidy(settlements) {
+    is_held_list_for(result.held, result.lines, settlements)
+  }
+
+  var all = Listing {}
   for at, settlement in settlements {
-    // No award comes twice, so later lines leave the earlier awards' own lines as they are.
-    invariant if are_tidy(settlements) { is_list_for(lines, settlements[..at]) }
+    // No award comes twice, so later rows leave the earlier awards' own rows as they are.
+    invariant if are_tidy(settlements) { is_list_for(all.lines, settlements[..at]) }
+    invariant if are_tidy(settlements) { is_held_list_for(all.held, all.lines, settlements[..at]) }
 
     found = settlement.account else fail NoAccount { award: settlement.award }
     own = drafts.for_account(settlement.award, found, settlement.final.billing.ceiling)
-    proof one_more_award(lines, own, settlements, at)
-    lines.append(own)
+    proof one_more_award(all.lines, own.lines, settlements, at)
+    proof one_more_held(all, own, settlements, at)
+    all.lines.append(own.lines)
+    all.held.append(own.held)
   }
 
-  lines
+  all
 }
 
 fn settle(

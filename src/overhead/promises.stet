@@ -1,6 +1,6 @@
-// What `finalize` and `to_send` promise: see `settles`, `keeps_subcontracts`, `years_add_up`,
-// `are_valid`, `is_modest`, `is_list_for` and the public proofs. The spec functions mustn't call
-// the code that they judge, or one slip would change both.
+// What `finalize`, `to_send` and `held_back` promise: see `settles`, `keeps_subcontracts`,
+// `years_add_up`, `are_valid`, `is_modest`, `is_list_for`, `is_held_list_for` and the public
+// proofs. The spec functions mustn't call the code that they judge, or one slip would change both.
 
 part of overhead
 
@@ -360,6 +360,35 @@ spec fn is_list_for(lines: [Draft], settlements: [Settlement]) -> Bool {
           settlement.final.billing.ceiling,
         )
     }
+}
+
+spec fn held_of(award: Str, held: [HeldBack]) -> List<HeldBack> {
+  held.filter(rest => rest.award == award)
+}
+
+// Whether `held` has what `lines` leave of each account's dues, in the awards' order, and no more.
+spec fn is_held_list_for(held: [HeldBack], lines: [Draft], settlements: [Settlement]) -> Bool {
+  held == settlements.flat_map(settlement => held_of(settlement.award, held))
+    and every settlement in settlements {
+      settlement.account is some(found)
+        and drafts.are_held_of(
+          held_of(settlement.award, held),
+          lines_of(settlement.award, lines),
+          found.years,
+        )
+    }
+}
+
+// For every year that isn't flagged, its line and what's held back add up to its due.
+pub proof fn every_due_is_accounted_for(input: Books) {
+  require input.invoices is not none
+  claim if finalize(input) returns settled {
+    to_send(settled) returns lines
+      and held_back(settled) returns held
+      and is_held_list_for(held, lines, settled)
+  }
+
+  if finalize(input) returns settled { settled_books_are_tidy(settled, input) }
 }
 
 // Whether an award that's sent a bill has then been invoiced no more than its ceiling.

@@ -33,6 +33,47 @@ proof fn one_more_award(lines: [Draft], own: [Draft], settlements: [Settlement],
   }
 }
 
+proof fn one_more_held(all: Listing, own: Listing, settlements: [Settlement], at: Int) {
+  require 0 <= at < settlements.size
+
+  spec next = settlements[at]
+  spec done = settlements[..at]
+  spec lines = all.lines + own.lines
+  spec held = all.held + own.held
+
+  require every line in own.lines { line.award == next.award }
+  require every rest in own.held { rest.award == next.award }
+  require if are_tidy(settlements) {
+    is_list_for(all.lines, done)
+      and is_held_list_for(all.held, all.lines, done)
+      and next.account is some(found)
+      and drafts.are_held_of(own.held, own.lines, found.years)
+  }
+
+  claim if are_tidy(settlements) { is_held_list_for(held, lines, settlements[..at + 1]) }
+
+  if are_tidy(settlements) {
+    prove every line in all.lines { line.award != next.award }
+    prove every rest in all.held { rest.award != next.award }
+    prove lines_of(next.award, lines) == own.lines
+    prove held_of(next.award, held) == own.held
+    prove every settlement in done {
+      lines_of(settlement.award, lines) == lines_of(settlement.award, all.lines)
+    }
+
+    prove every settlement in done {
+      held_of(settlement.award, held) == held_of(settlement.award, all.held)
+    }
+
+    flat_map_same(
+      done,
+      settlement => held_of(settlement.award, held),
+      done,
+      settlement => held_of(settlement.award, all.held),
+    )
+  }
+}
+
 proof fn settled_books_are_tidy(settled: [Settlement], input: Books) {
   require are_valid(input), input.invoices is not none, settled.size == input.awards.size
   require every i, award in input.awards { settles(settled[i], award, input) }
