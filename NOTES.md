@@ -1,11 +1,7 @@
 # Notes
 
 ## Open questions
-- **What should `--to-send` do when a final year's bill would pass the ceiling?** Say that an award
-  has been invoiced up to its ceiling, 2024 is final and due 5,000.00, and 2025 is flagged and due
-  -5,000.00. The ticket asks for 2024's bill and forbids 2025's credit, which together break rule 1.
-  Rule 1 is kept, so the bill is cut to what fits, which here is nothing. The list doesn't say that
-  it cut a bill, since the ticket gives its exact form. Should it? The rest stays due in `--years`.
+None.
 
 ## Rules that must always hold
 1. No sponsor is billed beyond its award's ceiling. That includes the invoices to send: if an
@@ -72,6 +68,8 @@
   that's still over its ceiling gets only credits.
 - A year with invoices and no expenses isn't flagged. It stops being an advance year once any expense
   counts in a later one, even an excluded one or one of 0.00, and then its due is listed.
+- With `--to-send --json`, the table of what's held back counts as output. If it can't be written to
+  standard error, the exit code is 3.
 - In the library, a settlement that was saved as JSON without `has_expenses` still reads, but all of
   its years count as advance years. Run `finalize` again to get its invoices to send.
 - An invoice with a blank id or a blank award is named by its place in the list, counting from 0.

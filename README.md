@@ -124,9 +124,26 @@ today's date, so **after an award's last spending, such a credit has to be sent 
 
 **A bill is cut, or left out, if it would take its award's invoices past the ceiling.** That happens
 when it's offset by the credit of an advance year or a year with a `*`, which can't be sent yet. Other
-credits are listed whole, and then the earliest years' bills use the room that's left. The list
-doesn't mark a bill that's cut. The rest of it stays due in `--years`, and is listed once there's
-room, at the latest when all of the award's years are final and no advance year has a credit due.
+credits are listed whole, and then the earliest years' bills use the room that's left. The rest of a
+bill is listed once there's room, at the latest when all of the award's years are final and no advance
+year has a credit due.
+
+**A second table says what's held back,** if a year without a `*` has a due that isn't wholly listed.
+Here A's ceiling is 232,000. It spent 100,000 in 2024 at a final 55%, and was invoiced 150,000 for
+2024 and 80,000 ahead for 2026:
+
+```text
+Award  Year    Amount
+A      2024  2,000.00
+Total        2,000.00
+
+Held back  Year      Amount  Reason
+A          2024    3,000.00  ceiling
+A          2026  -80,000.00  advance
+```
+
+Amount is the year's due less its line, and it stays due in `--years`. `--award` limits this table
+too, and with `--json` it goes to standard error. The exit code is still 0.
 
 ## The books
 [examples/books.json](examples/books.json) is a place to start. A field marked ? may be left out.
@@ -296,7 +313,8 @@ way to a smaller total. These are only tested:
 - that the rest of a bill that was cut is listed once there's room for it
 - speed, on 400,000 expenses, and with invoices on a million over thirty years
 
-Every figure, line, charge, account, invoice to send and amount held back is also compared with a slow model. Its
-generated books have two awards and two activities, twelve dates from 1969 to 9999, rate periods with
-gaps and open ends, fractional percentages, fiscal years that start in any month, refunds that name
-nothing, and up to three refunds and three reclassifications of an expense. Their amounts are small.
+Every figure, line, charge, account, invoice to send and amount held back is also compared with a
+slow model. Its generated books have two awards and two activities, twelve dates from 1969 to 9999,
+rate periods with gaps and open ends, fractional percentages, fiscal years that start in any month,
+refunds that name nothing, and up to three refunds and three reclassifications of an expense. Their
+amounts are small.

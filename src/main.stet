@@ -7,6 +7,7 @@ import cli
 import io
 import json
 import system
+import unix { Stderr }
 import ./overhead/overhead { Books, Settlement }
 import ./report
 
@@ -35,7 +36,9 @@ NoInvoices is Shown {
   }
 }
 
-fn output_for(input: [u8], options: Options) -> Text {
+data Output { stdout: Text, stderr: Text = "" }
+
+fn output_for(input: [u8], options: Options) -> Output {
   // A misspelled field, such as "reclasifications", mustn't be skipped.
   books = json.decode_strict<Books>(input)
   has_invoices = books.invoices is not none
@@ -47,23 +50,41 @@ fn output_for(input: [u8], options: Options) -> Text {
     settlement = settlements.first_where(settlement => settlement.award == id)
       else fail NoSuchAward { id }
     if options.to_send { return list_to_send([settlement], options) }
-    return if options.json { json.encode(settlement) + "\n" } else { report.worksheet(settlement) }
+    stdout = if options.json {
+      json.encode(settlement) + "\n"
+    } else {
+      report.worksheet(settlement)
+    }
+
+    return Output { stdout }
   }
 
-  if options.to_send {
-    list_to_send(settlements, options)
-  } else if options.json {
+  if options.to_send { return list_to_send(settlements, options) }
+
+  stdout = if options.json {
     json.encode(settlements) + "\n"
   } else if options.years {
     report.years(settlements, has_yearly_totals: true)
   } else {
     report.summary(settlements, has_invoices)
   }
+
+  Output { stdout }
 }
 
-fn list_to_send(settlements: [Settlement], options: Options) -> Text {
+fn list_to_send(settlements: [Settlement], options: Options) -> Output {
   drafts = overhead.to_send(settlements)
-  if options.json { json.encode(drafts) + "\n" } else { report.to_send(drafts) }
+  list = if options.json { json.encode(drafts) + "\n" } else { report.to_send(drafts) }
+  held = overhead.held_back(settlements)
+  if held.is_empty() { return Output { stdout: list } }
+
+  // The JSON has to stay just the lines to enter.
+  table = report.held_back(held)
+  if options.json {
+    Output { stdout: list, stderr: table }
+  } else {
+    Output { stdout: "{list}\n{table}" }
+  }
 }
 
 fn report_error(exit_code: u8, message: Str) -> u8 {
@@ -77,9 +98,12 @@ fn main() -> u8 {
   }
 
   output = output_for(input, options) catch e { return report_error(1, "{e}") }
-  io.with_stdout(add => add(output)) catch e {
+  io.with_stdout(add => add(output.stdout)) catch e {
     return report_error(3, "the output is incomplete: {e}")
   }
+
+  // If standard error is lost, there's nowhere to say so.
+  if not output.stderr.is_empty() and Stderr.write(output.stderr) is :failed(_) { return 3 }
 
   0
 }

@@ -189,17 +189,18 @@ test "the summary marks an award that's invoiced beyond its ceiling" {
     ! It has been invoiced beyond its ceiling.
     """
 
-  expect output_for(json.encode(books).bytes, Options {}) == expected + "\n"
+  expect output_for(json.encode(books).bytes, Options {}).stdout == expected + "\n"
 
   books.expenses.clear()
-  output = output_for(json.encode(books).bytes, Options {})
+  output = output_for(json.encode(books).bytes, Options {}).stdout
   expect output.contains("\nA !  ")
   expect output.ends_with("-300,000.01\n\n! It has been invoiced beyond its ceiling.\n")
 }
 
 test "books with invoices and no awards still get the new columns" {
   books = Books { ..by_calendar_year([], []), awards: [] }
-  expect output_for(json.encode(books).bytes, Options {}).contains("expenses  Invoiced   Due\n")
+  expect output_for(json.encode(books).bytes, Options {}).stdout
+    .contains("expenses  Invoiced   Due\n")
 }
 
 test "--years has each award's rows, a total for each year and a grand total" with scenarios {
@@ -231,7 +232,7 @@ const second_year: Str = embed "../examples/second-year.json"
 
 test "README.md shows what the two yearly runs print" {
   options = each(Options { years: true }, Options { to_send: true })
-  table = output_for(each(first_year, second_year).bytes, options)
+  table = output_for(each(first_year, second_year).bytes, options).stdout
   expect readme.contains("```text\n{table}```")
 }
 
@@ -361,6 +362,74 @@ test "--to-send says what the ceiling holds back" with scenarios {
   with_tool(() => expect_output("--to-send", near(302_000), expected))
 }
 
+test "with --json, what's held back goes to standard error" with scenarios {
+  with_tool(() => {
+    expect run_command("--to-send --json", input: json.encode(near(302_000))) == CommandResult {
+      stdout: `[{"award":"A","fiscal_year":2024,"amount":2000.00}]` + "\n",
+      stderr: "Held back  Year    Amount  Reason\nA          2024  3,000.00  ceiling\n",
+    }
+  })
+}
+
+test "what's held back is shown even if there's nothing to send" with scenarios {
+  expected = """
+    Award  Year  Amount
+    Total          0.00
+
+    Held back  Year    Amount  Reason
+    A          2024  5,000.00  ceiling
+    """
+
+  with_tool(() => expect_output("--to-send", near(300_000), expected))
+}
+
+test "advances are held back in the awards' order, or for just one award" with scenarios {
+  list = """
+    Award  Year     Amount
+    B      2022    -700.00
+    B      2025  22,000.00
+    Total        21,300.00
+    """
+
+  both = """
+    Held back  Year      Amount  Reason
+    A          2023  -10,000.00  advance
+    B          2026   -5,000.00  advance
+    """
+
+  one = """
+    Held back  Year     Amount  Reason
+    B          2026  -5,000.00  advance
+    """
+
+  with_tool(() => {
+    expect_output("--to-send", helpers.with_advances(), "{list}\n\n{both}")
+    expect_output("--to-send --award B", helpers.with_advances(), "{list}\n\n{one}")
+  })
+}
+
+test "with nothing held back, there's no second table" with scenarios {
+  expected = """
+    Award  Year      Amount
+    A      2024  -15,500.00
+    Total        -15,500.00
+    """
+
+  as_json = `[{"award":"A","fiscal_year":2024,"amount":-15500.00}]`
+  with_tool(() => {
+    expect_output("--to-send", helpers.all_refunded(), expected)
+    expect_output("--to-send --json", helpers.all_refunded(), as_json)
+  })
+}
+
+test "README.md shows what's held back" {
+  var books =
+    helpers.invoiced(helpers.each_march([2024], 100_000), [(2024, 150_000), (2026, 80_000)])
+  books.awards[0].ceiling = 232_000
+  tables = output_for(json.encode(books).bytes, Options { to_send: true }).stdout
+  expect readme.contains("```text\n{tables}```")
+}
+
 // Adds up the amounts in all of the printed rows for an award's year.
 fn printed_for(award: Str, year: Int, printed: Str) -> Money {
   printed.lines()
@@ -444,7 +513,7 @@ test "the JSON has an account just if the books have invoices" with scenarios {
 
 test "the JSON holds all that the library worked out" (world: World) {
   books = world.books()
-  output = output_for(json.encode(books).bytes, Options { json: true })
+  output = output_for(json.encode(books).bytes, Options { json: true }).stdout
   expect json.decode_strict<List<overhead.Settlement>>(output) == overhead.finalize(books)
 }
 
@@ -653,20 +722,20 @@ test "damaged input doesn't crash or hang the program" (position: u16, new_byte:
   if new_byte is some(byte) { input[index] = byte } else { input.truncate(index) }
   _ = tasks.isolated(
     limits: tasks.Limits { cpu: :total(1s), memory: 1 << 28 },
-    () => (output_for(input, Options {}) catch e { "{e}" }).size,
+    () => (output_for(input, Options {}).stdout catch e { "{e}" }).size,
   )
 }
 
 test "damaged invoices don't crash the table of years" (position: u16, new_byte: u8) {
   var input = invoiced_example().into_bytes()
   input[Int(position) % input.size] = new_byte
-  _ = output_for(input, Options { years: true }) catch e { "{e}" }
+  _ = output_for(input, Options { years: true }).stdout catch e { "{e}" }
 }
 
 test "damaged invoices don't crash the list to send" (position: u16, new_byte: u8) {
   var input = invoiced_example().into_bytes()
   input[Int(position) % input.size] = new_byte
-  _ = output_for(input, Options { to_send: true }) catch e { "{e}" }
+  _ = output_for(input, Options { to_send: true }).stdout catch e { "{e}" }
 }
 
 test "a missing file exits with 2" with scenarios {

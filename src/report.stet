@@ -1,7 +1,7 @@
 // Lays settlements out as tables for people to read.
 
 import unicode { Align }
-import ./overhead/overhead { Draft, Money, Percent, Settlement, Statement, Year }
+import ./overhead/overhead { Draft, HeldBack, Money, Percent, Settlement, Statement, Year }
 
 pub data TotalTooLarge {}
 
@@ -96,6 +96,16 @@ pub fn to_send(drafts: [Draft]) -> Text {
 
   rows.push(year_row("Total", "", total))
   format_table(rows, text_columns: 2)
+}
+
+// One row for each year whose due isn't wholly listed, with no total.
+pub fn held_back(held: [HeldBack]) -> Text {
+  var rows: List<List<Text>> = [["Held back", "Year", "Amount", "Reason"]]
+  for rest in held {
+    rows.push([rest.award, "{rest.fiscal_year}", money_text(rest.amount), rest.reason.name])
+  }
+
+  unicode.format_table(rows, [:left, :left, :right, :left])
 }
 
 fn amounts_of(year: Year) -> [Money; 7] {

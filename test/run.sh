@@ -35,9 +35,16 @@ expect_text err 'no such file or folder'
 expect_exit 2 "$PROGRAM" --jsn "$books"
 expect_text err jsn
 
+invoiced=$(dirname "$0")/../examples/first-year.json
+sed 's/"fiscal_year": 2025/"fiscal_year": 2026/' "$invoiced" > advance.json
+expect_exit 0 "$PROGRAM" advance.json --to-send --json
+expect_text err '2026  -150,000.00  advance'
+
 if [ -c /dev/full ]; then
   expect_exit 3 sh -c '"$PROGRAM" "$1" > /dev/full' sh "$books"
   expect_text err 'the output is incomplete'
+  expect_exit 3 sh -c '"$PROGRAM" advance.json --to-send --json 2> /dev/full'
+  expect_exit 0 sh -c '"$PROGRAM" "$1" --to-send --json 2> /dev/full' sh "$invoiced"
 fi
 
 expect_exit 0 "$PROGRAM" --help
