@@ -1,4 +1,4 @@
-import ./helpers { day, research }
+import ./helpers { books_of, day, each_march, research }
 
 fn expense(id: Str, date: Str, amount: Money, category: Str, subcontract: Str? = none) -> Expense {
   Expense { id, award: "A", date: day(date), amount, category, subcontract }
@@ -73,6 +73,24 @@ test "what's left for research leaves room for overhead at the latest rate" {
   expect finalize(input)[0].left_for_research == 45_066.66
   input.expenses.push(expense("6", "2025-01-01", 45_066.66, "pay"))
   expect outcome(input) == [4900, 0.01, 0]
+}
+
+fn for_research(input: Books) -> (Money, Percent) {
+  settlement = finalize(input)[0]
+  (settlement.left_for_research, settlement.latest_percent)
+}
+
+// It spends 100,000 in 2024, and its only final rate runs through 2030.
+fn final_for_years(percent: Percent) -> Books {
+  Books {
+    ..books_of(each_march([2024], 100_000)),
+    final_rates: [research("2023-01-01", "2030-12-31", percent)],
+  }
+}
+
+test "what's left for research allows for a final rate that's still in force" {
+  expect finalize(final_for_years(60))[0].final.billing.remaining == 340_000
+  expect for_research(final_for_years(60)) == (212_500, 60)
 }
 
 test "a period is rounded once, even if a final one cuts it in two" {
