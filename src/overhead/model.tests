@@ -70,19 +70,27 @@ fn rate_on(world: World, terms: Terms, day: Int, is_final: Bool) -> Applied {
   period.applied(:provisional)
 }
 
-// The rate on the last day that has one. An open period outlasts even the last day.
-fn latest_units(world: World, terms: Terms) -> Int {
+// The highest rate from the award's latest expense on. No rate changes between two of a world's
+// dates, so it's enough to try each of them and the day after it.
+fn highest_units(world: World, award: Int) -> Int {
+  terms = world.terms[award]
   if terms.locked is some(percentage) { return percentage.units() }
 
   calendars = world.calendars[Int(terms.activity)]
   finals: List<Period> = calendars.final?.periods() else []
-  for day in reverse 0..=last_day + 1 {
-    for period in finals + calendars.provisional.periods() {
-      if (period.through else last_day + 1) == day { return period.units }
+  latest = pieces_of(world, award, is_final: true).last()?.day else 0
+  var borne = List<Int>()
+  for day in latest..=last_day {
+    for later in [0, 1] {
+      on = date(day).plus_days(later) else continue
+      period = (finals + calendars.provisional.periods()).first_where(
+        period => date(period.from) <= on <= date(period.through else last_day)
+      ) else continue
+      borne.push(period.units)
     }
   }
 
-  panic("an activity has a provisional period")
+  borne.max() else panic("an activity has a provisional period")
 }
 
 table treatment_of(kind: Kind) -> Treatment {
@@ -272,10 +280,10 @@ fn expect_model(world: World) {
     expect settlement.awaits_final_rates
       == after.charges.any(charge => charge.cost.rate.source == :provisional)
 
-    latest = latest_units(world, world.terms[i])
-    expect settlement.latest_percent.units == latest
+    highest = highest_units(world, i)
+    expect settlement.latest_percent.units == highest
     var spending = after.remaining
-    while spending * (1_000_000 + latest) > after.remaining * 1_000_000 { spending -= 1 }
+    while spending * (1_000_000 + highest) > after.remaining * 1_000_000 { spending -= 1 }
     expect settlement.left_for_research.units == spending
     expect settlement.account == world.invoicing.map(invoicing => account_of(world, i, invoicing))
   }

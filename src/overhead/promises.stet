@@ -134,6 +134,26 @@ spec fn settles(settlement: Settlement, award: Award, input: Books) -> Bool {
     )
 }
 
+// Whether none of an award's expenses counts on a later day. With no expenses, that's every day.
+spec fn is_ahead(day: Date, award: Award, input: Books) -> Bool {
+  every expense in input.expenses {
+    if expense.award == award.id { refunds.proper_date(expense, input.expenses) <= day }
+  }
+}
+
+// On any day with a rate, from an award's latest expense on, the money for research and its
+// unrounded overhead fit in what remains.
+pub proof fn research_money_fits(input: Books, day: Date) {
+  claim if finalize(input) returns settled {
+    every i, award in input.awards {
+      if is_ahead(day, award, input) and rate_at(:final, day, award, input) is some(rate) {
+        settled[i].left_for_research.units * (money.whole + rate.percent.units)
+          <= settled[i].final.billing.remaining.units * money.whole
+      }
+    }
+  }
+}
+
 // Whether an award's years add up to its own figures, to the cent.
 spec fn years_add_up(settlement: Settlement) -> Bool {
   found = settlement.account else return true
