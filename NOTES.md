@@ -1,7 +1,9 @@
 # Notes
 
 ## Open questions
-None.
+- **Should For research count a day that has a final rate and no provisional one?** A new expense on
+  such a day is refused until a provisional rate covers it, and then bears the final one. The day
+  counts for now, since it has a rate, and counting it can only lower the figure.
 
 ## Rules that must always hold
 1. No sponsor is billed beyond its award's ceiling. That includes the invoices to send: if an
@@ -27,6 +29,8 @@ None.
 15. Once the invoices to send are entered, there's nothing left to send.
 16. For every year that doesn't await final rates, its invoice to send and what's held back add up to
     its due.
+17. On any day with a rate, from an award's latest expense on, For research and its unrounded
+    overhead fit in Remaining.
 
 ## Other rules
 - A locked rate is its award's proper rate, so what it forgoes isn't absorbed overhead. Only what
@@ -56,7 +60,8 @@ None.
   refunded, so two of those are refused.
 - Unless an award's rate is locked, each of its expenses needs a provisional rate for the date that
   it counts on.
-- An activity's latest rate is the one that ends last, and the final one if they end together.
+- For research starts from an award's latest expense of any kind, even an excluded one or a refund
+  that names nothing. Days end with 9999-12-31, so no rate outlasts a final one through that day.
 - An invoice's year can be any whole number, even one in which its award spent nothing. It's written
   without a point, so 2023.0 is refused. A year has a row even if its expenses or invoices come to
   0.00.

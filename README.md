@@ -22,7 +22,10 @@ Total    281,799.50    4,070.00  249,850.55    173,800.37           2,500.00    
 - **Adjustment** is what the final rates and the reclassifications change in the bill, over the
   award's whole life. It ignores what was invoiced: see [Year by year](#year-by-year).
 - **Remaining** is the ceiling less all that's billed. **For research** is what that buys once
-  overhead is added, at the award's locked rate or else the latest one for its activity.
+  overhead is added. It uses the award's locked rate, or else the highest rate that a new expense
+  would bear in the final statement, on the day that the award's latest expense counts on or any
+  later one. With no expenses, every day counts. So **it errs low, but can't foresee a rate that isn't
+  in the books.** The worksheet and `latest_percent` give the rate that was used.
 - What passes the ceiling is **absorbed**: overhead first, and then the expenses themselves.
 
 These show how one award's figures were reached, and give every figure and charge as JSON:
@@ -244,8 +247,10 @@ rates, and the final one has them as reclassified, at the final rates. In both:
 - The adjustment is the final bill less the provisional one.
 - It awaits final rates (`*`) exactly when its final statement has an expense at a provisional rate.
 - The money for research is the most that fits in the remaining budget, with unrounded overhead at
-  the locked rate, or else at the activity's rate that ends last. That can be a provisional rate with
-  no end, even while a final one is in force.
+  `latest_percent`. That's the locked rate, or else the highest that the final statement would use on
+  any day from the award's latest expense on.
+- So on any of those days that has a rate, the money for research and its unrounded overhead fit in
+  the remaining budget.
 
 ### Proved of the years
 - An award has an account exactly when the books have `invoices`. It has one row, in order, for each

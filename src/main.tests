@@ -162,8 +162,8 @@ test "with invoices, the summary shows what's invoiced and due" with scenarios {
     Award  Final base  Adjustment  Remaining  For research  Absorbed overhead  Absorbed expenses    Invoiced        Due
     A *    300,000.00    3,000.00  47,000.00     31,333.33               0.00               0.00  418,000.00  35,000.00
     B       15,000.00     -500.00  28,500.00     25,909.09               0.00               0.00      700.00  20,800.00
-    C            0.00        0.00   1,000.00        666.66               0.00               0.00        0.00       0.00
-    Total  315,000.00    2,500.00  76,500.00     57,909.08               0.00               0.00  418,700.00  55,800.00
+    C            0.00        0.00   1,000.00        645.16               0.00               0.00        0.00       0.00
+    Total  315,000.00    2,500.00  76,500.00     57,887.58               0.00               0.00  418,700.00  55,800.00
 
     * Some of its expenses have no final rate yet, and keep the provisional one.
     """

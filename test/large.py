@@ -3,8 +3,10 @@
 
 Half of the expenses are on one award, and every expense has a subcontract of its own or is
 reclassified, so any step that's quadratic in those would take far too long. It then settles
-books in which two thirds of the expenses are refunds that name another.
+books in which two thirds of the expenses are refunds that name another, and books in which
+many awards have many rate periods ahead of them.
 """
+import datetime
 import json
 import os
 import subprocess
@@ -43,14 +45,15 @@ books = {
 }
 
 
-def expect_totals(base, adjustment):
+def expect_totals(*amounts):
+    """The summary's totals begin with these, from the final base on."""
     with open("books.json", "w") as file:
         json.dump(books, file)
 
     output = subprocess.check_output([os.environ["PROGRAM"], "books.json"], text=True, timeout=60)
     totals = output.splitlines()[-1].split()
-    expected = ["Total", f"{base:,}.00", f"{adjustment:,}.00"]
-    assert totals[:3] == expected, f"expected {expected}, but got {totals}"
+    expected = ["Total", *(f"{amount:,}.00" for amount in amounts)]
+    assert totals[: len(expected)] == expected, f"expected {expected}, but got {totals}"
 
 
 # Each pair of expenses has a base of 1,200 at 50% before, and of 800 at 60% after.
@@ -76,3 +79,14 @@ books["expenses"].append({**purchase, "id": "big", "amount": groups * 1000})
 
 # Each group has a base of 1,800 at 50% before, and of 500 at 60% after.
 expect_totals(groups * 500, groups * (300 - 900))
+
+# Every other day has a final rate of its own, and they fall from 60%. No award has spent anything.
+count = EXPENSES // 4
+days = [str(datetime.date(2000, 1, 1) + datetime.timedelta(2 * n)) for n in range(count)]
+books["final_rates"] = [
+    {"activity": "research", "from": day, "through": day, "percent": round(60 - 10 * n / count, 4)}
+    for n, day in enumerate(days)
+]
+books["awards"] = [{"id": f"A{n}", "ceiling": 160, "rate": {"activity": "research"}} for n in range(count)]
+books["expenses"], books["reclassifications"] = [], []
+expect_totals(0, 0, count * 160, count * 100)

@@ -21,6 +21,7 @@ import ./billing
 import ./books { total_of }
 import ./drafts { Listing }
 import ./money
+import ./outlook { Outlook }
 import ./rates { Schedule }
 import ./reclassify { Changes }
 import ./refunds { Refunded }
@@ -73,7 +74,7 @@ pub data Settlement {
   awaits_final_rates: Bool,  // Some of its expenses are still at a provisional rate.
 
   // What the remaining budget buys if all of it bears overhead at `latest_percent`, which is the
-  // award's locked rate, or else the last one for its activity.
+  // award's locked rate, or else the highest for its activity from its latest expense on.
   left_for_research: Money,
   latest_percent: Percent,
 
@@ -109,6 +110,7 @@ pub fn finalize(input: Books) -> List<Settlement> fails Mistake | RateProblem {
   }
 
   schedule = Schedule(input.provisional_rates, input.final_rates)
+  future = Outlook(schedule, input.provisional_rates, input.final_rates)
   input.check_ids()
   input.check_invoices()
   by_award = input.expenses.group_by(expense => expense.award)
@@ -124,7 +126,7 @@ pub fn finalize(input: Books) -> List<Settlement> fails Mistake | RateProblem {
     booked: [Expense] = by_award.get(award.id) else []
     invoices: [Invoice] = invoiced.get(award.id) else []
     settlement = settle(
-      award, booked, invoices, changes, refunded, input, schedule,
+      award, booked, invoices, changes, refunded, input, schedule, future,
     ) catch money.TooLarge {} {
       fail Mistake.too_large(award.id)
     }
@@ -213,22 +215,29 @@ fn settle(
   refunded: Refunded,
   input: Books,
   schedule: Schedule,
+  future: Outlook,
 ) -> Settlement {
   proved require booked == expenses_at(:provisional, award, input)
   proved require invoices == invoices_of(award, input)
   proved require are_changes_of(changes, input)
   proved require is_refunded_of(refunded, input)
-  proved require is_schedule_of(schedule, input)
+  proved require is_schedule_of(schedule, input), is_outlook_of(future, input)
+  proved require rates.are_valid(input.provisional_rates, input.final_rates)
   claim if can_settle(award, input) { succeeds or fails money.TooLarge {} } else { fails }
   claim if can_settle(award, input) and is_modest(award, input) { succeeds }
   claim if succeeds { settles(result, award, input) }
 
-  latest_percent = schedule.latest_percent(award.rate) else fail Mistake.unknown_activity(award.id)
+  if not schedule.knows(award.rate) { fail Mistake.unknown_activity(award.id) }
+
   restated = reclassify.restate(booked, changes)
   provisional = statement_at(:provisional, award, booked, refunded, input, schedule)
   proof checks_agree(award, changes, refunded, input)
   reclassify.check(booked, changes, refunded, award, input.rules)
   final = statement_at(:final, award, restated, refunded, input, schedule)
+  since = final.charges.last()?.cost.date else outlook.first_day
+  proof days_ahead_start_at(since, final.charges, award, input)
+  latest_percent = future.highest_percent(award.rate, since)
+    else panic("an expense's own day has a rate, and so does some day of each activity")
   Settlement {
     award: award.id,
     adjustment: money.subtract(final.billing.billed, provisional.billing.billed),

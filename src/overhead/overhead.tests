@@ -93,6 +93,25 @@ test "what's left for research allows for a final rate that's still in force" {
   expect for_research(final_for_years(60)) == (212_500, 60)
 }
 
+test "what's left for research allows for a provisional rate that outlasts a lower final one" {
+  var input = final_for_years(45)
+  expect finalize(input)[0].final.billing.remaining == 355_000
+  expect for_research(input) == (236_666.66, 50)
+  input.provisional_rates[0].through = day("2030-12-31")
+  expect for_research(input) == (244_827.58, 45)
+}
+
+test "what's left for research goes by the days from the latest expense on" {
+  expect for_research(books_of([])) == (322_580.64, 55)
+  expect for_research(books_of([expense("E", "2025-01-01", 100_000, "supplies")]))
+    == (233_333.33, 50)
+
+  last = expense("E", "2024-12-31", 100_000, "supplies")
+  expect for_research(books_of([last])) == (222_580.64, 55)
+  refund = Expense { ..expense("R", "2025-02-01", -10_000, "supplies"), reverses: "E" }
+  expect for_research(books_of([last, refund])) == (232_580.64, 55)
+}
+
 test "a period is rounded once, even if a final one cuts it in two" {
   var input = Books {
     ..sample(),

@@ -114,6 +114,27 @@ spec fn has_proper_account(settlement: Settlement, award: Award, input: Books) -
     )
 }
 
+// Whether none of an award's expenses counts on a later day. With no expenses, that's every day.
+spec fn is_ahead(day: Date, award: Award, input: Books) -> Bool {
+  every expense in input.expenses {
+    if expense.award == award.id { refunds.proper_date(expense, input.expenses) <= day }
+  }
+}
+
+// Whether it's the highest rate that a new expense would bear, from the award's latest one on.
+spec fn is_highest_ahead(percent: Percent, award: Award, input: Books) -> Bool {
+  (every day: Date {
+    if is_ahead(day, award, input) and rate_at(:final, day, award, input) is some(rate) {
+      rate.percent <= percent
+    }
+  })
+    and any day: Date {
+      is_ahead(day, award, input)
+        and rate_at(:final, day, award, input) is some(rate)
+        and rate.percent == percent
+    }
+}
+
 spec fn settles(settlement: Settlement, award: Award, input: Books) -> Bool {
   spent = total_of(expenses_at(:provisional, award, input))
   settlement.award == award.id
@@ -129,16 +150,7 @@ spec fn settles(settlement: Settlement, award: Award, input: Books) -> Bool {
     and money.is_most_within(
       settlement.left_for_research, settlement.latest_percent, settlement.final.billing.remaining,
     )
-    and rates.is_latest(
-      settlement.latest_percent, input.provisional_rates, input.final_rates, award.rate,
-    )
-}
-
-// Whether none of an award's expenses counts on a later day. With no expenses, that's every day.
-spec fn is_ahead(day: Date, award: Award, input: Books) -> Bool {
-  every expense in input.expenses {
-    if expense.award == award.id { refunds.proper_date(expense, input.expenses) <= day }
-  }
+    and is_highest_ahead(settlement.latest_percent, award, input)
 }
 
 // On any day with a rate, from an award's latest expense on, the money for research and its

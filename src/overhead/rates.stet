@@ -73,51 +73,6 @@ pub spec fn proper_rate(
   }
 }
 
-spec fn ends_later(rate: Rate, other: Rate) -> Bool {
-  match (rate.through, other.through) {
-    (_, none) => false
-    (none, some(_)) => true
-    (some(end), some(other_end)) => end > other_end
-  }
-}
-
-// Whether `rate` is for the activity, and none of the activity's rates in `listed` ends later.
-spec fn ends_last(rate: Rate, listed: [Rate], activity: Text) -> Bool {
-  rate.activity == activity and every other in listed {
-    if other.activity == activity { not ends_later(other, rate) }
-  }
-}
-
-// Whether `percent` is the locked rate, or else that of the activity's rate that ends last. If a
-// provisional and a final rate end together, it has to be the final one.
-pub spec fn is_latest(
-  percent: Percent,
-  provisional: [Rate],
-  final: [Rate],
-  award_rate: AwardRate,
-) -> Bool {
-  match award_rate {
-    :locked(locked) => percent == locked
-    :activity(activity) => {
-      is_final = any rate in final {
-        rate.percent == percent
-          and ends_last(rate, final, activity)
-          and ends_last(rate, provisional, activity)
-      }
-
-      is_provisional = any rate in provisional {
-        rate.percent == percent
-          and ends_last(rate, provisional, activity)
-          and every other in final {
-            if other.activity == activity { ends_later(rate, other) }
-          }
-      }
-
-      is_final or is_provisional
-    }
-  }
-}
-
 pub spec fn has_activity(listed: [Rate], activity: Text) -> Bool {
   any rate in listed { rate.activity == activity }
 }
@@ -154,12 +109,6 @@ pub type Schedule {
   claim is_index_of(@final, @listed_final)
 
 fn Rate.covers(self, date: Date) -> Bool { @from <= date <= (@through else date) }
-
-fn Rate.outlasts(self, other: Rate) -> Bool {
-  other_end = other.through else return false
-  end = @through else return true
-  end > other_end
-}
 
 // The rates may come in any order, and the two sets needn't have the same periods.
 pub fn Schedule.new(provisional: [Rate], final: [Rate]) -> Schedule {
@@ -227,29 +176,14 @@ pub fn Schedule.rate_on(self, award_rate: AwardRate, stage: Stage, date: Date) -
   }
 }
 
-// Returns the rate on the last day that has one, or none for an unknown activity.
-pub fn Schedule.latest_percent(self, award_rate: AwardRate) -> Percent? {
-  claim if award_rate is :locked(percent) { result == percent }
-  claim if result is some(percent) {
-    is_latest(percent, @listed_provisional, @listed_final, award_rate)
-  }
-
-  claim if award_rate is :activity(activity) {
-    (result is not none) == has_activity(@listed_provisional, activity)
-  }
+// Whether the rate is locked, or is for an activity that has a provisional rate.
+pub fn Schedule.knows(self, award_rate: AwardRate) -> Bool {
+  claim result
+    == (award_rate is not :activity(activity) or has_activity(@listed_provisional, activity))
 
   match award_rate {
-    :locked(percent) => percent
-    :activity(activity) => {
-      provisional = try (try @provisional.get(activity)).last()
-      if @final.get(activity) is some(finals)
-          and finals.last() is some(final)
-          and not provisional.outlasts(final) {
-        return final.percent
-      }
-
-      provisional.percent
-    }
+    :locked(_) => true
+    :activity(activity) => @provisional.has(activity)
   }
 }
 

@@ -34,18 +34,6 @@ test "a locked rate applies on any date" {
   expect percent_on(each(Stage.all), each("2023-06-30", "2024-06-30"), :locked(8)) == 8
 }
 
-fn latest(provisional_end: Str, final_end: Str) -> Percent? {
-  schedule =
-    Schedule([research("2023-01-01", provisional_end, 50)], [research("2023-01-01", final_end, 55)])
-  schedule.latest_percent(:activity("research"))
-}
-
-test "the latest rate is the one that lasts longest, and the final one in a tie" {
-  expect latest(each("", "2024-01-01"), "2023-12-31") == 50
-  expect latest("2023-12-31", each("2023-12-31", "2024-01-01", "")) == 55
-  expect latest("", "") == 55
-}
-
 test "two rates for one day are refused" {
   earlier = research("2023-01-01", each("2023-06-30", ""), 50)
   later = research("2023-06-30", "2023-12-31", 55)

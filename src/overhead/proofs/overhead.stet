@@ -5,6 +5,10 @@ spec fn is_schedule_of(schedule: Schedule, input: Books) -> Bool {
     and schedule.listed_final == input.final_rates
 }
 
+spec fn is_outlook_of(future: Outlook, input: Books) -> Bool {
+  future.listed_provisional == input.provisional_rates and future.listed_final == input.final_rates
+}
+
 spec fn is_refunded_of(refunded: Refunded, input: Books) -> Bool {
   books.has_valid_ids(input)
     and refunds.are_valid(input.expenses)
@@ -243,5 +247,44 @@ proof fn checks_agree(award: Award, changes: Changes, refunded: Refunded, input:
         and reclassify.passes(expense, changes, refunded, award, input.rules))
   } by {
     check_agrees(expense, award, changes, refunded, input)
+  }
+}
+
+// The days ahead are those from the last charge on, and at least one of them has a rate.
+proof fn days_ahead_start_at(since: Date, charges: [Charge], award: Award, input: Books) {
+  require has_proper_costs(charges, :final, award, input)
+  require every i in 1..charges.size { charges[i - 1].cost.date <= charges[i].cost.date }
+  require since == (charges.last()?.cost.date else outlook.first_day)
+  require rates.are_valid(input.provisional_rates, input.final_rates)
+  require if award.rate is :activity(activity) {
+    rates.has_activity(input.provisional_rates, activity)
+  }
+
+  claim every day: Date { is_ahead(day, award, input) == (since <= day) }
+  claim any day: Date {
+    since <= day and rate_at(:final, day, award, input) is not none
+  }
+
+  prove every expense in input.expenses {
+    if expense.award == award.id { refunds.proper_date(expense, input.expenses) <= since }
+  } by {
+    dates_are_kept(refunds.proper_date(expense, input.expenses), charges, :final, award, input)
+  }
+
+  if charges.size > 0 {
+    dates_are_kept(since, charges, :final, award, input)
+    rates_go_by_date(charges, :final, award, input)
+    prove rate_at(:final, since, award, input) is not none
+  } else {
+    prove every expense in input.expenses { expense.award != award.id } by {
+      dates_are_kept(refunds.proper_date(expense, input.expenses), charges, :final, award, input)
+    }
+
+    if award.rate is :activity(activity)
+        and input.provisional_rates.first_where(rate => rate.activity == activity) is some(rate) {
+      prove rate_at(:final, rate.from, award, input) is not none
+    } else {
+      prove rate_at(:final, since, award, input) is not none
+    }
   }
 }

@@ -25,3 +25,8 @@ proof fn order_is_ignored(sorted: [Rate], listed: [Rate]) {
   require is_permutation(sorted, listed)
   claim is_consistent(sorted) == is_consistent(listed)
 }
+
+pub proof fn only_one_applies(rate: Rate, day: Date, listed: [Rate]) {
+  require is_consistent(listed), listed.has(rate), applies(rate, rate.activity, day)
+  claim listed.first_where(other => applies(other, rate.activity, day)) == rate
+}

@@ -1,0 +1,157 @@
+part of outlook
+
+spec fn are_ends_of(ends: [(Text, Date)], provisional: [Rate], final: [Rate]) -> Bool {
+  (every rate in provisional { ends.has((rate.activity, rate.through else last_day)) })
+    and (every rate in final { ends.has((rate.activity, rate.through else last_day)) })
+    and every rate in final {
+      if rate.from.plus_days(-1) is some(eve) { ends.has((rate.activity, eve)) }
+    }
+}
+
+spec fn is_true(sample: Sample, provisional: [Rate], final: [Rate]) -> Bool {
+  percent_on(sample.day, provisional, final, :activity(sample.activity)) == sample.percent
+}
+
+spec fn are_samples_of(
+  samples: [Sample],
+  ends: [(Text, Date)],
+  provisional: [Rate],
+  final: [Rate],
+) -> Bool {
+  (every sample in samples { is_true(sample, provisional, final) }) and every end in ends {
+    if percent_on(end.1, provisional, final, :activity(end.0)) is some(percent) {
+      samples.has(Sample { activity: end.0, day: end.1, percent })
+    }
+  }
+}
+
+// Whether the days fall and the rates rise.
+spec fn is_rising(peaks: [Sample]) -> Bool {
+  every j in 0..peaks.size {
+    every i in 0..j {
+      peaks[i].day >= peaks[j].day and peaks[i].percent <= peaks[j].percent
+    }
+  }
+}
+
+// Whether the activity has a peak that's no earlier and no lower.
+spec fn is_topped(
+  activity: Text,
+  day: Date,
+  percent: Percent,
+  peaks: Map<Text, List<Sample>>,
+) -> Bool {
+  peaks.get(activity) is some(own)
+    and any peak in own { peak.day >= day and peak.percent >= percent }
+}
+
+spec fn are_peaks_of(peaks: Map<Text, List<Sample>>, samples: [Sample]) -> Bool {
+  (every sample in samples {
+    is_topped(sample.activity, sample.day, sample.percent, peaks)
+  })
+    and every activity: Text {
+      if peaks.get(activity) is some(own) {
+        is_rising(own) and every peak in own { peak.activity == activity and samples.has(peak) }
+      }
+    }
+}
+
+spec fn are_true_peaks(peaks: Map<Text, List<Sample>>, provisional: [Rate], final: [Rate]) -> Bool {
+  (every activity: Text {
+    if peaks.get(activity) is some(own) {
+      is_rising(own) and every peak in own {
+        peak.activity == activity and is_true(peak, provisional, final)
+      }
+    }
+  })
+    and every activity: Text {
+      every day: Date {
+        if percent_on(day, provisional, final, :activity(activity)) is some(percent) {
+          is_topped(activity, day, percent, peaks)
+        }
+      }
+    }
+}
+
+proof fn eve_is_just_before(day: Date, later: Date) {
+  require day < later
+  claim later.plus_days(-1) is some(eve) and day <= eve < later
+  claim if later.plus_days(-1) is some(eve) {
+    every other: Date { other <= eve or other >= later }
+  }
+
+  time.epoch_day_round_trip(day)
+  time.epoch_day_round_trip(later)
+  time.epoch_day_is_monotonic(day, later)
+  time.date_round_trip_from_day(later.day_number() - 1)
+  if later.plus_days(-1) is some(eve) {
+    time.epoch_day_is_monotonic(eve, day)
+    time.epoch_day_is_monotonic(eve, later)
+    prove every other: Date { other <= eve or other >= later } by {
+      time.epoch_day_is_monotonic(eve, other)
+      time.epoch_day_is_monotonic(other, later)
+    }
+  }
+}
+
+// A day's rate still applies on one of the ends, on that day or later.
+proof fn rate_lasts_to_an_end(
+  activity: Text,
+  day: Date,
+  ends: [(Text, Date)],
+  provisional: [Rate],
+  final: [Rate],
+) {
+  spec percent = percent_on(day, provisional, final, :activity(activity))
+
+  require are_ends_of(ends, provisional, final),
+    rates.are_valid(provisional, final),
+    percent is not none
+
+  claim any end in ends {
+    end.0 == activity
+      and end.1 >= day
+      and percent_on(end.1, provisional, final, :activity(activity)) == percent
+  }
+
+  if final.first_where(rate => rates.applies(rate, activity, day)) is some(rate) {
+    rates.only_one_applies(rate, rate.through else last_day, final)
+  } else if provisional.first_where(rate => rates.applies(rate, activity, day)) is some(rate) {
+    spec end = rate.through else last_day
+    if final
+          .filter(other => other.activity == activity and day < other.from <= end)
+          .min_by(other => other.from)
+        is some(next) {
+      eve_is_just_before(day, next.from)
+      if next.from.plus_days(-1) is some(eve) {
+        prove every other in final { not rates.applies(other, activity, eve) }
+        rates.only_one_applies(rate, eve, provisional)
+      }
+    } else {
+      prove every other in final { not rates.applies(other, activity, end) }
+      rates.only_one_applies(rate, end, provisional)
+    }
+  }
+}
+
+proof fn peaks_are_true(
+  peaks: Map<Text, List<Sample>>,
+  samples: [Sample],
+  ends: [(Text, Date)],
+  provisional: [Rate],
+  final: [Rate],
+) {
+  require are_peaks_of(peaks, samples), are_samples_of(samples, ends, provisional, final)
+  require are_ends_of(ends, provisional, final), rates.are_valid(provisional, final)
+  claim are_true_peaks(peaks, provisional, final)
+
+  prove every activity: Text {
+    every day: Date {
+      if percent_on(day, provisional, final, :activity(activity)) is some(percent) {
+        is_topped(activity, day, percent, peaks)
+      }
+    }
+  } by {
+    rate_lasts_to_an_end(activity, day, ends, provisional, final)
+  }
+}
