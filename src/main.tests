@@ -738,6 +738,23 @@ test "damaged invoices don't crash the list to send" (position: u16, new_byte: u
   _ = output_for(input, Options { to_send: true }).stdout catch e { "{e}" }
 }
 
+test "an option that's given twice is refused" with scenarios {
+  with_tool(() => {
+    for (options, name) in [
+      ("--to-send --award A --award B", "--award"),
+      ("--award A --award A", "--award"),
+      ("--award=A --json --award=B", "--award"),
+      ("--json --json", "--json"),
+      ("--years --years", "--years"),
+      ("--to-send --json --to-send", "--to-send"),
+    ] {
+      result = run_command(options, input: json.encode(helpers.with_advances()))
+      expect (result.exit_code, result.stdout) == (2, "")
+      expect result.stderr.contains("{name} was given twice")
+    }
+  })
+}
+
 test "a missing file exits with 2" with scenarios {
   with_tool(() => {
     expect run_command("x")
