@@ -755,6 +755,38 @@ test "an option that's given twice is refused" with scenarios {
   })
 }
 
+// The ways to write each option that --help lists, with a value if it takes one.
+fn listed_options() -> List<List<Text>> {
+  run_command("--help").stdout.lines().filter(line => line.starts_with("  -")).map(line => {
+    (usage, _) = line.trim().cut_text("  ")
+    match usage.cut(' ') {
+      _ if usage.contains(", ") => usage.split_text(", ").map(name => "{name}")
+      (name, some(_)) => ["{name} B", "{name}=B"]
+      (name, none) => ["{name}"]
+    }
+  })
+}
+
+// Each pick is one of the listed options, and one of the ways to write it.
+test "a command line is refused just if it has an option twice" (picks: List<(u8, u8)>)
+    with scenarios {
+  with_tool(() => {
+    options = listed_options()
+    chosen = picks.first_items(4).map(((option, way)) => (options[option % options.size], way))
+    words = chosen.map(((ways, way)) => ways[way % ways.size])
+    result = run_command(words.join(" "), input: json.encode(helpers.with_advances()))
+    repeated = options.filter(ways => chosen.count(pick => pick.0 == ways) > 1)
+    if repeated.is_empty() {
+      expect result.exit_code == 0
+    } else {
+      expect (result.exit_code, result.stdout) == (2, "")
+      expect repeated.any(
+        ways => result.stderr.contains("{ways[ways.size - 1].cut('=').0} was given twice")
+      )
+    }
+  })
+}
+
 test "a missing file exits with 2" with scenarios {
   with_tool(() => {
     expect run_command("x")
