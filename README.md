@@ -34,9 +34,9 @@ These show how one award's figures were reached, and give every figure and charg
     out/overhead --json < examples/books.json
 
 It exits with 1 for a mistake in the books, an unknown `--award`, or `--years` or `--to-send` without
-`invoices`, with 2 for a wrong option or an unreadable file, and with 3 if output was lost, or 141 if
-that's because a pipe was closed. The books are held in memory, and two million expenses take about 4
-seconds and 2.5 GB, or 3.5 GB if most are refunds that name an expense.
+`invoices`, with 2 for an option that's wrong or given twice or for an unreadable file, and with 3 if
+output was lost, or 141 if that's because a pipe was closed. The books are held in memory, and two
+million expenses take about 4 seconds and 2.5 GB, or 3.5 GB if most are refunds that name an expense.
 
 ## Year by year
 If the books have `invoices` and `fiscal_year_starts`, each award gets an account by fiscal year.

@@ -1,7 +1,7 @@
 // Reads a university's books as JSON, and prints each award's settlement.
 //
 // It exits with 1 for a mistake in the books, or an award or invoices that aren't in them, with 2
-// for a wrong option or input that can't be read, and with 3 if output was lost.
+// for a wrong or repeated option or input that can't be read, and with 3 if output was lost.
 
 import cli
 import io
@@ -21,6 +21,21 @@ data Options {
 }
 
 Options is cli.Cli { file as "FILE", award as "--award ID" }
+
+// std/cli's `reject_repeats` lets a flag be repeated, so this reads the arguments itself. A value
+// that looks like an option has to be joined to its own, so it's never taken for one.
+fn read_options() -> Options {
+  var given = Set<Text>()
+  for argument in Env.args() {
+    if argument == "--" { break }
+    name: Str = if argument == "-h" { "--help" } else { argument.cut('=').0 }
+    if name.starts_with("--") and not given.add(name) {
+      fail cli.invalid("overhead", "{system.unquoted_line(name)} was given twice")
+    }
+  }
+
+  cli.read<Options>("overhead")
+}
 
 data NoSuchAward { id: Text }
 
@@ -92,7 +107,7 @@ fn report_error(exit_code: u8, message: Str) -> u8 {
 }
 
 fn main() -> u8 {
-  options = cli.read<Options>("overhead") catch e { return cli.report(e) }
+  options = read_options() catch e { return cli.report(e) }
   input = io.reader_or_stdin(options.file?.path()).read_all() catch e {
     return report_error(2, "{e}")
   }

@@ -1,6 +1,6 @@
 // These tests run the real main on a simulated machine.
 import tasks
-import server/scenarios { CommandResult, run_command, start_command }
+import server/scenarios { CommandResult, run_command, start_command, write_file }
 import ./overhead/helpers
 import ./overhead/overhead { Award, Expense, Invoice, Limit, Money, Reclassification }
 import ./overhead/worlds { Cents, Entry, Invoicing, World }
@@ -752,6 +752,15 @@ test "an option that's given twice is refused" with scenarios {
       expect (result.exit_code, result.stdout) == (2, "")
       expect result.stderr.contains("{name} was given twice")
     }
+  })
+}
+
+test "a value or a file that's spelled like an option isn't a repeat" with scenarios {
+  with_tool(() => {
+    expect run_command("books.json --json --award=--json").stderr
+      == "overhead: there's no award --json\n"
+    write_file("--json", example)
+    expect run_command("--json -- --json") == run_command("--json books.json")
   })
 }
 
