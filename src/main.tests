@@ -738,6 +738,22 @@ test "damaged invoices don't crash the list to send" (position: u16, new_byte: u
   _ = output_for(input, Options { to_send: true }).stdout catch e { "{e}" }
 }
 
+test "--help lists the options" with scenarios {
+  expected = """
+    usage: overhead [options] [FILE]
+    Replaces provisional overhead rates with final ones. Reads the books from FILE or standard input.
+      --award ID  show how this one award's figures were reached
+      --json      print every figure and each expense's charge, as JSON
+      --years     show what's billable, invoiced and due for each fiscal year
+      --to-send   list the invoices to send for the years whose rates are final
+      -h, --help
+    """
+
+  with_tool(() => {
+    expect run_command(each("--help", "-h")) == CommandResult { stdout: expected + "\n" }
+  })
+}
+
 test "an option that's given twice is refused" with scenarios {
   with_tool(() => {
     for (options, name) in [

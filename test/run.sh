@@ -43,6 +43,8 @@ expect_text err '2026  -150,000.00  advance'
 if [ -c /dev/full ]; then
   expect_exit 3 sh -c '"$PROGRAM" "$1" > /dev/full' sh "$books"
   expect_text err 'the output is incomplete'
+  expect_exit 3 sh -c '"$PROGRAM" --help > /dev/full'
+  expect_text err 'the output is incomplete'
   expect_exit 3 sh -c '"$PROGRAM" advance.json --to-send --json 2> /dev/full'
   expect_exit 0 sh -c '"$PROGRAM" "$1" --to-send --json 2> /dev/full' sh "$invoiced"
 fi
