@@ -74,7 +74,7 @@
 - A year with invoices and no expenses isn't flagged. It stops being an advance year once any expense
   counts in a later one, even an excluded one or one of 0.00, and then its due is listed.
 - With `--to-send --json`, the table of what's held back counts as output. If it can't be written to
-  standard error, the exit code is 3.
+  standard error, the exit code is 3, or 141 for a closed pipe.
 - In the library, a settlement that was saved as JSON without `has_expenses` still reads, but all of
   its years count as advance years. Run `finalize` again to get its invoices to send.
 - An invoice with a blank id or a blank award is named by its place in the list, counting from 0.

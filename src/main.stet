@@ -34,7 +34,8 @@ fn read_options() -> Options {
     }
   }
 
-  cli.read<Options>("overhead")
+  // std/cli would exit with 101 if its help were lost.
+  cli.read<Options>("overhead", prints_help: false)
 }
 
 data NoSuchAward { id: Text }
@@ -106,19 +107,30 @@ fn report_error(exit_code: u8, message: Str) -> u8 {
   io.report(exit_code, "overhead: {system.unquoted_line(message)}")
 }
 
-fn main() -> u8 {
-  options = read_options() catch e { return cli.report(e) }
-  input = io.reader_or_stdin(options.file?.path()).read_all() catch e {
-    return report_error(2, "{e}")
-  }
-
-  output = output_for(input, options) catch e { return report_error(1, "{e}") }
+// Returns the exit code.
+fn print(output: Output) -> u8 {
   io.with_stdout(add => add(output.stdout)) catch e {
     return report_error(3, "the output is incomplete: {e}")
   }
 
   // If standard error is lost, there's nowhere to say so.
-  if not output.stderr.is_empty() and Stderr.write(output.stderr) is :failed(_) { return 3 }
+  if not output.stderr.is_empty() and Stderr.write(output.stderr) is :failed(reason) {
+    return if reason is :closed { 141 } else { 3 }
+  }
 
   0
+}
+
+fn main() -> u8 {
+  options = read_options() catch e {
+    if e.reason != :help { return cli.report(e) }
+    return print(Output { stdout: e.help.map(line => line.unquoted() + "\n").join("") })
+  }
+
+  input = io.reader_or_stdin(options.file?.path()).read_all() catch e {
+    return report_error(2, "{e}")
+  }
+
+  output = output_for(input, options) catch e { return report_error(1, "{e}") }
+  print(output)
 }
