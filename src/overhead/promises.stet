@@ -461,7 +461,6 @@ pub proof fn advances_are_not_sent(input: Books) {
   }
 
   if finalize(input) returns settled and to_send(settled) returns lines and input.awards.size > 0 {
-    prove settled[0].account is not none
     settled_books_are_tidy(settled, input)
     lines_are_reached(lines, settled, input)
   }

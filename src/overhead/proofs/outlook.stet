@@ -80,16 +80,9 @@ proof fn eve_is_just_before(day: Date, later: Date) {
     every other: Date { other <= eve or other >= later }
   }
 
-  time.epoch_day_round_trip(day)
-  time.epoch_day_round_trip(later)
-  time.epoch_day_is_monotonic(day, later)
-  time.date_round_trip_from_day(later.day_number() - 1)
   if later.plus_days(-1) is some(eve) {
-    time.epoch_day_is_monotonic(eve, day)
-    time.epoch_day_is_monotonic(eve, later)
     prove every other: Date { other <= eve or other >= later } by {
       time.epoch_day_is_monotonic(eve, other)
-      time.epoch_day_is_monotonic(other, later)
     }
   }
 }

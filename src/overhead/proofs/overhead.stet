@@ -274,17 +274,5 @@ proof fn days_ahead_start_at(since: Date, charges: [Charge], award: Award, input
   if charges.size > 0 {
     dates_are_kept(since, charges, :final, award, input)
     rates_go_by_date(charges, :final, award, input)
-    prove rate_at(:final, since, award, input) is not none
-  } else {
-    prove every expense in input.expenses { expense.award != award.id } by {
-      dates_are_kept(refunds.proper_date(expense, input.expenses), charges, :final, award, input)
-    }
-
-    if award.rate is :activity(activity)
-        and input.provisional_rates.first_where(rate => rate.activity == activity) is some(rate) {
-      prove rate_at(:final, rate.from, award, input) is not none
-    } else {
-      prove rate_at(:final, since, award, input) is not none
-    }
   }
 }

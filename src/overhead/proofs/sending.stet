@@ -101,7 +101,6 @@ proof fn advances_match_books(
       prove found.years.map(row => row.year).has(account.year_of(charge.cost.date, starts))
       prove not drafts.is_advance(year, found.years)
     } else {
-      prove drafts.is_advance(year, found.years)
       prove every expense in input.expenses {
         if expense.award == award.id {
           account.year_of(refunds.proper_date(expense, input.expenses), starts) < year
