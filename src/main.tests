@@ -1,8 +1,10 @@
 // These tests run the real main on a simulated machine.
 import tasks
 import server/scenarios { CommandResult, run_command, start_command, write_file }
-import ./overhead/helpers
-import ./overhead/overhead { Award, Expense, Invoice, Limit, Money, Reclassification }
+import ./overhead/helpers {
+  each_march, invoiced, locked_b, near, partly_final, spent_by_b, with_invoices,
+}
+import ./overhead/overhead { Award, Money, Reclassification }
 import ./overhead/worlds { Cents, Entry, Invoicing, World }
 
 const example: Str = embed "../examples/books.json"
@@ -114,39 +116,12 @@ test "the tables keep absorbed overhead and absorbed expenses apart" with scenar
   })
 }
 
-fn supplies(award: Str, date: Str, amount: Money) -> Expense {
-  Expense { ..helpers.spent("{award} {date}", date, amount, "supplies"), award }
-}
-
-fn invoice(award: Str, fiscal_year: Int, amount: Money) -> Invoice {
-  Invoice { id: "{award} {fiscal_year} {amount}", award, amount, fiscal_year }
-}
-
-fn by_calendar_year(expenses: [Expense], invoices: List<Invoice>) -> Books {
-  var books = Books { ..helpers.books_of(expenses), invoices }
-  books.rules.fiscal_year_starts = 1
-  books
-}
-
 // B has an invoice for a year before any spending, and C has nothing at all.
 fn three_awards() -> Text {
-  var books = by_calendar_year(
-    [
-      supplies("A", "2023-03-01", 100_000),
-      supplies("A", "2024-03-01", 100_000),
-      supplies("A", "2025-03-01", 100_000),
-      supplies("B", "2024-05-01", 20_000),
-    ],
-    [
-      invoice("A", 2023, 150_000),
-      invoice("A", 2023, -2000),
-      invoice("A", 2024, 150_000),
-      invoice("A", 2025, 120_000),
-      invoice("B", 2022, 700),
-    ],
-  )
-
-  books.awards.push(Award { id: "B", ceiling: 50_000, rate: :locked(10) })
+  var books = with_invoices(partly_final(), [(2023, -2000)])
+  books.awards.push(locked_b)
+  books.expenses.push(spent_by_b("2024-05-01", 20_000))
+  books = with_invoices(books, [(2022, 700)], award: "B")
   books.awards.push(Award { id: "C", ceiling: 1000, rate: :activity("research") })
   books.reclassifications.push(Reclassification {
     expense: "B 2024-05-01",
@@ -174,12 +149,7 @@ test "with invoices, the summary shows what's invoiced and due" with scenarios {
 }
 
 test "the summary marks an award that's invoiced beyond its ceiling" {
-  var books = by_calendar_year(
-    [supplies("A", "2024-03-01", 100_000), supplies("A", "2025-03-01", 100_000)],
-    [invoice("A", 2024, 150_000), invoice("A", 2025, 150_000.01)],
-  )
-
-  books.awards[0].ceiling = 300_000
+  var books = with_invoices(near(300_000), [(2025, 0.01)])
   expected = """
     Award  Final base  Adjustment  Remaining  For research  Absorbed overhead  Absorbed expenses    Invoiced    Due
     A * !  200,000.00        0.00       0.00          0.00           5,000.00               0.00  300,000.01  -0.01
@@ -198,7 +168,7 @@ test "the summary marks an award that's invoiced beyond its ceiling" {
 }
 
 test "books with invoices and no awards still get the new columns" {
-  books = Books { ..by_calendar_year([], []), awards: [] }
+  books = Books { ..invoiced([]), awards: [] }
   expect output_for(json.encode(books).bytes, Options {}).stdout
     .contains("expenses  Invoiced   Due\n")
 }
@@ -277,21 +247,11 @@ test "--years needs invoices, and otherwise gives way to --award and --json" wit
   })
 }
 
-// A's 2023 and 2024 are final, and its 2025 isn't.
-fn partly_final() -> Books {
-  helpers.invoiced(helpers.each_march([2023, 2024, 2025], 100_000), [
-    (2023, 150_000),
-    (2024, 150_000),
-    (2025, 120_000),
-  ])
-}
-
 fn with_locked_award_first() -> Books {
   var books = partly_final()
-  books.awards.insert(0, Award { id: "B", ceiling: 50_000, rate: :locked(10) })
-  books.expenses.push(supplies("B", "2025-05-01", 20_000))
-  if edit books.invoices is some(invoices) { invoices.push(invoice("B", 2022, 700)) }
-  books
+  books.awards.insert(0, locked_b)
+  books.expenses.push(spent_by_b("2025-05-01", 20_000))
+  with_invoices(books, [(2022, 700)], award: "B")
 }
 
 fn expect_output(options: Str, books: Books, expected: Str) {
@@ -339,14 +299,6 @@ test "--to-send goes by the awards' order, or lists just one award" with scenari
     expect_output("--to-send --award B", with_locked_award_first(), one)
     expect_output("--to-send --award B --json", with_locked_award_first(), as_json)
   })
-}
-
-// 2024 is final and due 5,000. 2025 is flagged, and was invoiced 150,000.
-fn near(ceiling: Limit) -> Books {
-  var books =
-    helpers.invoiced(helpers.each_march([2024, 2025], 100_000), [(2024, 150_000), (2025, 150_000)])
-  books.awards[0].ceiling = ceiling
-  books
 }
 
 test "--to-send says what the ceiling holds back" with scenarios {
@@ -423,8 +375,7 @@ test "with nothing held back, there's no second table" with scenarios {
 }
 
 test "README.md shows what's held back" {
-  var books =
-    helpers.invoiced(helpers.each_march([2024], 100_000), [(2024, 150_000), (2026, 80_000)])
+  var books = helpers.invoiced_ahead()
   books.awards[0].ceiling = 232_000
   tables = output_for(json.encode(books).bytes, Options { to_send: true }).stdout
   expect readme.contains("```text\n{tables}```")
@@ -488,11 +439,10 @@ test "--to-send needs invoices, an award that exists and books with no mistake" 
 }
 
 test "a total of invoices that doesn't fit is refused" {
-  var books = by_calendar_year(
-    ["A", "B"].map(id => supplies(id, "2024-03-01", 1)),
-    ["A", "B"].map(id => invoice(id, 2024, 50_000_000_000_000_000)),
-  )
+  bills: List<(Int, Money)> = [(2024, 50_000_000_000_000_000)]
+  var books = invoiced(each_march([2024], 1) + [spent_by_b("2024-03-01", 1)], bills)
   books.awards.push(Award { ..books.awards[0], id: "B" })
+  books = with_invoices(books, bills, award: "B")
   options = each(Options {}, Options { years: true }, Options { to_send: true })
   expect output_for(json.encode(books).bytes, options) fails report.TotalTooLarge {}
 }

@@ -1,5 +1,7 @@
 import ./books { Award, Books, Mistake, Reclassification }
-import ./helpers { books_of, each_march, invoiced, research, spent }
+import ./helpers {
+  books_of, each_march, invoiced, near, partly_final, research, spent, with_invoices,
+}
 import ./overhead
 import ./worlds { Day, Entry, Invoicing, World, busy }
 
@@ -11,15 +13,11 @@ test "books without invoices have no accounts" {
   expect overhead.finalize(books_of(each_march([2023], 100)))[0].account is none
 }
 
-const three_years: List<(Int, Money)> = [
-  (2023, 150_000),
-  (2025, 120_000),
-  (2024, 150_000),
-  (2023, -2000),
-]
+// 2023's credit has been entered, after the later years' invoices.
+fn credited() -> Books { with_invoices(partly_final(), [(2023, -2000)]) }
 
 test "each year is due what's billable for it, less its invoices" {
-  found = account_of(invoiced(each_march([2023, 2024, 2025], 100_000), three_years))
+  found = account_of(credited())
   expect found.years.map(row => (row.year, row.billable, row.adjustment, row.due))
     == [(2023, 148_000, -2000, 0), (2024, 155_000, 5000, 5000), (2025, 150_000, 0, 30_000)]
   expect found.years.map(row => row.awaits_final_rates) == [false, false, true]
@@ -27,31 +25,24 @@ test "each year is due what's billable for it, less its invoices" {
 }
 
 test "invoicing what's due clears it, and leaves the adjustment and the budget alone" {
-  expenses = each_march([2023, 2024, 2025], 100_000)
-  cleared = invoiced(expenses, three_years + [(2024, 5000), (2025, 30_000)])
+  cleared = with_invoices(credited(), [(2024, 5000), (2025, 30_000)])
   expect account_of(cleared).years.map(row => row.due) == [0, 0, 0]
   expect account_of(cleared).due == 0
-  for input in [invoiced(expenses, three_years), cleared] {
+  for input in [credited(), cleared] {
     settlement = overhead.finalize(input)[0]
     expect (settlement.adjustment, settlement.final.billing.remaining) == (3000, 47_000)
   }
 }
 
-fn near_ceiling(last_invoice: Money) -> Account {
-  var input = invoiced(each_march([2024, 2025], 100_000), [(2024, 150_000), (2025, last_invoice)])
-  input.awards[0].ceiling = 300_000
-  account_of(input)
-}
-
 test "the earliest years use up the ceiling" {
-  found = near_ceiling(150_000)
+  found = account_of(near(300_000))
   expect found.years.map(row => (row.overhead, row.absorbed, row.billable, row.adjustment, row.due))
     == [(55_000, 0, 155_000, 5000, 5000), (50_000, 5000, 145_000, -5000, -5000)]
   expect found.due == 0 and not found.over_ceiling
 }
 
 test "an award that's invoiced beyond its ceiling is settled, and marked" {
-  found = near_ceiling(150_000.01)
+  found = account_of(with_invoices(near(300_000), [(2025, 0.01)]))
   expect found.due == -0.01 and found.over_ceiling
 }
 
@@ -111,8 +102,7 @@ test "a locked award has an account, with a row for a year that was only invoice
 }
 
 test "an advance keeps its row and its due, and has no expenses" {
-  input = invoiced(each_march([2024], 100_000), [(2024, 150_000), (2026, 80_000)])
-  expect account_of(input).years
+  expect account_of(helpers.invoiced_ahead()).years
       .map(row => (row.year, row.due, row.awaits_final_rates, row.has_expenses))
     == [(2024, 5000, false, true), (2026, -80_000, false, false)]
 }

@@ -1,6 +1,6 @@
 import json
 import ./books { Award, Books, Invoice }
-import ./helpers { books_of, each_march, invoiced, research, spent }
+import ./helpers { books_of, each_march, invoiced, near, partly_final, research, spent }
 import ./overhead
 import ./worlds { Cents, Entry, Invoicing, World }
 
@@ -26,23 +26,15 @@ fn with_drafts_entered(input: Books) -> Books {
   Books { ..input, invoices: (input.invoices else panic("the books have invoices")) + sent }
 }
 
-fn three_years() -> Books {
-  invoiced(each_march([2023, 2024, 2025], 100_000), [
-    (2023, 150_000),
-    (2024, 150_000),
-    (2025, 120_000),
-  ])
-}
-
 test "the dues of the years with final rates are sent" {
-  expect to_send(three_years()) == [
+  expect to_send(partly_final()) == [
     Draft { award: "A", fiscal_year: 2023, amount: -2000 },
     Draft { award: "A", fiscal_year: 2024, amount: 5000 },
   ]
 }
 
 test "once they're entered, nothing is sent until another year is final" {
-  var input = with_drafts_entered(three_years())
+  var input = with_drafts_entered(partly_final())
   expect lines(input) == []
   input.final_rates.push(research("2025-01-01", "2025-12-31", 52))
   expect lines(input) == [(2025, 32_000)]
@@ -60,7 +52,7 @@ test "a fiscal year waits if any of its expenses has no final rate" {
 }
 
 test "a final year is sent, even after a flagged one" {
-  var input = three_years()
+  var input = partly_final()
   input.final_rates = [research("2024-01-01", "2024-12-31", 55)]
   expect lines(input) == [(2024, 5000)]
 }
@@ -77,7 +69,7 @@ test "an advance year gets no bill either" {
 }
 
 test "an advance counts toward the ceiling, and its credit makes no room" {
-  var input = invoiced(each_march([2024], 100_000), [(2024, 150_000), (2026, 80_000)])
+  var input = helpers.invoiced_ahead()
   if each(false, true) {
     input.final_rates.push(research("2026-01-01", "2026-12-31", 52))
   }
@@ -115,13 +107,6 @@ test "a settlement that was saved without has_expenses still reads, and sends no
 test "books without invoices have no list" {
   expect to_send(books_of([])) fails overhead.NoAccount { award: "A" }
   expect held(books_of([])) fails overhead.NoAccount { award: "A" }
-}
-
-// 2024 is final and due 5,000. 2025 is flagged, and was invoiced 150,000.
-fn near(ceiling: Limit) -> Books {
-  var input = invoiced(each_march([2024, 2025], 100_000), [(2024, 150_000), (2025, 150_000)])
-  input.awards[0].ceiling = ceiling
-  input
 }
 
 test "a bill is cut to what fits under the ceiling" {
@@ -165,7 +150,7 @@ test "the earliest bills use the room, and any year's credit adds to it" {
 }
 
 test "an award that stays over its ceiling is sent only its credits" {
-  var input = three_years()
+  var input = partly_final()
   input.awards[0].ceiling = 400_000
   expect lines(input) == [(2023, -2000)]
 }
@@ -185,11 +170,9 @@ test "the room under a ceiling can be more than an amount holds" {
 }
 
 test "a cut bill still waits for an advance once every year is final" {
-  var input = invoiced(each_march([2024], 100_000), [(2026, 500_000)])
+  input = invoiced(each_march([2024], 100_000), [(2026, 500_000)])
   expect lines(input) == []
-  input.invoices = (input.invoices else [])
-    + [Invoice { id: "by hand", award: "A", fiscal_year: 2026, amount: -500_000 }]
-  expect lines(input) == [(2024, 155_000)]
+  expect lines(helpers.with_invoices(input, [(2026, -500_000)])) == [(2024, 155_000)]
 }
 
 // This doesn't use the model.

@@ -1,6 +1,6 @@
 import time { Date }
 import ./books { Award, Books, Expense, Invoice, Month, Name, Reclassification, Rules }
-import ./money { Money, Percent }
+import ./money { Limit, Money, Percent }
 import ./overhead
 import ./rates { Rate }
 
@@ -55,34 +55,58 @@ pub fn books_of(expenses: [Expense], reclassifications: [Reclassification] = [])
   }
 }
 
-pub fn invoiced(expenses: [Expense], bills: [(Int, Money)] = [], starts: Month = 1) -> Books {
-  var input = books_of(expenses)
-  input.rules.fiscal_year_starts = starts
-  input.invoices = List.filled_by(bills.size, i => Invoice {
-    id: "I{i}",
-    award: "A",
-    fiscal_year: bills[i].0,
-    amount: bills[i].1,
-  })
+// Enters more invoices for an award. Each bill is a fiscal year and an amount.
+pub fn with_invoices(take input: Books, bills: [(Int, Money)], award: Str = "A") -> Books {
+  edit invoices = input.invoices else panic("the books have invoices")
+  for (fiscal_year, amount) in bills {
+    invoices.push(Invoice { id: "I{invoices.size}", award, fiscal_year, amount })
+  }
 
   input
+}
+
+pub fn invoiced(expenses: [Expense], bills: [(Int, Money)] = [], starts: Month = 1) -> Books {
+  var input = Books { ..books_of(expenses), invoices: [] }
+  input.rules.fiscal_year_starts = starts
+  with_invoices(input, bills)
 }
 
 pub fn each_march(years: [Int], amount: Money) -> List<Expense> {
   years.map(year => spent("E{year}", "{year}-03-01", amount, "supplies"))
 }
 
+pub const locked_b = Award { id: "B", ceiling: 50_000, rate: :locked(10) }
+
+pub fn spent_by_b(date: Str, amount: Money) -> Expense {
+  Expense { ..spent("B {date}", date, amount, "supplies"), award: "B" }
+}
+
+// 2023 is final and due -2,000, and 2024 is final and due 5,000. 2025 is flagged, and due 30,000.
+pub fn partly_final() -> Books {
+  invoiced(each_march([2023, 2024, 2025], 100_000), [
+    (2023, 150_000),
+    (2024, 150_000),
+    (2025, 120_000),
+  ])
+}
+
+// 2024 is final and due 5,000, and 2025 is flagged. Each was invoiced 150,000.
+pub fn near(ceiling: Limit) -> Books {
+  var input = invoiced(each_march([2024, 2025], 100_000), [(2024, 150_000), (2025, 150_000)])
+  input.awards[0].ceiling = ceiling
+  input
+}
+
+// 2024 is final and due 5,000, and 80,000 was invoiced ahead for 2026.
+pub fn invoiced_ahead() -> Books {
+  invoiced(each_march([2024], 100_000), [(2024, 150_000), (2026, 80_000)])
+}
+
 // A has no expenses. B is locked, and was invoiced both before and after its only spending.
 pub fn with_advances() -> Books {
-  var input = invoiced([Expense { ..spent("E", "2025-03-01", 20_000, "supplies"), award: "B" }])
-  input.awards.push(Award { id: "B", ceiling: 50_000, rate: :locked(10) })
-  input.invoices = [
-    Invoice { id: "I0", award: "A", fiscal_year: 2023, amount: 10_000 },
-    Invoice { id: "I1", award: "B", fiscal_year: 2022, amount: 700 },
-    Invoice { id: "I2", award: "B", fiscal_year: 2026, amount: 5000 },
-  ]
-
-  input
+  var input = invoiced([spent_by_b("2025-03-01", 20_000)], [(2023, 10_000)])
+  input.awards.push(locked_b)
+  with_invoices(input, [(2022, 700), (2026, 5000)], award: "B")
 }
 
 // The only expense was invoiced for 2024, and was given back in 2025.
