@@ -119,3 +119,9 @@ pub fn base_and_adjustment(input: Books) -> List<Money> {
   settlement = overhead.finalize(input)[0]
   [settlement.final.base, settlement.adjustment]
 }
+
+// Returns the message that the books are refused with, or "none".
+pub fn refusal(input: Books) -> Text {
+  _ = overhead.finalize(input) catch e { return "{e}" }
+  "none"
+}

@@ -2,6 +2,7 @@
 // none of their code.
 
 import random
+import ./helpers { refusal }
 import ./overhead {
   Account, Applied, Books, Charge, Cost, Draft, Expense, HeldBack, Line, Mistake, Money, Percent,
   Treatment, Year,
@@ -300,13 +301,9 @@ test "every settlement matches the model" (world: World) { expect_model(world) }
 
 // Generated worlds seldom spend on many days, so this has one award spend on all of them.
 test "an award that spends every day matches the model" (world: World, entries: [Entry; 12]) {
-  var busy = world
-  busy.terms[0].locked = none
-  for day, entry in entries {
-    busy.entries.push(Entry { ..entry, is_first_award: true, day })
-  }
-
-  expect_model(busy)
+  var unlocked = world
+  unlocked.terms[0].locked = none
+  expect_model(worlds.busy(unlocked, entries, world.invoicing))
 }
 
 test "an award that's invoiced close to its ceiling matches the model" (
@@ -423,11 +420,6 @@ table Slip            | category: Str | subcontract: Str? | message: Str {
   unknown_category    | "toys"        | none              | "the rules have no category toys"
   unknown_subcontract | "equipment"   | "lbo"             | "its award has no subcontract lbo"
   unnamed_subcontract | "sub"         | none              | "its category needs a subcontract"
-}
-
-fn refusal(books: Books) -> Text {
-  _ = overhead.finalize(books) catch e { return "{e}" }
-  "none"
 }
 
 test "a refusal names the one entry that's wrong, whichever it is" (world: World, slip: Slip) {

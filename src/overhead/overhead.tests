@@ -1,41 +1,20 @@
-import ./helpers { books_of, day, each_march, research }
+import ./helpers { books_of, day, each_march, research, spent }
 
-fn expense(id: Str, date: Str, amount: Money, category: Str, subcontract: Str? = none) -> Expense {
-  Expense { id, award: "A", date: day(date), amount, category, subcontract }
-}
+// The final rates fall from 55% in 2023 to 48% in 2024, where those of `books_of` rise. The
+// provisional base is 120,000 in 2023 and 55,000 in 2024, and the expenses are 240,000.
+fn falling_rates() -> Books {
+  var input = books_of([
+    spent("1", "2023-03-01", 100_000, "supplies"),
+    spent("2", "2023-04-01", 40_000, "equipment"),
+    spent("3", "2023-05-01", 20_000, "subcontracts", "lab"),
+    spent("4", "2024-05-01", 30_000, "subcontracts", "lab"),
+    spent("5", "2024-06-01", 50_000, "supplies"),
+  ])
 
-// The provisional base is 120,000 in 2023 and 55,000 in 2024, and the expenses are 240,000.
-fn sample() -> Books {
-  Books {
-    rules: Rules {
-      categories: Map.of_pairs([
-        ("pay", :charged),
-        ("equipment", :excluded),
-        ("sub", :subcontract),
-      ]),
-      first_portion: 25_000,
-    },
-    provisional_rates: [research("2023-01-01", "", 50)],
-    final_rates: [
-      research("2023-01-01", "2023-12-31", 55),
-      research("2024-01-01", "2024-12-31", 48),
-    ],
-    awards: [
-      Award {
-        id: "A",
-        ceiling: 400_000,
-        rate: :activity("research"),
-        subcontracts: Set<Name>.of(["lab"]),
-      },
-    ],
-    expenses: [
-      expense("1", "2023-03-01", 100_000, "pay"),
-      expense("2", "2023-04-01", 40_000, "equipment"),
-      expense("3", "2023-05-01", 20_000, "sub", "lab"),
-      expense("4", "2024-05-01", 30_000, "sub", "lab"),
-      expense("5", "2024-06-01", 50_000, "pay"),
-    ],
-  }
+  input.final_rates[0].percent = 55
+  input.final_rates[1].percent = 48
+  input.awards[0].ceiling = 400_000
+  input
 }
 
 // Returns the first award's adjustment, its remaining budget and the overhead that's absorbed.
@@ -49,29 +28,29 @@ fn outcome(input: Books) -> List<Money> {
 }
 
 test "each year's final rate replaces the provisional one" {
-  expect outcome(sample()) == [4900, 67_600, 0]
+  expect outcome(falling_rates()) == [4900, 67_600, 0]
 }
 
 test "a lower final rate pays the sponsor back" {
-  expect outcome(Books { ..sample(), final_rates: [research("2023-01-01", "", 40)] })
+  expect outcome(Books { ..falling_rates(), final_rates: [research("2023-01-01", "", 40)] })
     == [-17_500, 90_000, 0]
 }
 
 test "with no final rates, nothing changes" {
-  expect outcome(Books { ..sample(), final_rates: [] }) == [0, 72_500, 0]
+  expect outcome(Books { ..falling_rates(), final_rates: [] }) == [0, 72_500, 0]
 }
 
 test "a settlement says whether it still rests on a provisional rate" {
-  var input = sample()
+  var input = falling_rates()
   expect not finalize(input)[0].awaits_final_rates
   input.final_rates.truncate(1)
   expect finalize(input)[0].awaits_final_rates
 }
 
-test "what's left for research leaves room for overhead at the latest rate" {
-  var input = sample()
+test "what's left for research leaves room for overhead at the highest rate ahead" {
+  var input = falling_rates()
   expect finalize(input)[0].left_for_research == 45_066.66
-  input.expenses.push(expense("6", "2025-01-01", 45_066.66, "pay"))
+  input.expenses.push(spent("6", "2025-01-01", 45_066.66, "supplies"))
   expect outcome(input) == [4900, 0.01, 0]
 }
 
@@ -103,35 +82,37 @@ test "what's left for research allows for a provisional rate that outlasts a low
 
 test "what's left for research goes by the days from the latest expense on" {
   expect for_research(books_of([])) == (322_580.64, 55)
-  expect for_research(books_of([expense("E", "2025-01-01", 100_000, "supplies")]))
-    == (233_333.33, 50)
+  expect for_research(books_of([spent("E", "2025-01-01", 100_000, "supplies")])) == (233_333.33, 50)
 
-  last = expense("E", "2024-12-31", 100_000, "supplies")
+  last = spent("E", "2024-12-31", 100_000, "supplies")
   expect for_research(books_of([last])) == (222_580.64, 55)
-  refund = Expense { ..expense("R", "2025-02-01", -10_000, "supplies"), reverses: "E" }
+  refund = Expense { ..spent("R", "2025-02-01", -10_000, "supplies"), reverses: "E" }
   expect for_research(books_of([last, refund])) == (232_580.64, 55)
 }
 
 test "a period is rounded once, even if a final one cuts it in two" {
   var input = Books {
-    ..sample(),
+    ..falling_rates(),
     final_rates: [research("2024-01-01", "2024-12-31", 48)],
-    expenses: [expense("1", "2023-12-31", 0.01, "pay"), expense("2", "2025-01-01", 0.01, "pay")],
+    expenses: [
+      spent("1", "2023-12-31", 0.01, "supplies"),
+      spent("2", "2025-01-01", 0.01, "supplies"),
+    ],
   }
 
   expect finalize(input)[0].final.lines.map(line => line.overhead) == [0.01]
-  input.expenses.push(expense("3", "2024-06-01", 100, "pay"))
+  input.expenses.push(spent("3", "2024-06-01", 100, "supplies"))
   expect finalize(input)[0].final.lines.map(line => line.overhead) == [0.01, 48]
 }
 
 test "buying equipment in a year with a final rate adds no overhead to the years around it" {
   input = Books {
-    ..sample(),
+    ..falling_rates(),
     final_rates: [research("2024-01-01", "2024-12-31", 48)],
     expenses: [
-      expense("1", "2023-12-31", 100.01, "pay"),
-      expense("2", "2024-06-01", 5000, "equipment"),
-      expense("3", "2025-01-01", 100.01, "pay"),
+      spent("1", "2023-12-31", 100.01, "supplies"),
+      spent("2", "2024-06-01", 5000, "equipment"),
+      spent("3", "2025-01-01", 100.01, "supplies"),
     ],
   }
 
@@ -141,53 +122,57 @@ test "buying equipment in a year with a final rate adds no overhead to the years
 }
 
 test "a ceiling limits the adjustment" {
-  var input = sample()
+  var input = falling_rates()
   input.awards[0].ceiling = 330_000
   expect outcome(input) == [2500, 0, 2400]
 }
 
 test "a lower rate shrinks what's absorbed before it pays the sponsor back" {
-  var input = Books { ..sample(), final_rates: [research("2023-01-01", "", 40)] }
+  var input = Books { ..falling_rates(), final_rates: [research("2023-01-01", "", 40)] }
   input.awards[0].ceiling = 315_000
   expect outcome(input) == [-5000, 5000, 0]
 }
 
 test "a locked rate is kept, whether the final one is higher or lower" {
-  var input = sample()
+  var input = falling_rates()
   input.awards[0].rate = :locked(52)
   expect outcome(input) == [0, 69_000, 0]
 }
 
 test "an award can have its own first portion" {
-  var input = sample()
+  var input = falling_rates()
   input.awards[0].first_portion = 50_000
   expect finalize(input)[0].final.base == 200_000
 }
 
 test "a subcontract's expenses share its first portion in any category that isn't excluded" {
-  var input = sample()
-  input.expenses[3].category = "pay"
+  var input = falling_rates()
+  input.expenses[3].category = "supplies"
   expect finalize(input)[0].final.base == 175_000
   input.expenses[2].category = "equipment"
   expect finalize(input)[0].final.lines.map(line => line.base) == [100_000, 75_000]
 }
 
 fn finalize_with(extra: Expense) -> List<Settlement> {
-  var input = sample()
+  var input = falling_rates()
   input.expenses.push(extra)
   finalize(input)
 }
 
 test "a mistake in an expense is refused" {
-  good = expense("6", "2023-01-01", 1, "pay")
+  good = spent("6", "2023-01-01", 1, "supplies")
   expect finalize_with(good).size == 1
   expect finalize_with(Expense { ..good, id: "5" }) fails Mistake.repeated_expense("5")
   expect finalize_with(Expense { ..good, award: "B" }) fails Mistake.unknown_award("6", "B")
-  expect finalize_with(Expense { ..good, category: "Pay" }) fails Mistake.unknown_category(
+  expect finalize_with(Expense { ..good, category: "Supplies" }) fails Mistake.unknown_category(
     "6",
-    "Pay",
+    "Supplies",
   )
-  expect finalize_with(Expense { ..good, category: "sub" }) fails Mistake.unnamed_subcontract("6")
+  expect finalize_with(Expense {
+    ..good,
+    category: "subcontracts",
+  }) fails Mistake.unnamed_subcontract("6")
+
   expect finalize_with(Expense { ..good, subcontract: "Lab" }) fails Mistake.unknown_subcontract(
     "6",
     "Lab",
@@ -203,26 +188,26 @@ test "a mistake in an expense is refused" {
 test "books are only too large once a total doesn't fit" {
   largest = Money.units(Int.max_value())
   var input = Books {
-    ..sample(),
-    expenses: [expense("1", "2023-03-01", 50_000_000_000_000_000, "pay")],
+    ..falling_rates(),
+    expenses: [spent("1", "2023-03-01", 50_000_000_000_000_000, "supplies")],
   }
 
   input.awards[0].ceiling = largest
   expect outcome(input) == [2_500_000_000_000_000, largest - 77_500_000_000_000_000, 0]
-  input.expenses.push(expense("2", "2023-03-01", largest - 77_500_000_000_000_000, "equipment"))
+  input.expenses.push(spent("2", "2023-03-01", largest - 77_500_000_000_000_000, "equipment"))
   expect outcome(input) == [2_500_000_000_000_000, 0, 0]
-  input.expenses.push(expense("3", "2023-03-01", 0.01, "equipment"))
+  input.expenses.push(spent("3", "2023-03-01", 0.01, "equipment"))
   expect finalize(input) fails Mistake.too_large("A")
 }
 
 test "an unknown activity is refused, even before anything is spent" {
-  var input = Books { ..sample(), expenses: [] }
+  var input = Books { ..falling_rates(), expenses: [] }
   input.awards[0].rate = :activity("reserch")
   expect finalize(input) fails Mistake.unknown_activity("A")
 }
 
 test "an award that's listed twice is refused" {
-  input = sample()
+  input = falling_rates()
   expect finalize(Books {
     ..input,
     awards: input.awards + input.awards,
@@ -230,19 +215,19 @@ test "an award that's listed twice is refused" {
 }
 
 fn reclassified(changes: [Reclassification]) -> Books {
-  Books { ..sample(), reclassifications: changes }
+  Books { ..falling_rates(), reclassifications: changes }
 }
 
 test "a reclassification changes the final base, and not what was billed before" {
-  input = reclassified([Reclassification { expense: "2", category: "pay" }])
-  expect finalize(input)[0].provisional == finalize(sample())[0].provisional
+  input = reclassified([Reclassification { expense: "2", category: "supplies" }])
+  expect finalize(input)[0].provisional == finalize(falling_rates())[0].provisional
   expect outcome(input) == [26_900, 45_600, 0]
 }
 
 test "an expense can be split between categories" {
   input = reclassified([
     Reclassification { expense: "1", amount: 8000, category: "equipment" },
-    Reclassification { expense: "1", amount: 3000, category: "sub", subcontract: "lab" },
+    Reclassification { expense: "1", amount: 3000, category: "subcontracts", subcontract: "lab" },
   ])
 
   expect finalize(input)[0].final.lines.map(line => line.base) == [112_000, 52_000]
@@ -260,7 +245,7 @@ test "a locked rate applies to the rebuilt base" {
 }
 
 test "no more can be moved than an expense has" {
-  all = Reclassification { expense: "2", category: "pay" }
+  all = Reclassification { expense: "2", category: "supplies" }
   cent = Reclassification { ..all, amount: 0.01 }
   expect finalize(reclassified([all, cent])) fails Mistake.moves_too_much("2")
   expect finalize(reclassified([cent, all])) fails Mistake.moves_too_much("2")
@@ -271,15 +256,19 @@ test "no more can be moved than an expense has" {
 
 test "a reclassification has to name a known expense, category and subcontract" {
   expect finalize(reclassified([
-    Reclassification { expense: "9", category: "pay" },
+    Reclassification { expense: "9", category: "supplies" },
   ])) fails Mistake.unknown_expense("9")
   expect finalize(reclassified([
     Reclassification { expense: "2", category: "toys" },
   ])) fails Mistake.bad_reclassification("2", :unknown_category("toys"))
   expect finalize(reclassified([
-    Reclassification { expense: "2", category: "pay", subcontract: "lbo" },
+    Reclassification { expense: "2", category: "supplies", subcontract: "lbo" },
   ])) fails Mistake.bad_reclassification("2", :unknown_subcontract("lbo"))
   expect finalize(reclassified([
-    Reclassification { expense: "3", category: "sub", leaves_subcontract: each(false, true) },
+    Reclassification {
+      expense: "3",
+      category: "subcontracts",
+      leaves_subcontract: each(false, true),
+    },
   ])) fails Mistake.bad_reclassification("3", :unnamed_subcontract)
 }

@@ -1,4 +1,4 @@
-import ./helpers { base_and_adjustment, books_of, spent }
+import ./helpers { base_and_adjustment, books_of, refusal, spent }
 import ./overhead { finalize }
 
 // S1 has used all of the lab's first portion.
@@ -50,26 +50,22 @@ test "a subcontractor's cost can be moved to an excluded category with no more s
     == [0, -12_500]
 }
 
-fn refusal(booked_to: Str, changes: [Reclassification]) -> Text {
-  _ = finalize(books_of([spent("P", "2023-03-01", 10_000, booked_to)], changes)) catch e {
-    return "{e}"
-  }
-
-  "none"
+fn purchase(booked_to: Str, changes: [Reclassification]) -> books.Books {
+  books_of([spent("P", "2023-03-01", 10_000, booked_to)], changes)
 }
 
 test "a reclassification's mistake isn't blamed on its expense" {
   change = Reclassification { expense: "P", category: "supplies" }
-  expect refusal("supplies", [Reclassification { ..change, category: "equipmnt" }])
+  expect refusal(purchase("supplies", [Reclassification { ..change, category: "equipmnt" }]))
     == "reclassification of expense P: the rules have no category equipmnt"
-  expect refusal("supplies", [Reclassification { ..change, subcontract: "lbo" }])
+  expect refusal(purchase("supplies", [Reclassification { ..change, subcontract: "lbo" }]))
     == "reclassification of expense P: its award has no subcontract lbo"
-  expect refusal("supplies", [Reclassification { ..change, category: "subcontracts" }])
+  expect refusal(purchase("supplies", [Reclassification { ..change, category: "subcontracts" }]))
     == "reclassification of expense P: its category needs a subcontract"
 }
 
 test "an expense's own mistake is named before its reclassification's" {
   change = Reclassification { expense: "P", category: each("supplies", "equipmnt") }
-  expect refusal("equipmnt", []) == "expense P: the rules have no category equipmnt"
-  expect refusal("equipmnt", [change]) == "expense P: the rules have no category equipmnt"
+  expect refusal(purchase("equipmnt", [])) == "expense P: the rules have no category equipmnt"
+  expect refusal(purchase("equipmnt", [change])) == "expense P: the rules have no category equipmnt"
 }

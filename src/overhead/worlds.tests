@@ -170,7 +170,7 @@ pub fn World.through(self, year: Int, invoicing: Invoicing) -> World {
 }
 
 // The first award spends on every day, since generated worlds seldom have many years.
-pub fn busy(take world: World, entries: [Entry; 12], invoicing: Invoicing) -> World {
+pub fn busy(take world: World, entries: [Entry; 12], invoicing: Invoicing?) -> World {
   for day, entry in entries {
     world.entries.push(Entry { ..entry, is_first_award: true, day })
   }
