@@ -7,7 +7,40 @@ import ./overhead/helpers {
 import ./overhead/overhead { Award, Money, Reclassification }
 import ./overhead/worlds { Cents, Entry, Invoicing, World }
 
+// ---- Books and helpers that several sections use ----
+
 const example: Str = embed "../examples/books.json"
+
+// The example, with fiscal years that start in July. Only CORAL is invoiced beyond its ceiling.
+fn invoiced_example() -> Text {
+  invoices = """
+    "invoices": [
+      \{"id": "I1", "award": "CORAL", "amount": 500000.01, "fiscal_year": 2024},
+      \{"id": "I2", "award": "GLACIER", "amount": 152000, "fiscal_year": 2024},
+      \{"id": "I3", "award": "POLLEN", "amount": -700, "fiscal_year": 2023}
+    ],
+    """
+
+  example
+    .replace(`"first_portion"`, `"fiscal_year_starts": 7, "first_portion"`)
+    .replace(`"expenses"`, invoices + `"expenses"`)
+}
+
+// B has an invoice for a year before any spending, and C has nothing at all.
+fn three_awards() -> Text {
+  var books = with_invoices(partly_final(), [(2023, -2000)])
+  books.awards.push(locked_b)
+  books.expenses.push(spent_by_b("2024-05-01", 20_000))
+  books = with_invoices(books, [(2022, 700)], award: "B")
+  books.awards.push(Award { id: "C", ceiling: 1000, rate: :activity("research") })
+  books.reclassifications.push(Reclassification {
+    expense: "B 2024-05-01",
+    amount: 5000,
+    category: "equipment",
+  })
+
+  json.encode(books)
+}
 
 fn with_tool(scene: fn()) {
   scenarios.run(main, autostart: false, files: [("books.json", example)], scene)
@@ -19,6 +52,8 @@ fn expect_refusal(original: Str, changed: Str, message: Str) {
     == CommandResult { exit_code: 1, stderr: "overhead: {message}\n" }
 }
 
+// ---- Options, input and output ----
+
 test "the books come from a file or from standard input" with scenarios {
   with_tool(() => {
     result = run_command("books.json --json")
@@ -28,6 +63,97 @@ test "the books come from a file or from standard input" with scenarios {
       == [4270, 1000, -1200]
   })
 }
+
+test "a missing file exits with 2" with scenarios {
+  with_tool(() => {
+    expect run_command("x")
+      == CommandResult { exit_code: 2, stderr: "overhead: \"x\": no such file or folder\n" }
+  })
+}
+
+test "a reader that goes away ends the tool with 141" with scenarios {
+  with_tool(() => {
+    process = start_command("books.json")
+    process.close_output()
+    expect process.wait_for_exit(1m) == 141
+  })
+}
+
+test "--help lists the options" with scenarios {
+  expected = """
+    usage: overhead [options] [FILE]
+    Replaces provisional overhead rates with final ones. Reads the books from FILE or standard input.
+      --award ID  show how this one award's figures were reached
+      --json      print every figure and each expense's charge, as JSON
+      --years     show what's billable, invoiced and due for each fiscal year
+      --to-send   list the invoices to send for the years whose rates are final
+      -h, --help
+    """
+
+  with_tool(() => {
+    expect run_command(each("--help", "-h")) == CommandResult { stdout: expected + "\n" }
+  })
+}
+
+test "an option that's given twice is refused" with scenarios {
+  with_tool(() => {
+    for (options, name) in [
+      ("--to-send --award A --award B", "--award"),
+      ("--award A --award A", "--award"),
+      ("--award=A --json --award=B", "--award"),
+      ("--json --json", "--json"),
+      ("--years --years", "--years"),
+      ("--to-send --json --to-send", "--to-send"),
+    ] {
+      result = run_command(options, input: json.encode(helpers.with_advances()))
+      expect (result.exit_code, result.stdout) == (2, "")
+      expect result.stderr.contains("{name} was given twice")
+    }
+  })
+}
+
+test "a value or a file that's spelled like an option isn't a repeat" with scenarios {
+  with_tool(() => {
+    expect run_command("books.json --json --award=--json").stderr
+      == "overhead: there's no award --json\n"
+    write_file("--json", example)
+    expect run_command("--json -- --json") == run_command("--json books.json")
+  })
+}
+
+// The ways to write each option that --help lists, with a value if it takes one.
+fn listed_options() -> List<List<Text>> {
+  run_command("--help").stdout.lines().filter(line => line.starts_with("  -")).map(line => {
+    (usage, _) = line.trim().cut_text("  ")
+    match usage.cut(' ') {
+      _ if usage.contains(", ") => usage.split_text(", ").map(name => "{name}")
+      (name, some(_)) => ["{name} B", "{name}=B"]
+      (name, none) => ["{name}"]
+    }
+  })
+}
+
+// Each pick is one of the listed options, and one of the ways to write it.
+test "a command line is refused just if it has an option twice" (picks: List<(u8, u8)>)
+    with scenarios {
+  with_tool(() => {
+    options = listed_options()
+    chosen = picks.first_items(4).map(((option, way)) => (options[option % options.size], way))
+    words = chosen.map(((ways, way)) => ways[way % ways.size])
+    result = run_command(words.join(" "), input: json.encode(helpers.with_advances()))
+    repeated = options.filter(ways => chosen.count(pick => pick.0 == ways) > 1)
+    if repeated.is_empty() {
+      expect result.exit_code == 0
+    } else {
+      expect (result.exit_code, result.stdout) == (2, "")
+      expect repeated.any(
+        ways => result.stderr.contains("{ways[ways.size - 1].cut('=').0} was given twice")
+      )
+    }
+  })
+}
+
+// ---- The summary and the worksheet ----
 
 test "the summary has a row for each award" with scenarios {
   expected = """
@@ -116,22 +242,6 @@ test "the tables keep absorbed overhead and absorbed expenses apart" with scenar
   })
 }
 
-// B has an invoice for a year before any spending, and C has nothing at all.
-fn three_awards() -> Text {
-  var books = with_invoices(partly_final(), [(2023, -2000)])
-  books.awards.push(locked_b)
-  books.expenses.push(spent_by_b("2024-05-01", 20_000))
-  books = with_invoices(books, [(2022, 700)], award: "B")
-  books.awards.push(Award { id: "C", ceiling: 1000, rate: :activity("research") })
-  books.reclassifications.push(Reclassification {
-    expense: "B 2024-05-01",
-    amount: 5000,
-    category: "equipment",
-  })
-
-  json.encode(books)
-}
-
 test "with invoices, the summary shows what's invoiced and due" with scenarios {
   expected = """
     Award  Final base  Adjustment  Remaining  For research  Absorbed overhead  Absorbed expenses    Invoiced        Due
@@ -173,39 +283,6 @@ test "books with invoices and no awards still get the new columns" {
     .contains("expenses  Invoiced   Due\n")
 }
 
-test "--years has each award's rows, a total for each year and a grand total" with scenarios {
-  expected = """
-    Award  Year      Expenses    Overhead  Absorbed    Billable  Adjustment    Invoiced        Due
-    A      2023    100,000.00   48,000.00      0.00  148,000.00   -2,000.00  148,000.00       0.00
-    A      2024    100,000.00   55,000.00      0.00  155,000.00    5,000.00  150,000.00   5,000.00
-    A      2025 *  100,000.00   50,000.00      0.00  150,000.00        0.00  120,000.00  30,000.00
-    B      2022          0.00        0.00      0.00        0.00        0.00      700.00    -700.00
-    B      2024     20,000.00    1,500.00      0.00   21,500.00     -500.00        0.00  21,500.00
-    Total  2022          0.00        0.00      0.00        0.00        0.00      700.00    -700.00
-    Total  2023    100,000.00   48,000.00      0.00  148,000.00   -2,000.00  148,000.00       0.00
-    Total  2024    120,000.00   56,500.00      0.00  176,500.00    4,500.00  150,000.00  26,500.00
-    Total  2025    100,000.00   50,000.00      0.00  150,000.00        0.00  120,000.00  30,000.00
-    Total          320,000.00  154,500.00      0.00  474,500.00    2,500.00  418,700.00  55,800.00
-
-    * Some of that year's expenses have no final rate yet, and keep the provisional one.
-    """
-
-  with_tool(() => {
-    expect run_command("--years", input: three_awards())
-      == CommandResult { stdout: expected + "\n" }
-  })
-}
-
-const readme: Str = embed "../README.md"
-const first_year: Str = embed "../examples/first-year.json"
-const second_year: Str = embed "../examples/second-year.json"
-
-test "README.md shows what the two yearly runs print" {
-  options = each(Options { years: true }, Options { to_send: true })
-  table = output_for(each(first_year, second_year).bytes, options).stdout
-  expect readme.contains("```text\n{table}```")
-}
-
 test "a worksheet ends with its award's years and their total" with scenarios {
   glacier = """
     Award    Year    Expenses   Overhead  Absorbed    Billable  Adjustment    Invoiced       Due
@@ -231,6 +308,31 @@ test "a worksheet ends with its award's years and their total" with scenarios {
   })
 }
 
+// ---- The table of years ----
+
+test "--years has each award's rows, a total for each year and a grand total" with scenarios {
+  expected = """
+    Award  Year      Expenses    Overhead  Absorbed    Billable  Adjustment    Invoiced        Due
+    A      2023    100,000.00   48,000.00      0.00  148,000.00   -2,000.00  148,000.00       0.00
+    A      2024    100,000.00   55,000.00      0.00  155,000.00    5,000.00  150,000.00   5,000.00
+    A      2025 *  100,000.00   50,000.00      0.00  150,000.00        0.00  120,000.00  30,000.00
+    B      2022          0.00        0.00      0.00        0.00        0.00      700.00    -700.00
+    B      2024     20,000.00    1,500.00      0.00   21,500.00     -500.00        0.00  21,500.00
+    Total  2022          0.00        0.00      0.00        0.00        0.00      700.00    -700.00
+    Total  2023    100,000.00   48,000.00      0.00  148,000.00   -2,000.00  148,000.00       0.00
+    Total  2024    120,000.00   56,500.00      0.00  176,500.00    4,500.00  150,000.00  26,500.00
+    Total  2025    100,000.00   50,000.00      0.00  150,000.00        0.00  120,000.00  30,000.00
+    Total          320,000.00  154,500.00      0.00  474,500.00    2,500.00  418,700.00  55,800.00
+
+    * Some of that year's expenses have no final rate yet, and keep the provisional one.
+    """
+
+  with_tool(() => {
+    expect run_command("--years", input: three_awards())
+      == CommandResult { stdout: expected + "\n" }
+  })
+}
+
 test "--years needs invoices, and otherwise gives way to --award and --json" with scenarios {
   refusal = CommandResult {
     exit_code: 1,
@@ -247,12 +349,7 @@ test "--years needs invoices, and otherwise gives way to --award and --json" wit
   })
 }
 
-fn with_locked_award_first() -> Books {
-  var books = partly_final()
-  books.awards.insert(0, locked_b)
-  books.expenses.push(spent_by_b("2025-05-01", 20_000))
-  with_invoices(books, [(2022, 700)], award: "B")
-}
+// ---- The invoices to send ----
 
 fn expect_output(options: Str, books: Books, expected: Str) {
   expect run_command(options, input: json.encode(books))
@@ -273,6 +370,13 @@ test "--to-send lists the dues of the final years, and overrides --years" with s
     expect run_command("", input: json.encode(partly_final())).stdout
       .contains("420,000.00  33,000.00\n")
   })
+}
+
+fn with_locked_award_first() -> Books {
+  var books = partly_final()
+  books.awards.insert(0, locked_b)
+  books.expenses.push(spent_by_b("2025-05-01", 20_000))
+  with_invoices(books, [(2022, 700)], award: "B")
 }
 
 test "--to-send goes by the awards' order, or lists just one award" with scenarios {
@@ -300,6 +404,38 @@ test "--to-send goes by the awards' order, or lists just one award" with scenari
     expect_output("--to-send --award B --json", with_locked_award_first(), as_json)
   })
 }
+
+test "the JSON lines only need ids to be entered, and then there's nothing to send" with scenarios {
+  with_tool(() => {
+    input = json.encode(partly_final())
+    with_ids = run_command("--to-send --json", input: input).stdout
+      .replace(`"fiscal_year":2023`, `"id":"N1","fiscal_year":2023`)
+      .replace(`"fiscal_year":2024`, `"id":"N2","fiscal_year":2024`)
+    entered = input.replace(`"invoices":[`, `"invoices":` + with_ids.replace("]", ","))
+    books = json.decode_strict<Books>(entered)
+    expect_output("--to-send", books, "Award  Year  Amount\nTotal          0.00")
+    expect_output("--to-send --json", books, "[]")
+  })
+}
+
+test "--to-send needs invoices, an award that exists and books with no mistake" with scenarios {
+  no_invoices = `--to-send needs books with "invoices" and "fiscal_year_starts"`
+  valid = partly_final()
+  with_tool(() => {
+    for (options, books, message) in [
+      ("", helpers.books_of([]), no_invoices),
+      ("--years --json", helpers.books_of([]), no_invoices),
+      ("", Books { ..helpers.books_of([]), awards: [] }, no_invoices),
+      ("--award Z", valid, "there's no award Z"),
+      ("", Books { ..valid, awards: valid.awards + valid.awards }, "award A is listed twice"),
+    ] {
+      expect run_command("--to-send {options}", input: json.encode(books))
+        == CommandResult { exit_code: 1, stderr: "overhead: {message}\n" }
+    }
+  })
+}
+
+// ---- What's held back ----
 
 test "--to-send says what the ceiling holds back" with scenarios {
   expected = """
@@ -374,13 +510,6 @@ test "with nothing held back, there's no second table" with scenarios {
   })
 }
 
-test "README.md shows what's held back" {
-  var books = helpers.invoiced_ahead()
-  books.awards[0].ceiling = 232_000
-  tables = output_for(json.encode(books).bytes, Options { to_send: true }).stdout
-  expect readme.contains("```text\n{tables}```")
-}
-
 // Adds up the amounts in all of the printed rows for an award's year.
 fn printed_for(award: Str, year: Int, printed: Str) -> Money {
   printed.lines()
@@ -408,43 +537,12 @@ test "--to-send accounts for all that's due in each year without a *" (
   })
 }
 
-test "the JSON lines only need ids to be entered, and then there's nothing to send" with scenarios {
-  with_tool(() => {
-    input = json.encode(partly_final())
-    with_ids = run_command("--to-send --json", input: input).stdout
-      .replace(`"fiscal_year":2023`, `"id":"N1","fiscal_year":2023`)
-      .replace(`"fiscal_year":2024`, `"id":"N2","fiscal_year":2024`)
-    entered = input.replace(`"invoices":[`, `"invoices":` + with_ids.replace("]", ","))
-    books = json.decode_strict<Books>(entered)
-    expect_output("--to-send", books, "Award  Year  Amount\nTotal          0.00")
-    expect_output("--to-send --json", books, "[]")
-  })
-}
+// ---- The JSON ----
 
-test "--to-send needs invoices, an award that exists and books with no mistake" with scenarios {
-  no_invoices = `--to-send needs books with "invoices" and "fiscal_year_starts"`
-  valid = partly_final()
-  with_tool(() => {
-    for (options, books, message) in [
-      ("", helpers.books_of([]), no_invoices),
-      ("--years --json", helpers.books_of([]), no_invoices),
-      ("", Books { ..helpers.books_of([]), awards: [] }, no_invoices),
-      ("--award Z", valid, "there's no award Z"),
-      ("", Books { ..valid, awards: valid.awards + valid.awards }, "award A is listed twice"),
-    ] {
-      expect run_command("--to-send {options}", input: json.encode(books))
-        == CommandResult { exit_code: 1, stderr: "overhead: {message}\n" }
-    }
-  })
-}
-
-test "a total of invoices that doesn't fit is refused" {
-  bills: List<(Int, Money)> = [(2024, 50_000_000_000_000_000)]
-  var books = invoiced(each_march([2024], 1) + [spent_by_b("2024-03-01", 1)], bills)
-  books.awards.push(Award { ..books.awards[0], id: "B" })
-  books = with_invoices(books, bills, award: "B")
-  options = each(Options {}, Options { years: true }, Options { to_send: true })
-  expect output_for(json.encode(books).bytes, options) fails report.TotalTooLarge {}
+test "the JSON holds all that the library worked out" (world: World) {
+  books = world.books()
+  output = output_for(json.encode(books).bytes, Options { json: true }).stdout
+  expect json.decode_strict<List<overhead.Settlement>>(output) == overhead.finalize(books)
 }
 
 test "the JSON has an account just if the books have invoices" with scenarios {
@@ -461,12 +559,6 @@ test "the JSON has an account just if the books have invoices" with scenarios {
   })
 }
 
-test "the JSON holds all that the library worked out" (world: World) {
-  books = world.books()
-  output = output_for(json.encode(books).bytes, Options { json: true }).stdout
-  expect json.decode_strict<List<overhead.Settlement>>(output) == overhead.finalize(books)
-}
-
 test "one award can be had as JSON, if it exists" with scenarios {
   with_tool(() => {
     output = run_command("books.json --award GLACIER --json").stdout
@@ -476,15 +568,7 @@ test "one award can be had as JSON, if it exists" with scenarios {
   })
 }
 
-test "totals that don't fit are refused" with scenarios {
-  with_tool(() => {
-    expect_refusal(
-      `"ceiling": `,
-      `"ceiling": 50000000000`,
-      "the awards' amounts are too large to add up",
-    )
-  })
-}
+// ---- Books that are refused ----
 
 test "a mistake in the books is named" with scenarios {
   with_tool(() => {
@@ -514,6 +598,22 @@ test "a mistake in the books is named" with scenarios {
       "100000",
       "90000000000000000",
       "award CORAL: its amounts are too large to add up",
+    )
+  })
+}
+
+test "a mistake in the rates is named" with scenarios {
+  with_tool(() => {
+    expect_refusal("2024-06-30", "2024-07-01", "two final rates for on-campus cover 2024-07-01")
+    expect_refusal(
+      "2025-06-30",
+      "2024-06-30",
+      "the final rate for on-campus from 2024-07-01 ends before it starts",
+    )
+    expect_refusal(
+      `on-campus", "from": "2024`,
+      `moon", "from": "2024`,
+      "moon has a final rate, but no provisional one",
     )
   })
 }
@@ -569,21 +669,6 @@ test "a mistake in a refund is named" with scenarios {
   })
 }
 
-// The example, with fiscal years that start in July. Only CORAL is invoiced beyond its ceiling.
-fn invoiced_example() -> Text {
-  invoices = """
-    "invoices": [
-      \{"id": "I1", "award": "CORAL", "amount": 500000.01, "fiscal_year": 2024},
-      \{"id": "I2", "award": "GLACIER", "amount": 152000, "fiscal_year": 2024},
-      \{"id": "I3", "award": "POLLEN", "amount": -700, "fiscal_year": 2023}
-    ],
-    """
-
-  example
-    .replace(`"first_portion"`, `"fiscal_year_starts": 7, "first_portion"`)
-    .replace(`"expenses"`, invoices + `"expenses"`)
-}
-
 test "invoices and a fiscal year are refused without each other" with scenarios {
   with_tool(() => {
     expect_refusal(
@@ -621,22 +706,6 @@ test "an invoice may share an expense's id" with scenarios {
   })
 }
 
-test "a mistake in the rates is named" with scenarios {
-  with_tool(() => {
-    expect_refusal("2024-06-30", "2024-07-01", "two final rates for on-campus cover 2024-07-01")
-    expect_refusal(
-      "2025-06-30",
-      "2024-06-30",
-      "the final rate for on-campus from 2024-07-01 ends before it starts",
-    )
-    expect_refusal(
-      `on-campus", "from": "2024`,
-      `moon", "from": "2024`,
-      "moon has a final rate, but no provisional one",
-    )
-  })
-}
-
 test "a value that would have to be skipped or rounded is refused" with scenarios {
   with_tool(() => {
     expect_refusal(
@@ -665,6 +734,27 @@ test "a value that would have to be skipped or rounded is refused" with scenario
   })
 }
 
+test "totals that don't fit are refused" with scenarios {
+  with_tool(() => {
+    expect_refusal(
+      `"ceiling": `,
+      `"ceiling": 50000000000`,
+      "the awards' amounts are too large to add up",
+    )
+  })
+}
+
+test "a total of invoices that doesn't fit is refused" {
+  bills: List<(Int, Money)> = [(2024, 50_000_000_000_000_000)]
+  var books = invoiced(each_march([2024], 1) + [spent_by_b("2024-03-01", 1)], bills)
+  books.awards.push(Award { ..books.awards[0], id: "B" })
+  books = with_invoices(books, bills, award: "B")
+  options = each(Options {}, Options { years: true }, Options { to_send: true })
+  expect output_for(json.encode(books).bytes, options) fails report.TotalTooLarge {}
+}
+
+// ---- Damaged input ----
+
 // Changes one byte of the example, or cuts it off there.
 test "damaged input doesn't crash or hang the program" (position: u16, new_byte: u8?) {
   var input = copy example.bytes
@@ -688,91 +778,21 @@ test "damaged invoices don't crash the list to send" (position: u16, new_byte: u
   _ = output_for(input, Options { to_send: true }).stdout catch e { "{e}" }
 }
 
-test "--help lists the options" with scenarios {
-  expected = """
-    usage: overhead [options] [FILE]
-    Replaces provisional overhead rates with final ones. Reads the books from FILE or standard input.
-      --award ID  show how this one award's figures were reached
-      --json      print every figure and each expense's charge, as JSON
-      --years     show what's billable, invoiced and due for each fiscal year
-      --to-send   list the invoices to send for the years whose rates are final
-      -h, --help
-    """
+// ---- README.md's examples ----
 
-  with_tool(() => {
-    expect run_command(each("--help", "-h")) == CommandResult { stdout: expected + "\n" }
-  })
+const readme: Str = embed "../README.md"
+const first_year: Str = embed "../examples/first-year.json"
+const second_year: Str = embed "../examples/second-year.json"
+
+test "README.md shows what the two yearly runs print" {
+  options = each(Options { years: true }, Options { to_send: true })
+  table = output_for(each(first_year, second_year).bytes, options).stdout
+  expect readme.contains("```text\n{table}```")
 }
 
-test "an option that's given twice is refused" with scenarios {
-  with_tool(() => {
-    for (options, name) in [
-      ("--to-send --award A --award B", "--award"),
-      ("--award A --award A", "--award"),
-      ("--award=A --json --award=B", "--award"),
-      ("--json --json", "--json"),
-      ("--years --years", "--years"),
-      ("--to-send --json --to-send", "--to-send"),
-    ] {
-      result = run_command(options, input: json.encode(helpers.with_advances()))
-      expect (result.exit_code, result.stdout) == (2, "")
-      expect result.stderr.contains("{name} was given twice")
-    }
-  })
-}
-
-test "a value or a file that's spelled like an option isn't a repeat" with scenarios {
-  with_tool(() => {
-    expect run_command("books.json --json --award=--json").stderr
-      == "overhead: there's no award --json\n"
-    write_file("--json", example)
-    expect run_command("--json -- --json") == run_command("--json books.json")
-  })
-}
-
-// The ways to write each option that --help lists, with a value if it takes one.
-fn listed_options() -> List<List<Text>> {
-  run_command("--help").stdout.lines().filter(line => line.starts_with("  -")).map(line => {
-    (usage, _) = line.trim().cut_text("  ")
-    match usage.cut(' ') {
-      _ if usage.contains(", ") => usage.split_text(", ").map(name => "{name}")
-      (name, some(_)) => ["{name} B", "{name}=B"]
-      (name, none) => ["{name}"]
-    }
-  })
-}
-
-// Each pick is one of the listed options, and one of the ways to write it.
-test "a command line is refused just if it has an option twice" (picks: List<(u8, u8)>)
-    with scenarios {
-  with_tool(() => {
-    options = listed_options()
-    chosen = picks.first_items(4).map(((option, way)) => (options[option % options.size], way))
-    words = chosen.map(((ways, way)) => ways[way % ways.size])
-    result = run_command(words.join(" "), input: json.encode(helpers.with_advances()))
-    repeated = options.filter(ways => chosen.count(pick => pick.0 == ways) > 1)
-    if repeated.is_empty() {
-      expect result.exit_code == 0
-    } else {
-      expect (result.exit_code, result.stdout) == (2, "")
-      expect repeated.any(
-        ways => result.stderr.contains("{ways[ways.size - 1].cut('=').0} was given twice")
-      )
-    }
-  })
-}
-
-test "a missing file exits with 2" with scenarios {
-  with_tool(() => {
-    expect run_command("x")
-      == CommandResult { exit_code: 2, stderr: "overhead: \"x\": no such file or folder\n" }
-  })
-}
-
-test "a reader that goes away ends the tool with 141" with scenarios {
-  with_tool(() => {
-    process = start_command("books.json")
-    process.close_output()
-    expect process.wait_for_exit(1m) == 141
-  })
+test "README.md shows what's held back" {
+  var books = helpers.invoiced_ahead()
+  books.awards[0].ceiling = 232_000
+  tables = output_for(json.encode(books).bytes, Options { to_send: true }).stdout
+  expect readme.contains("```text\n{tables}```")
 }
