@@ -277,6 +277,17 @@ test "the summary marks an award that's invoiced beyond its ceiling" {
   expect output.ends_with("-300,000.01\n\n! It has been invoiced beyond its ceiling.\n")
 }
 
+test "only the summary has a !, and a credit for any year clears it" with scenarios {
+  over = invoiced(each_march([2024], 100_000), [(2023, 500_000.01)])
+  with_tool(() => {
+    expect run_command("", input: json.encode(over)).stdout.contains("\nA !  ")
+    for (options, books) in [("--years", over), ("", with_invoices(over, [(2030, -0.01)]))] {
+      result = run_command(options, input: json.encode(books))
+      expect result.exit_code == 0 and not result.stdout.contains("!")
+    }
+  })
+}
+
 test "books with invoices and no awards still get the new columns" {
   books = Books { ..invoiced([]), awards: [] }
   expect output_for(json.encode(books).bytes, Options {}).stdout
@@ -496,6 +507,19 @@ test "advances are held back in the awards' order, or for just one award" with s
   })
 }
 
+test "--to-send overrides --years, and still goes by --json and --award" with scenarios {
+  var books = with_invoices(helpers.invoiced_ahead(), [(2026, 5000)], award: "B")
+  books.awards.push(locked_b)
+  books.expenses.push(spent_by_b("2024-03-01", 20_000))
+  with_tool(() => {
+    result = run_command("--to-send --json --years --award B", input: json.encode(books))
+    expect result == CommandResult {
+      stdout: `[{"award":"B","fiscal_year":2024,"amount":22000.00}]` + "\n",
+      stderr: "Held back  Year     Amount  Reason\nB          2026  -5,000.00  advance\n",
+    }
+  })
+}
+
 test "with nothing held back, there's no second table" with scenarios {
   expected = """
     Award  Year      Amount
@@ -599,6 +623,21 @@ test "a mistake in the books is named" with scenarios {
       "90000000000000000",
       "award CORAL: its amounts are too large to add up",
     )
+  })
+}
+
+test "missing invoices are named before a mistake, and an unknown award after it" with scenarios {
+  twice = List.filled(2, helpers.spent("E", "2024-03-01", 1, "supplies"))
+  needs = `needs books with "invoices" and "fiscal_year_starts"`
+  with_tool(() => {
+    for (options, books, message) in [
+      ("--to-send", invoiced(twice), "expense E is listed twice"),
+      ("--years --to-send", helpers.books_of(twice), "--to-send {needs}"),
+      ("--years", helpers.books_of(twice), "--years {needs}"),
+    ] {
+      expect run_command("{options} --award Z", input: json.encode(books))
+        == CommandResult { exit_code: 1, stderr: "overhead: {message}\n" }
+    }
   })
 }
 

@@ -86,6 +86,16 @@ test "an advance is credited once the award has spent in a later year, even a fl
   expect lines(input) == [(2026, -80_000)]
 }
 
+test "even an excluded expense of 0.00 ends an advance" {
+  var input = invoiced(each_march([2024], 100_000), [(2024, 155_000), (2026, 80_000)])
+  input.expenses.push(spent("Q", "2027-03-01", 0, "equipment"))
+  expect lines(input) == [(2026, -80_000)] and held(input) == []
+
+  // In the advance's own year, it flags that year.
+  input.expenses[1].date = helpers.day("2026-03-01")
+  expect lines(input) == [] and held(input) == []
+}
+
 test "a year whose expenses were all refunded isn't an advance" {
   expect lines(helpers.all_refunded()) == [(2024, -15_500)]
 }
@@ -102,6 +112,15 @@ test "a settlement that was saved without has_expenses still reads, and sends no
     .replace(`,"has_expenses":true`, "")
     .replace(`,"has_expenses":false`, "")
   expect overhead.to_send(json.decode_strict<List<overhead.Settlement>>(saved)) == []
+}
+
+test "an award's advances are held back last, even if a caller has reordered its years" {
+  var input = helpers.invoiced_ahead()
+  input.awards[0].ceiling = 232_000
+  var settlements = overhead.finalize(input)
+  if edit settlements[0].account is some(found) { found.years.reverse() }
+  expect overhead.held_back(settlements).map(rest => (rest.fiscal_year, rest.reason))
+    == [(2024, :ceiling), (2026, :advance)]
 }
 
 test "books without invoices have no list" {

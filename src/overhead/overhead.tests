@@ -90,6 +90,34 @@ test "what's left for research goes by the days from the latest expense on" {
   expect for_research(books_of([last, refund])) == (232_580.64, 55)
 }
 
+test "what's left for research starts from an excluded expense, or a refund that names nothing" {
+  for (last, remaining, left) in [
+    (spent("Q", "2025-03-01", 1000, "equipment"), Money(344_000), Money(229_333.33)),
+    (spent("R", "2025-03-01", -1000, "supplies"), Money(346_500), Money(231_000)),
+  ] {
+    input = books_of(each_march([2024], 100_000) + [last])
+    expect finalize(input)[0].awaits_final_rates
+    expect finalize(input)[0].final.billing.remaining == remaining
+    expect for_research(input) == (left, 50)
+  }
+}
+
+test "what's left for research counts a day with only a final rate, where an expense is refused" {
+  var input = books_of(each_march([2024], 100_000))
+  input.provisional_rates[0].through = day("2025-12-31")
+  input.final_rates.push(research("2030-01-01", "2030-12-31", 70))
+  expect finalize(input)[0].final.billing.remaining == 345_000
+  expect for_research(input) == (202_941.17, 70)
+  input.expenses.push(spent("F", "2030-03-01", 1, "supplies"))
+  expect helpers.refusal(input) == "expense F: no provisional rate covers 2030-03-01"
+}
+
+test "equal rates can give an adjustment, if their periods are cut differently" {
+  var input = books_of(each_march([2023, 2024], 100.01))
+  for edit rate in input.final_rates { rate.percent = 50 }
+  expect finalize(input)[0].adjustment == 0.01
+}
+
 test "a period is rounded once, even if a final one cuts it in two" {
   var input = Books {
     ..falling_rates(),
@@ -151,6 +179,17 @@ test "a subcontract's expenses share its first portion in any category that isn'
   expect finalize(input)[0].final.base == 175_000
   input.expenses[2].category = "equipment"
   expect finalize(input)[0].final.lines.map(line => line.base) == [100_000, 75_000]
+}
+
+test "the same subcontract under two awards gets two first portions" {
+  var input = books_of([
+    spent("1", "2023-03-01", 30_000, "supplies", "lab"),
+    Expense { ..spent("2", "2024-03-01", 30_000, "supplies", "lab"), award: "B" },
+  ])
+
+  input.awards.push(Award { ..input.awards[0], id: "B" })
+  expect finalize(input).map(settlement => (settlement.final.base, settlement.adjustment))
+    == [(25_000, -500), (25_000, 1250)]
 }
 
 fn finalize_with(extra: Expense) -> List<Settlement> {
