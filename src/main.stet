@@ -54,53 +54,63 @@ NoInvoices is Shown {
 
 data Output { stdout: Text, stderr: Text = "" }
 
+type Layout = to_send_json | to_send | award_json | all_json | worksheet | years | summary
+
+// The first row that matches wins.
+table layout_for(to_send: Bool, as_json: Bool, is_one_award: Bool, years: Bool) -> Layout {
+  true | true | _    | _    => :to_send_json
+  true | _    | _    | _    => :to_send
+  _    | true | true | _    => :award_json
+  _    | true | _    | _    => :all_json
+  _    | _    | true | _    => :worksheet
+  _    | _    | _    | true => :years
+  else                      => :summary
+}
+
+// --years needs invoices even where another option overrides it.
+fn option_needing_invoices(options: Options) -> Text? {
+  if options.to_send { "--to-send" } else if options.years { "--years" } else { none }
+}
+
+// Returns just the award that's named, or else all of them.
+fn chosen_awards(settlements: [Settlement], award: Text?) -> [Settlement] {
+  id = award else return settlements
+  at = settlements.find_where(settlement => settlement.award == id) else fail NoSuchAward { id }
+  settlements[at..at + 1]
+}
+
 fn output_for(input: [u8], options: Options) -> Output {
   // A misspelled field, such as "reclasifications", mustn't be skipped.
   books = json.decode_strict<Books>(input)
   has_invoices = books.invoices is not none
-  if options.to_send and not has_invoices { fail NoInvoices { option: "--to-send" } }
-  if options.years and not has_invoices { fail NoInvoices { option: "--years" } }
+  if not has_invoices and option_needing_invoices(options) is some(option) {
+    fail NoInvoices { option }
+  }
 
   settlements = overhead.finalize(books)
-  if options.award is some(id) {
-    settlement = settlements.first_where(settlement => settlement.award == id)
-      else fail NoSuchAward { id }
-    if options.to_send { return list_to_send([settlement], options) }
-    stdout = if options.json {
-      json.encode(settlement) + "\n"
-    } else {
-      report.worksheet(settlement)
+  chosen = chosen_awards(settlements, options.award)
+  match layout_for(options.to_send, options.json, options.award is not none, options.years) {
+    // The JSON has to stay just the lines to enter.
+    :to_send_json => Output {
+      stdout: json.encode(overhead.to_send(chosen)) + "\n",
+      stderr: held_back_table(chosen) else "",
     }
-
-    return Output { stdout }
+    :to_send => {
+      list = report.to_send(overhead.to_send(chosen))
+      Output { stdout: if held_back_table(chosen) is some(held) { "{list}\n{held}" } else { list } }
+    }
+    :award_json => Output { stdout: json.encode(chosen[0]) + "\n" }
+    :all_json => Output { stdout: json.encode(chosen) + "\n" }
+    :worksheet => Output { stdout: report.worksheet(chosen[0]) }
+    :years => Output { stdout: report.years(chosen, has_yearly_totals: true) }
+    :summary => Output { stdout: report.summary(chosen, has_invoices) }
   }
-
-  if options.to_send { return list_to_send(settlements, options) }
-
-  stdout = if options.json {
-    json.encode(settlements) + "\n"
-  } else if options.years {
-    report.years(settlements, has_yearly_totals: true)
-  } else {
-    report.summary(settlements, has_invoices)
-  }
-
-  Output { stdout }
 }
 
-fn list_to_send(settlements: [Settlement], options: Options) -> Output {
-  drafts = overhead.to_send(settlements)
-  list = if options.json { json.encode(drafts) + "\n" } else { report.to_send(drafts) }
+// There's no table if nothing is held back.
+fn held_back_table(settlements: [Settlement]) -> Text? {
   held = overhead.held_back(settlements)
-  if held.is_empty() { return Output { stdout: list } }
-
-  // The JSON has to stay just the lines to enter.
-  table = report.held_back(held)
-  if options.json {
-    Output { stdout: list, stderr: table }
-  } else {
-    Output { stdout: "{list}\n{table}" }
-  }
+  if held.is_empty() { none } else { report.held_back(held) }
 }
 
 fn report_error(exit_code: u8, message: Str) -> u8 {
