@@ -41,6 +41,13 @@ pub spec fn year_of(date: Date, starts: Month) -> Int {
   if date.month <= last_month { date.year } else { date.year + 1 }
 }
 
+// Whether the items are in order of year, with at most one for a year.
+pub spec fn is_by_year<T: Exact>(items: [T], year: fn(T) -> Int) -> Bool {
+  every j in 0..items.size {
+    every i in 0..j { year(items[i]) < year(items[j]) }
+  }
+}
+
 pub spec fn through(year: Int, charges: [Charge], starts: Month) -> List<Charge> {
   charges.filter(charge => year_of(charge.cost.date, starts) <= year)
 }
@@ -118,9 +125,7 @@ pub spec fn are_years_of(
   invoices: [Invoice],
   starts: Month,
 ) -> Bool {
-  (every j in 0..years.size {
-    every i in 0..j { years[i] < years[j] }
-  })
+  is_by_year(years, year => year)
     and (every charge in charges { years.has(year_of(charge.cost.date, starts)) })
     and (every invoice in invoices { years.has(invoice.fiscal_year) })
     and every year in years {

@@ -1,7 +1,7 @@
 // Divides the dues of an account's final years into the invoices to send and what's held back.
 
 import json { Json }
-import ./account { Account, Year }
+import ./account { Account, Year, is_by_year }
 import ./money { Limit, Money }
 
 // An invoice to send, which only lacks an id. A credit is negative.
@@ -39,19 +39,13 @@ pub spec fn is_advance(year: Int, rows: [Year]) -> Bool {
   }
 }
 
-pub spec fn is_by_year(lines: [Draft]) -> Bool {
-  every j in 0..lines.size {
-    every i in 0..j { lines[i].fiscal_year < lines[j].fiscal_year }
-  }
-}
-
 pub spec fn has_bill_after(year: Int, lines: [Draft]) -> Bool {
   any line in lines { line.fiscal_year > year and line.amount > 0 }
 }
 
 pub spec fn are_drafts_of(lines: [Draft], found: Account, ceiling: Limit) -> Bool {
   invoiced = found.invoiced.units + total_of(lines)
-  is_by_year(lines)
+  is_by_year(lines, line => line.fiscal_year)
     and (every line in lines { is_due(line, found.years) })
     and (every line in lines { not is_advance(line.fiscal_year, found.years) })
     // No bill takes the award past its ceiling.
@@ -69,12 +63,6 @@ pub spec fn held_for(year: Int, held: [HeldBack]) -> Int {
   held.sum(rest => if rest.fiscal_year == year { rest.amount.units } else { 0 })
 }
 
-pub spec fn is_held_by_year(held: [HeldBack]) -> Bool {
-  every j in 0..held.size {
-    every i in 0..j { held[i].fiscal_year < held[j].fiscal_year }
-  }
-}
-
 // Whether something is held back, for a year that isn't flagged.
 pub spec fn is_unsettled(rest: HeldBack, rows: [Year]) -> Bool {
   rest.amount != 0
@@ -82,7 +70,7 @@ pub spec fn is_unsettled(rest: HeldBack, rows: [Year]) -> Bool {
 }
 
 pub spec fn are_held_of(held: [HeldBack], lines: [Draft], rows: [Year]) -> Bool {
-  is_held_by_year(held)
+  is_by_year(held, rest => rest.fiscal_year)
     and (every rest in held { is_unsettled(rest, rows) })
     and (every rest in held {
       (rest.reason == :advance) == is_advance(rest.fiscal_year, rows)
@@ -93,12 +81,6 @@ pub spec fn are_held_of(held: [HeldBack], lines: [Draft], rows: [Year]) -> Bool 
     }
 }
 
-pub spec fn is_in_order(rows: [Year]) -> Bool {
-  every j in 0..rows.size {
-    every i in 0..j { rows[i].year < rows[j].year }
-  }
-}
-
 spec fn credits_in(rows: [Year]) -> Int { rows.sum(row => min(row.due.units, 0)) }
 
 // A year's bill may only fit under the ceiling because of a credit that can't be sent yet, for a
@@ -107,8 +89,10 @@ spec fn credits_in(rows: [Year]) -> Int { rows.sum(row => min(row.due.units, 0))
 internal fn for_account(award: Str, found: Account, ceiling: Limit) -> Listing {
   claim every line in result.lines { line.award == award }
   claim every rest in result.held { rest.award == award }
-  claim if is_in_order(found.years) { are_drafts_of(result.lines, found, ceiling) }
-  claim if is_in_order(found.years) { are_held_of(result.held, result.lines, found.years) }
+  claim if is_by_year(found.years, row => row.year) { are_drafts_of(result.lines, found, ceiling) }
+  claim if is_by_year(found.years, row => row.year) {
+    are_held_of(result.held, result.lines, found.years)
+  }
 
   last_spent = found.years.filter(row => row.has_expenses).map(row => row.year).max()
   ready = found.years.filter(row => not row.awaits_final_rates and not is_after(row, last_spent))
@@ -120,8 +104,8 @@ internal fn for_account(award: Str, found: Account, ceiling: Limit) -> Listing {
   }
 
   var drafts = List<Draft>(), held = List<HeldBack>()
-  spec is_sorted = is_in_order(found.years)
-  prove if is_sorted { is_in_order(ready) }
+  spec is_sorted = is_by_year(found.years, row => row.year)
+  prove if is_sorted { is_by_year(ready, row => row.year) }
   for at, row in ready {
     invariant room
       == ceiling.units - found.invoiced.units - total_of(drafts) - credits_in(ready[at..])
@@ -131,7 +115,10 @@ internal fn for_account(award: Str, found: Account, ceiling: Limit) -> Listing {
       rest.award == award and rest.reason == :ceiling and is_unsettled(rest, ready[..at])
     }
 
-    invariant if is_sorted { is_by_year(drafts) and is_held_by_year(held) }
+    invariant if is_sorted {
+      is_by_year(drafts, line => line.fiscal_year) and is_by_year(held, rest => rest.fiscal_year)
+    }
+
     invariant if is_sorted {
       every done in ready[..at] {
         sent_for(done.year, drafts) == done.due.units
@@ -181,9 +168,9 @@ fn advances_of(award: Str, rows: [Year], last_spent: Int?) -> List<HeldBack> {
       and (if last_spent is some(last) { rest.fiscal_year > last })
   }
 
-  claim if is_in_order(rows) { is_held_by_year(result) }
+  claim if is_by_year(rows, row => row.year) { is_by_year(result, rest => rest.fiscal_year) }
   claim every row in rows {
-    if is_in_order(rows) and not row.awaits_final_rates {
+    if is_by_year(rows, each => each.year) and not row.awaits_final_rates {
       held_for(row.year, result) == if is_after(row, last_spent) { row.due.units } else { 0 }
     }
   }

@@ -15,7 +15,7 @@ part proofs/years
 
 import json { Json }
 import time { Date }
-import ./account
+import ./account { is_by_year }
 import ./base { base_at }
 import ./billing
 import ./books { total_of }

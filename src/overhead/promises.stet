@@ -377,7 +377,7 @@ spec fn are_tidy(settlements: [Settlement]) -> Bool {
     every i in 0..j { settlements[i].award != settlements[j].award }
   })
     and every settlement in settlements {
-      if settlement.account is some(found) { drafts.is_in_order(found.years) }
+      if settlement.account is some(found) { is_by_year(found.years, row => row.year) }
     }
 }
 

@@ -2,12 +2,6 @@
 
 part of overhead
 
-spec fn is_in_order(rows: [Year]) -> Bool {
-  every j in 0..rows.size {
-    every i in 0..j { rows[i].year < rows[j].year }
-  }
-}
-
 proof fn earlier_cut_wins<T: Exact>(items: [T], year_of: fn(T) -> Int, year: Int, later: Int) {
   require year <= later
   claim items.filter(item => year_of(item) <= later).filter(item => year_of(item) <= year)
@@ -23,7 +17,7 @@ proof fn rows_telescope<T: Exact>(
   year_of: fn(T) -> Int,
   figure: fn([T]) -> Int,
 ) {
-  require is_in_order(rows)
+  require is_by_year(rows, row => row.year)
   require every item in items {
     any row in rows { row.year == year_of(item) }
   }
@@ -92,7 +86,7 @@ proof fn ends_are_known(sheet: Statement, ceiling: Limit, first_portion: Limit) 
 }
 
 spec fn covers(rows: [Year], charges: [Charge], starts: Month) -> Bool {
-  is_in_order(rows) and every charge in charges {
+  is_by_year(rows, row => row.year) and every charge in charges {
     any row in rows { row.year == account.year_of(charge.cost.date, starts) }
   }
 }
@@ -137,7 +131,7 @@ proof fn figures_add_up(
 }
 
 proof fn invoices_add_up(rows: [Year], invoices: [Invoice]) {
-  require is_in_order(rows),
+  require is_by_year(rows, row => row.year),
     every invoice in invoices {
       any row in rows { row.year == invoice.fiscal_year }
     }
