@@ -1,5 +1,7 @@
 // Divides the dues of an account's final years into the invoices to send and what's held back.
 
+part proofs/drafts
+
 import json { Json }
 import ./account { Account, Year, is_by_year }
 import ./money { Limit, Money }
@@ -63,15 +65,13 @@ pub spec fn held_for(year: Int, held: [HeldBack]) -> Int {
   held.sum(rest => if rest.fiscal_year == year { rest.amount.units } else { 0 })
 }
 
-// Whether something is held back, for a year that isn't flagged.
-pub spec fn is_unsettled(rest: HeldBack, rows: [Year]) -> Bool {
-  rest.amount != 0
-    and any row in rows { row.year == rest.fiscal_year and not row.awaits_final_rates }
+pub spec fn is_final_year(year: Int, rows: [Year]) -> Bool {
+  any row in rows { row.year == year and not row.awaits_final_rates }
 }
 
 pub spec fn are_held_of(held: [HeldBack], lines: [Draft], rows: [Year]) -> Bool {
   is_by_year(held, rest => rest.fiscal_year)
-    and (every rest in held { is_unsettled(rest, rows) })
+    and (every rest in held { rest.amount != 0 and is_final_year(rest.fiscal_year, rows) })
     and (every rest in held {
       (rest.reason == :advance) == is_advance(rest.fiscal_year, rows)
     })
@@ -81,106 +81,78 @@ pub spec fn are_held_of(held: [HeldBack], lines: [Draft], rows: [Year]) -> Bool 
     }
 }
 
-spec fn credits_in(rows: [Year]) -> Int { rows.sum(row => min(row.due.units, 0)) }
+// A flagged year awaits final rates. An advance year is after its award's last spending.
+type Standing = flagged | advance | ready
 
-// A year's bill may only fit under the ceiling because of a credit that can't be sent yet, for a
-// flagged year or an advance. So bills are cut to the room that there is now, and the earliest
-// years use it first.
+// `last_spent` is the latest year in which one of the award's expenses counts, if any does.
+fn standing_of(row: Year, last_spent: Int?) -> Standing {
+  if row.awaits_final_rates { return :flagged }
+  if last_spent is some(last) and row.year <= last { :ready } else { :advance }
+}
+
+// The credits that are sent, in cents. They're negative.
+spec fn credits_in(rows: [Year], last_spent: Int?) -> Int {
+  rows.sum(row => if standing_of(row, last_spent) == :ready { min(row.due.units, 0) } else { 0 })
+}
+
+// What's left under the ceiling, in cents, after the invoices and the credits that are sent now. A
+// flagged or advance year's credit can't be sent yet, so it makes no room.
+fn room_for_bills(found: Account, ceiling: Limit, last_spent: Int?) -> i128 {
+  claim result == ceiling.units - found.invoiced.units - credits_in(found.years, last_spent)
+
+  var room = i128(ceiling.units) - found.invoiced.units
+  for at, row in found.years {
+    invariant room
+      == ceiling.units - found.invoiced.units - credits_in(found.years[..at], last_spent)
+
+    if standing_of(row, last_spent) == :ready { room -= min(row.due.units, 0) }
+  }
+
+  room
+}
+
 internal fn for_account(award: Str, found: Account, ceiling: Limit) -> Listing {
+  spec is_sorted = is_by_year(found.years, row => row.year)
+
   claim every line in result.lines { line.award == award }
   claim every rest in result.held { rest.award == award }
-  claim if is_by_year(found.years, row => row.year) { are_drafts_of(result.lines, found, ceiling) }
-  claim if is_by_year(found.years, row => row.year) {
-    are_held_of(result.held, result.lines, found.years)
-  }
+  claim if is_sorted { are_drafts_of(result.lines, found, ceiling) }
+  claim if is_sorted { are_held_of(result.held, result.lines, found.years) }
 
-  last_spent = found.years.filter(row => row.has_expenses).map(row => row.year).max()
-  ready = found.years.filter(row => not row.awaits_final_rates and not is_after(row, last_spent))
-  var room = i128(ceiling.units) - found.invoiced.units
-  for at, row in ready {
-    invariant room == ceiling.units - found.invoiced.units - credits_in(ready[..at])
-
-    room -= min(row.due.units, 0)
-  }
-
-  var drafts = List<Draft>(), held = List<HeldBack>()
-  spec is_sorted = is_by_year(found.years, row => row.year)
-  prove if is_sorted { is_by_year(ready, row => row.year) }
-  for at, row in ready {
+  rows = found.years
+  last_spent = rows.filter(row => row.has_expenses).map(row => row.year).max()
+  var room = room_for_bills(found, ceiling, last_spent)
+  var lines = List<Draft>(), cuts = List<HeldBack>(), advances = List<HeldBack>()
+  for at, row in rows {
     invariant room
-      == ceiling.units - found.invoiced.units - total_of(drafts) - credits_in(ready[at..])
-    invariant every line in drafts { line.award == award and is_due(line, ready[..at]) }
-    invariant every line in drafts { line.amount < 0 or room >= 0 }
-    invariant every rest in held {
-      rest.award == award and rest.reason == :ceiling and is_unsettled(rest, ready[..at])
-    }
+      == ceiling.units - found.invoiced.units - total_of(lines) - credits_in(rows[at..], last_spent)
+    invariant every line in lines { line.award == award and (line.amount < 0 or room >= 0) }
+    invariant are_lines_so_far(lines, rows[..at], last_spent)
+    invariant are_held_so_far(cuts, award, :ceiling, rows[..at], last_spent)
+    invariant are_held_so_far(advances, award, :advance, rows[..at], last_spent)
+    invariant if is_sorted { is_by_year(lines, line => line.fiscal_year) }
+    invariant if is_sorted { is_by_year(cuts, rest => rest.fiscal_year) }
+    invariant if is_sorted { is_by_year(advances, rest => rest.fiscal_year) }
+    invariant if is_sorted { are_sent_while_room(lines, room, rows[..at], last_spent) }
+    invariant if is_sorted { are_dues_divided(lines, cuts, advances, rows[..at]) }
 
-    invariant if is_sorted {
-      is_by_year(drafts, line => line.fiscal_year) and is_by_year(held, rest => rest.fiscal_year)
-    }
-
-    invariant if is_sorted {
-      every done in ready[..at] {
-        sent_for(done.year, drafts) == done.due.units
-          or (done.due > 0 and room <= 0 and not has_bill_after(done.year, drafts))
+    match standing_of(row, last_spent) {
+      // Its due can still change, so it's neither sent nor held back.
+      :flagged => {}
+      :advance => hold(edit advances, award, row.year, row.due, :advance)
+      // A credit is sent whole. A bill is cut to the room that the earlier years have left.
+      :ready => {
+        amount = Money.units(Int(min(i128(row.due.units), max(room, 0))))
+        if amount > 0 { room -= amount.units }
+        if amount != 0 { lines.push(Draft { award, fiscal_year: row.year, amount }) }
+        hold(edit cuts, award, row.year, row.due - amount, :ceiling)
       }
     }
-
-    invariant if is_sorted {
-      every done in ready[..at] {
-        sent_for(done.year, drafts) + held_for(done.year, held) == done.due.units
-      }
-    }
-
-    cents = Int(min(i128(row.due.units), max(room, 0)))
-    if cents > 0 { room -= cents }
-    amount = Money.units(cents)
-    if amount != 0 { drafts.push(Draft { award, fiscal_year: row.year, amount }) }
-    if amount != row.due {
-      held.push(HeldBack {
-        award,
-        fiscal_year: row.year,
-        amount: row.due - amount,
-        reason: :ceiling,
-      })
-    }
   }
 
-  advances = advances_of(award, found.years, last_spent)
-  prove every row in found.years {
-    if is_after(row, last_spent) {
-      sent_for(row.year, drafts) == 0 and held_for(row.year, held) == 0
-    }
-  } by {
-    prove every line in drafts { line.fiscal_year != row.year }
-    prove every rest in held { rest.fiscal_year != row.year }
-  }
-
-  Listing { lines: drafts, held: held + advances }
+  Listing { lines, held: cuts + advances }
 }
 
-// An advance year's whole due is held back.
-fn advances_of(award: Str, rows: [Year], last_spent: Int?) -> List<HeldBack> {
-  claim every rest in result {
-    rest.award == award
-      and rest.reason == :advance
-      and is_unsettled(rest, rows)
-      and (if last_spent is some(last) { rest.fiscal_year > last })
-  }
-
-  claim if is_by_year(rows, row => row.year) { is_by_year(result, rest => rest.fiscal_year) }
-  claim every row in rows {
-    if is_by_year(rows, each => each.year) and not row.awaits_final_rates {
-      held_for(row.year, result) == if is_after(row, last_spent) { row.due.units } else { 0 }
-    }
-  }
-
-  rows
-    .filter(row => not row.awaits_final_rates and is_after(row, last_spent) and row.due != 0)
-    .map(row => HeldBack { award, fiscal_year: row.year, amount: row.due, reason: :advance })
-}
-
-fn is_after(row: Year, last_spent: Int?) -> Bool {
-  last = last_spent else return true
-  row.year > last
+fn hold(edit held: List<HeldBack>, award: Str, fiscal_year: Int, amount: Money, reason: Reason) {
+  if amount != 0 { held.push(HeldBack { award, fiscal_year, amount, reason }) }
 }
