@@ -198,8 +198,7 @@ fn listing_for(settlements: [Settlement]) -> Listing {
 
     found = settlement.account else fail NoAccount { award: settlement.award }
     own = drafts.for_account(settlement.award, found, settlement.final.billing.ceiling)
-    proof one_more_award(all.lines, own.lines, settlements, at)
-    proof one_more_held(all, own, settlements, at)
+    proof one_more_award(all, own, settlements, at)
     all.lines.append(own.lines)
     all.held.append(own.held)
   }

@@ -2,44 +2,49 @@
 
 part of overhead
 
-proof fn one_more_award(lines: [Draft], own: [Draft], settlements: [Settlement], at: Int) {
-  require 0 <= at < settlements.size
+// A list that's grouped by award stays so when a new award's items are added to its end, and each
+// award keeps just its own.
+proof fn one_more_group<T: Exact>(
+  all: [T],
+  own: [T],
+  award_of: fn(T) -> Text,
+  done: [Settlement],
+  next: Settlement,
+) {
+  require all == done.flat_map(earlier => all.filter(item => award_of(item) == earlier.award))
+  require every earlier in done { earlier.award != next.award }
+  require every item in own { award_of(item) == next.award }
 
-  spec next = settlements[at]
-  spec done = settlements[..at]
+  spec both = all + own
 
-  require every line in own { line.award == next.award }
-  require if are_tidy(settlements) {
-    is_list_for(lines, done)
-      and next.account is some(found)
-      and drafts.are_drafts_of(own, found, next.final.billing.ceiling)
+  claim both.filter(item => award_of(item) == next.award) == own
+  claim every earlier in done {
+    both.filter(item => award_of(item) == earlier.award)
+      == all.filter(item => award_of(item) == earlier.award)
   }
 
-  claim if are_tidy(settlements) { is_list_for(lines + own, settlements[..at + 1]) }
+  claim all == done.flat_map(earlier => both.filter(item => award_of(item) == earlier.award))
 
-  if are_tidy(settlements) {
-    prove every line in lines { line.award != next.award }
-    prove lines_of(next.award, lines + own) == own
-    prove every settlement in done {
-      lines_of(settlement.award, lines + own) == lines_of(settlement.award, lines)
-    }
-
-    flat_map_same(
-      done,
-      settlement => lines_of(settlement.award, lines + own),
-      done,
-      settlement => lines_of(settlement.award, lines),
-    )
+  prove every item in all { award_of(item) != next.award }
+  prove every earlier in done {
+    both.filter(item => award_of(item) == earlier.award)
+      == all.filter(item => award_of(item) == earlier.award)
   }
+
+  flat_map_same(
+    done,
+    earlier => both.filter(item => award_of(item) == earlier.award),
+    done,
+    earlier => all.filter(item => award_of(item) == earlier.award),
+  )
 }
 
-proof fn one_more_held(all: Listing, own: Listing, settlements: [Settlement], at: Int) {
+proof fn one_more_award(all: Listing, own: Listing, settlements: [Settlement], at: Int) {
   require 0 <= at < settlements.size
 
   spec next = settlements[at]
   spec done = settlements[..at]
   spec lines = all.lines + own.lines
-  spec held = all.held + own.held
 
   require every line in own.lines { line.award == next.award }
   require every rest in own.held { rest.award == next.award }
@@ -47,30 +52,18 @@ proof fn one_more_held(all: Listing, own: Listing, settlements: [Settlement], at
     is_list_for(all.lines, done)
       and is_held_list_for(all.held, all.lines, done)
       and next.account is some(found)
+      and drafts.are_drafts_of(own.lines, found, next.final.billing.ceiling)
       and drafts.are_held_of(own.held, own.lines, found.years)
   }
 
-  claim if are_tidy(settlements) { is_held_list_for(held, lines, settlements[..at + 1]) }
+  claim if are_tidy(settlements) {
+    is_list_for(lines, settlements[..at + 1])
+      and is_held_list_for(all.held + own.held, lines, settlements[..at + 1])
+  }
 
   if are_tidy(settlements) {
-    prove every line in all.lines { line.award != next.award }
-    prove every rest in all.held { rest.award != next.award }
-    prove lines_of(next.award, lines) == own.lines
-    prove held_of(next.award, held) == own.held
-    prove every settlement in done {
-      lines_of(settlement.award, lines) == lines_of(settlement.award, all.lines)
-    }
-
-    prove every settlement in done {
-      held_of(settlement.award, held) == held_of(settlement.award, all.held)
-    }
-
-    flat_map_same(
-      done,
-      settlement => held_of(settlement.award, held),
-      done,
-      settlement => held_of(settlement.award, all.held),
-    )
+    one_more_group(all.lines, own.lines, line => line.award, done, next)
+    one_more_group(all.held, own.held, rest => rest.award, done, next)
   }
 }
 
