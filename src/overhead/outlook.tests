@@ -1,8 +1,7 @@
 import ./helpers { day, research }
 
 fn highest(provisional: [Rate], final: [Rate], since: Str) -> Percent? {
-  Outlook(Schedule(provisional, final), provisional, final)
-    .highest_percent(:activity("research"), day(since))
+  Outlook(Schedule(provisional, final)).highest_percent(:activity("research"), day(since))
 }
 
 // The provisional rate is 50%. Both rates start on the day that's asked about.

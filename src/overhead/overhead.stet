@@ -109,8 +109,7 @@ pub fn finalize(input: Books) -> List<Settlement> fails Mistake | RateProblem {
     every settlement in result { years_add_up(settlement) }
   }
 
-  schedule = Schedule(input.provisional_rates, input.final_rates)
-  future = Outlook(schedule, input.provisional_rates, input.final_rates)
+  future = Outlook(Schedule(input.provisional_rates, input.final_rates))
   input.check_ids()
   input.check_invoices()
   by_award = input.expenses.group_by(expense => expense.award)
@@ -126,7 +125,7 @@ pub fn finalize(input: Books) -> List<Settlement> fails Mistake | RateProblem {
     booked: [Expense] = by_award.get(award.id) else []
     invoices: [Invoice] = invoiced.get(award.id) else []
     settlement = settle(
-      award, booked, invoices, changes, refunded, input, schedule, future,
+      award, booked, invoices, changes, refunded, input, future,
     ) catch money.TooLarge {} {
       fail Mistake.too_large(award.id)
     }
@@ -213,19 +212,18 @@ fn settle(
   changes: Changes,
   refunded: Refunded,
   input: Books,
-  schedule: Schedule,
   future: Outlook,
 ) -> Settlement {
   proved require booked == expenses_at(:provisional, award, input)
   proved require invoices == invoices_of(award, input)
   proved require are_changes_of(changes, input)
   proved require is_refunded_of(refunded, input)
-  proved require is_schedule_of(schedule, input), is_outlook_of(future, input)
-  proved require rates.are_valid(input.provisional_rates, input.final_rates)
+  proved require is_schedule_of(future.schedule, input)
   claim if can_settle(award, input) { succeeds or fails money.TooLarge {} } else { fails }
   claim if can_settle(award, input) and is_modest(award, input) { succeeds }
   claim if succeeds { settles(result, award, input) }
 
+  schedule = future.schedule
   if not schedule.knows(award.rate) { fail Mistake.unknown_activity(award.id) }
 
   restated = reclassify.restate(booked, changes)

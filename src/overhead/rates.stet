@@ -98,15 +98,16 @@ pub spec fn are_valid(provisional: [Rate], final: [Rate]) -> Bool {
     and every rate in final { has_activity(provisional, rate.activity) }
 }
 
-// Each activity's rates, in order of date. Claims also need the lists that they came from.
+// Each activity's rates, in order of date. It borrows the lists that they came from.
 pub type Schedule {
   provisional: Map<Text, List<Rate>>,
   final: Map<Text, List<Rate>>,
-  pub readonly listed_provisional: ProofOnly<List<Rate>>,
-  pub readonly listed_final: ProofOnly<List<Rate>>,
+  pub readonly listed_provisional: [Rate],
+  pub readonly listed_final: [Rate],
 }
   claim is_index_of(@provisional, @listed_provisional)
   claim is_index_of(@final, @listed_final)
+  claim are_valid(@listed_provisional, @listed_final)
 
 fn Rate.covers(self, date: Date) -> Bool { @from <= date <= (@through else date) }
 
@@ -117,19 +118,20 @@ pub fn Schedule.new(provisional: [Rate], final: [Rate]) -> Schedule {
     result.listed_provisional == provisional and result.listed_final == final
   }
 
-  schedule = Schedule {
-    provisional: by_activity(provisional, :provisional),
-    final: by_activity(final, :final),
-    listed_provisional: proof_only(provisional),
-    listed_final: proof_only(final),
-  }
+  agreed = by_activity(provisional, :provisional)
+  settled = by_activity(final, :final)
 
   // A misspelled activity would otherwise leave its awards at their provisional rates.
-  if final.first_where(rate => not schedule.provisional.has(rate.activity)) is some(rate) {
+  if final.first_where(rate => not agreed.has(rate.activity)) is some(rate) {
     fail RateProblem.never_provisional(rate)
   }
 
-  schedule
+  Schedule {
+    provisional: agreed,
+    final: settled,
+    listed_provisional: provisional,
+    listed_final: final,
+  }
 }
 
 fn by_activity(rates: [Rate], stage: Stage) -> Map<Text, List<Rate>> {
@@ -187,12 +189,8 @@ pub fn Schedule.knows(self, award_rate: AwardRate) -> Bool {
   }
 }
 
-fn covering(
-  rates: Map<Text, List<Rate>>,
-  listed: ProofOnly<List<Rate>>,
-  activity: Str,
-  date: Date,
-) -> read Rate? {
+// Only the claims use `listed`.
+fn covering(rates: Map<Text, List<Rate>>, listed: [Rate], activity: Str, date: Date) -> read Rate? {
   proved require is_index_of(rates, listed)
   claim result == listed.first_where(rate => applies(rate, activity, date))
 

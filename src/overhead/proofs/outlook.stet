@@ -1,25 +1,24 @@
 part of outlook
 
-spec fn are_ends_of(ends: [(Text, Date)], provisional: [Rate], final: [Rate]) -> Bool {
-  (every rate in provisional { ends.has((rate.activity, rate.through else last_day)) })
-    and (every rate in final { ends.has((rate.activity, rate.through else last_day)) })
-    and every rate in final {
+spec fn are_ends_of(ends: [(Text, Date)], schedule: Schedule) -> Bool {
+  (every rate in schedule.listed_provisional {
+    ends.has((rate.activity, rate.through else last_day))
+  })
+    and (every rate in schedule.listed_final {
+      ends.has((rate.activity, rate.through else last_day))
+    })
+    and every rate in schedule.listed_final {
       if rate.from.plus_days(-1) is some(eve) { ends.has((rate.activity, eve)) }
     }
 }
 
-spec fn is_true(sample: Sample, provisional: [Rate], final: [Rate]) -> Bool {
-  percent_on(sample.day, provisional, final, :activity(sample.activity)) == sample.percent
+spec fn is_true(sample: Sample, schedule: Schedule) -> Bool {
+  percent_on(sample.day, schedule, :activity(sample.activity)) == sample.percent
 }
 
-spec fn are_samples_of(
-  samples: [Sample],
-  ends: [(Text, Date)],
-  provisional: [Rate],
-  final: [Rate],
-) -> Bool {
-  (every sample in samples { is_true(sample, provisional, final) }) and every end in ends {
-    if percent_on(end.1, provisional, final, :activity(end.0)) is some(percent) {
+spec fn are_samples_of(samples: [Sample], ends: [(Text, Date)], schedule: Schedule) -> Bool {
+  (every sample in samples { is_true(sample, schedule) }) and every end in ends {
+    if percent_on(end.1, schedule, :activity(end.0)) is some(percent) {
       samples.has(Sample { activity: end.0, day: end.1, percent })
     }
   }
@@ -56,17 +55,15 @@ spec fn are_peaks_of(peaks: Map<Text, List<Sample>>, samples: [Sample]) -> Bool 
     }
 }
 
-spec fn are_true_peaks(peaks: Map<Text, List<Sample>>, provisional: [Rate], final: [Rate]) -> Bool {
+spec fn are_true_peaks(peaks: Map<Text, List<Sample>>, schedule: Schedule) -> Bool {
   (every activity: Text {
     if peaks.get(activity) is some(own) {
-      is_rising(own) and every peak in own {
-        peak.activity == activity and is_true(peak, provisional, final)
-      }
+      is_rising(own) and every peak in own { peak.activity == activity and is_true(peak, schedule) }
     }
   })
     and every activity: Text {
       every day: Date {
-        if percent_on(day, provisional, final, :activity(activity)) is some(percent) {
+        if percent_on(day, schedule, :activity(activity)) is some(percent) {
           is_topped(activity, day, percent, peaks)
         }
       }
@@ -88,23 +85,17 @@ proof fn eve_is_just_before(day: Date, later: Date) {
 }
 
 // A day's rate still applies on one of the ends, on that day or later.
-proof fn rate_lasts_to_an_end(
-  activity: Text,
-  day: Date,
-  ends: [(Text, Date)],
-  provisional: [Rate],
-  final: [Rate],
-) {
-  spec percent = percent_on(day, provisional, final, :activity(activity))
+proof fn rate_lasts_to_an_end(activity: Text, day: Date, ends: [(Text, Date)], schedule: Schedule) {
+  spec provisional = schedule.listed_provisional
+  spec final = schedule.listed_final
+  spec percent = percent_on(day, schedule, :activity(activity))
 
-  require are_ends_of(ends, provisional, final),
-    rates.are_valid(provisional, final),
-    percent is not none
+  require are_ends_of(ends, schedule), percent is not none
 
   claim any end in ends {
     end.0 == activity
       and end.1 >= day
-      and percent_on(end.1, provisional, final, :activity(activity)) == percent
+      and percent_on(end.1, schedule, :activity(activity)) == percent
   }
 
   if final.first_where(rate => rates.applies(rate, activity, day)) is some(rate) {
@@ -131,20 +122,19 @@ proof fn peaks_are_true(
   peaks: Map<Text, List<Sample>>,
   samples: [Sample],
   ends: [(Text, Date)],
-  provisional: [Rate],
-  final: [Rate],
+  schedule: Schedule,
 ) {
-  require are_peaks_of(peaks, samples), are_samples_of(samples, ends, provisional, final)
-  require are_ends_of(ends, provisional, final), rates.are_valid(provisional, final)
-  claim are_true_peaks(peaks, provisional, final)
+  require are_peaks_of(peaks, samples), are_samples_of(samples, ends, schedule)
+  require are_ends_of(ends, schedule)
+  claim are_true_peaks(peaks, schedule)
 
   prove every activity: Text {
     every day: Date {
-      if percent_on(day, provisional, final, :activity(activity)) is some(percent) {
+      if percent_on(day, schedule, :activity(activity)) is some(percent) {
         is_topped(activity, day, percent, peaks)
       }
     }
   } by {
-    rate_lasts_to_an_end(activity, day, ends, provisional, final)
+    rate_lasts_to_an_end(activity, day, ends, schedule)
   }
 }

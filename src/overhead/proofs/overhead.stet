@@ -5,10 +5,6 @@ spec fn is_schedule_of(schedule: Schedule, input: Books) -> Bool {
     and schedule.listed_final == input.final_rates
 }
 
-spec fn is_outlook_of(future: Outlook, input: Books) -> Bool {
-  future.listed_provisional == input.provisional_rates and future.listed_final == input.final_rates
-}
-
 spec fn is_refunded_of(refunded: Refunded, input: Books) -> Bool {
   books.has_valid_ids(input)
     and refunds.are_valid(input.expenses)
