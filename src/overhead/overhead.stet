@@ -109,27 +109,14 @@ pub fn finalize(input: Books) -> List<Settlement> fails Mistake | RateProblem {
     every settlement in result { years_add_up(settlement) }
   }
 
-  future = Outlook(Schedule(input.provisional_rates, input.final_rates))
-  input.check_ids()
-  input.check_invoices()
-  by_award = input.expenses.group_by(expense => expense.award)
-  invoiced = (input.invoices else []).group_by(invoice => invoice.award)
-  refunded = refunds.deduct(input.expenses)
-  changes = Changes(input.reclassifications, refunded)
+  indexed = IndexedBooks(input)
   var settlements = List<Settlement>()
   for at, award in input.awards {
     invariant settlements.size == at
     invariant every i in 0..at { can_settle(input.awards[i], input) }
     invariant every i in 0..at { settles(settlements[i], input.awards[i], input) }
 
-    booked: [Expense] = by_award.get(award.id) else []
-    invoices: [Invoice] = invoiced.get(award.id) else []
-    settlement = settle(
-      award, booked, invoices, changes, refunded, input, future,
-    ) catch money.TooLarge {} {
-      fail Mistake.too_large(award.id)
-    }
-
+    settlement = indexed.settle(award) catch money.TooLarge {} { fail Mistake.too_large(award.id) }
     settlements.push(settlement)
   }
 
@@ -205,35 +192,61 @@ fn listing_for(settlements: [Settlement]) -> Listing {
   all
 }
 
-fn settle(
-  award: Award,
-  booked: [Expense],
-  invoices: [Invoice],
-  changes: Changes,
+// The books, with all that's worked out from them once and then used for every award.
+type IndexedBooks {
+  input: read Books,
+  outlook: Outlook,
+  booked: Map<Name, List<Expense>>,    // By award.
+  invoices: Map<Name, List<Invoice>>,  // By award.
   refunded: Refunded,
-  input: Books,
-  future: Outlook,
-) -> Settlement {
-  proved require booked == expenses_at(:provisional, award, input)
-  proved require invoices == invoices_of(award, input)
-  proved require are_changes_of(changes, input)
-  proved require is_refunded_of(refunded, input)
-  proved require is_schedule_of(future.schedule, input)
-  claim if can_settle(award, input) { succeeds or fails money.TooLarge {} } else { fails }
-  claim if can_settle(award, input) and is_modest(award, input) { succeeds }
-  claim if succeeds { settles(result, award, input) }
+  changes: Changes,
+}
+  claim is_schedule_of(@outlook.schedule, @input)
+  claim are_grouped_by_award(@booked, @invoices, @input)
+  claim is_refunded_of(@refunded, @input)
+  claim are_changes_of(@changes, @input)
 
-  schedule = future.schedule
-  if not schedule.knows(award.rate) { fail Mistake.unknown_activity(award.id) }
+// The checks' order decides which mistake is named.
+fn IndexedBooks.new(input: Books) -> IndexedBooks {
+  claim succeeds == are_consistent(input)
+  claim if succeeds { identical(result.input, input) }
 
-  restated = reclassify.restate(booked, changes)
-  provisional = statement_at(:provisional, award, booked, refunded, input, schedule)
-  proof checks_agree(award, changes, refunded, input)
-  reclassify.check(booked, changes, refunded, award, input.rules)
-  final = statement_at(:final, award, restated, refunded, input, schedule)
+  schedule = Schedule(input.provisional_rates, input.final_rates)
+  input.check_ids()
+  input.check_invoices()
+  refunded = refunds.deduct(input.expenses)
+  IndexedBooks {
+    input,
+    outlook: Outlook(schedule),
+    booked: input.expenses.group_by(expense => expense.award),
+    invoices: (input.invoices else []).group_by(invoice => invoice.award),
+    changes: Changes(input.reclassifications, refunded),
+    refunded,
+  }
+}
+
+fn IndexedBooks.settle(self, award: Award) -> Settlement {
+  claim if can_settle(award, @input) { succeeds or fails money.TooLarge {} } else { fails }
+  claim if can_settle(award, @input) and is_modest(award, @input) { succeeds }
+  claim if succeeds { settles(result, award, @input) }
+
+  if not @outlook.schedule.knows(award.rate) { fail Mistake.unknown_activity(award.id) }
+
+  booked: [Expense] = @booked.get(award.id) else []
+  invoices: [Invoice] = @invoices.get(award.id) else []
+  restated = reclassify.restate(booked, @changes)
+
+  // Without these steps, the proof takes a long search.
+  prove booked == expenses_at(:provisional, award, @input)
+  prove restated == expenses_at(:final, award, @input)
+
+  provisional = @statement_at(:provisional, award, booked)
+  proof checks_agree(award, @changes, @refunded, @input)
+  reclassify.check(booked, @changes, @refunded, award, @input.rules)
+  final = @statement_at(:final, award, restated)
   since = final.charges.last()?.cost.date else outlook.first_day
-  proof days_ahead_start_at(since, final.charges, award, input)
-  latest_percent = future.highest_percent(award.rate, since)
+  proof days_ahead_start_at(since, final.charges, award, @input)
+  latest_percent = @outlook.highest_percent(award.rate, since)
     else panic("an expense's own day has a rate, and so does some day of each activity")
   Settlement {
     award: award.id,
@@ -241,7 +254,7 @@ fn settle(
     awaits_final_rates: final.lines.any(line => line.rate.source == :provisional),
     left_for_research: money.most_within(latest_percent, final.billing.remaining),
     latest_percent,
-    account: input.rules.fiscal_year_starts.map(
+    account: @input.rules.fiscal_year_starts.map(
       month => Account(provisional, final, invoices, month)
     ),
     provisional,
@@ -249,59 +262,42 @@ fn settle(
   }
 }
 
-fn statement_at(
-  stage: Stage,
-  award: Award,
-  expenses: [Expense],
-  refunded: Refunded,
-  input: Books,
-  schedule: Schedule,
-) -> Statement {
-  proved require expenses == expenses_at(stage, award, input)
-  proved require is_refunded_of(refunded, input)
-  proved require is_schedule_of(schedule, input)
-  claim if has_proper_cost_for_each(stage, award, input) {
+fn IndexedBooks.statement_at(self, stage: Stage, award: Award, expenses: [Expense]) -> Statement {
+  proved require expenses == expenses_at(stage, award, @input)
+  claim if has_proper_cost_for_each(stage, award, @input) {
     succeeds or fails money.TooLarge {}
   } else {
     fails
   }
 
-  claim if has_proper_cost_for_each(stage, award, input)
-      and is_modest(award, input)
+  claim if has_proper_cost_for_each(stage, award, @input)
+      and is_modest(award, @input)
       and books.gross_of(expenses) <= money.safe_amount.units {
     succeeds
       and money.magnitude(result.billing.billed) <= 11 * money.safe_amount.units
       and account.is_modest(result)
   }
 
-  claim if succeeds { is_statement_for(result, stage, award, input) }
+  claim if succeeds { is_statement_for(result, stage, award, @input) }
   claim if succeeds { result.billing.direct.units == total_of(expenses) }
 
-  proof parts_are_indexed(stage, award, refunded, input)
-  costs = expenses.map(expense => cost_of(expense, stage, award, refunded, input, schedule))
+  proof parts_are_indexed(stage, award, @refunded, @input)
+  costs = expenses.map(expense => @cost_of(expense, stage, award))
   spec unsorted = costs
-  proof costs_are_modest(costs, expenses, stage, award, input)
-  sheet = Statement(costs, award.ceiling, input.rules.first_portion_for(award))
+  proof costs_are_modest(costs, expenses, stage, award, @input)
+  sheet = Statement(costs, award.ceiling, @input.rules.first_portion_for(award))
   proof permutation_map(sheet.charges.map(charge => charge.cost), unsorted, cost => some(cost))
   prove sheet.charges.map(charge => charge.cost).map(cost => some(cost))
     == sheet.charges.map(charge => some(charge.cost))
-  proof base_is_fair(sheet, stage, award, input)
+  proof base_is_fair(sheet, stage, award, @input)
   proof charges_are_modest(sheet, unsorted)
-  proof periods_are_whole(sheet, stage, award, input)
+  proof periods_are_whole(sheet, stage, award, @input)
   sheet
 }
 
-fn cost_of(
-  expense: Expense,
-  stage: Stage,
-  award: Award,
-  refunded: Refunded,
-  input: Books,
-  schedule: Schedule,
-) -> Cost {
-  proved require is_refunded_of(refunded, input), is_schedule_of(schedule, input)
-  proved require if expense.reverses is some(id) { refunded.has(id) }
-  claim if proper_cost(expense, stage, award, input) is some(proper) {
+fn IndexedBooks.cost_of(self, expense: Expense, stage: Stage, award: Award) -> Cost {
+  proved require if expense.reverses is some(id) { @refunded.has(id) }
+  claim if proper_cost(expense, stage, award, @input) is some(proper) {
     succeeds and result == proper
   } else {
     fails
@@ -309,13 +305,13 @@ fn cost_of(
 
   // A refund takes the date of the expense that it names, so a date with no rate is that one's
   // fault.
-  date = if expense.reverses is some(id) { refunded[id].date } else { expense.date }
+  date = if expense.reverses is some(id) { @refunded[id].date } else { expense.date }
   Cost {
     expense: expense.id,
     date,
     amount: expense.amount,
-    treatment: input.rules.treatment(award, expense),
-    rate: schedule.rate_on(award.rate, stage, date)
+    treatment: @input.rules.treatment(award, expense),
+    rate: @outlook.schedule.rate_on(award.rate, stage, date)
       else fail Mistake.no_rate(expense.reverses else expense.id, date),
   }
 }

@@ -246,13 +246,17 @@ spec fn is_modest(award: Award, input: Books) -> Bool {
     and (every rate in input.final_rates { rate.percent <= money.safe_percent })
 }
 
-// Whether the books have no mistake, unless it's that their amounts are too large to add up.
-spec fn are_valid(input: Books) -> Bool {
+// Whether the books pass the checks that aren't made award by award.
+spec fn are_consistent(input: Books) -> Bool {
   rates.are_valid(input.provisional_rates, input.final_rates)
     and books.has_valid_ids(input)
     and books.has_valid_invoices(input)
     and refunds.are_valid(input.expenses)
-    and every award in input.awards { can_settle(award, input) }
+}
+
+// Whether the books have no mistake, unless it's that their amounts are too large to add up.
+spec fn are_valid(input: Books) -> Bool {
+  are_consistent(input) and every award in input.awards { can_settle(award, input) }
 }
 
 // Whether `netted` is the same books, with each expense and its refunds as one expense of their

@@ -5,6 +5,19 @@ spec fn is_schedule_of(schedule: Schedule, input: Books) -> Bool {
     and schedule.listed_final == input.final_rates
 }
 
+spec fn are_grouped_by_award(
+  booked: Map<Name, List<Expense>>,
+  invoices: Map<Name, List<Invoice>>,
+  input: Books,
+) -> Bool {
+  (every id: Name {
+    (booked.get(id) else []) == input.expenses.filter(expense => expense.award == id)
+  })
+    and every id: Name {
+      (invoices.get(id) else []) == (input.invoices else []).filter(invoice => invoice.award == id)
+    }
+}
+
 spec fn is_refunded_of(refunded: Refunded, input: Books) -> Bool {
   books.has_valid_ids(input)
     and refunds.are_valid(input.expenses)
