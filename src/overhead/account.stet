@@ -6,7 +6,8 @@ import time { Date }
 import ./base { Charge, base_at }
 import ./billing { Billing }
 import ./books { Invoice, Month }
-import ./money { Money, magnitude, safe_amount }
+import ./bounds { running_multiple, safe_amount, safe_running_overhead }
+import ./money { Money, magnitude }
 import ./rates { Applied }
 import ./statement { Line, Statement }
 
@@ -165,7 +166,7 @@ internal fn Account.new(
   claim if is_modest(provisional)
       and is_modest(final)
       and gross_of(invoices) <= safe_amount.units
-      and magnitude(final.billing.billed) <= 11 * safe_amount.units {
+      and magnitude(final.billing.billed) <= bounds.safe_bill {
     succeeds
   }
 
@@ -210,7 +211,7 @@ fn years_of(charges: [Charge], invoices: [Invoice], starts: Month) -> List<Int> 
 }
 
 fn Year.new(year: Int, provisional: Share, final: Share, invoices: [Invoice]) -> Year {
-  claim if max(magnitude(provisional.billed), magnitude(final.billed)) <= 24 * safe_amount.units
+  claim if max(magnitude(provisional.billed), magnitude(final.billed)) <= bounds.safe_year_bill
       and gross_of(invoices) <= safe_amount.units {
     succeeds
   }
@@ -244,7 +245,7 @@ fn share_of(year: Int, sheet: Statement, totals: [Totals], starts: Month) -> Sha
   proved require is_orderly(sheet), are_totals_of(totals, sheet)
   claim if succeeds { is_share_of(result, year, sheet, starts) }
   claim if are_small(totals) and sheet.billing.ceiling <= safe_amount {
-    succeeds and magnitude(result.billed) <= 24 * safe_amount.units
+    succeeds and magnitude(result.billed) <= bounds.safe_year_bill
   }
 
   proof years_ascend(sheet.charges, starts)

@@ -1,6 +1,7 @@
 // Works out how much of each of an award's costs bears overhead.
 
 import time { Date }
+import ./bounds
 import ./money { Limit, Money }
 import ./rates { Applied }
 
@@ -71,7 +72,7 @@ pub spec fn follows_rules(charges: [Charge], first_portion: Limit) -> Bool {
 pub fn charges_for(take costs: List<Cost>, first_portion: Limit) -> List<Charge> {
   claim if succeeds { is_permutation(result.map(charge => charge.cost), old costs) }
   claim if succeeds { follows_rules(result, first_portion) }
-  claim if gross_of(old costs) <= money.safe_amount.units { succeeds }
+  claim if gross_of(old costs) <= bounds.safe_amount.units { succeeds }
 
   costs.sort_by(cost => cost.date)
   var charges = List<Charge>(), paid = Map<Text, Money>()

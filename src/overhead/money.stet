@@ -1,5 +1,7 @@
 // Exact amounts and percentages. Arithmetic that doesn't fit fails, and never wraps or panics.
 
+import ./bounds { overhead_multiple, safe_amount, safe_percent }
+
 pub type Money = Decimal(2)
 pub type Limit = Money where it >= 0
 
@@ -15,10 +17,6 @@ claim whole == hundred_percent.units
 
 // A result is beyond Money's range, which is about 92 quadrillion either way.
 pub data TooLarge {}
-
-// Nothing is too large within these bounds, which only claims use. They aren't limits on the books.
-pub const safe_amount: Money = 1_000_000_000_000_000
-pub const safe_percent: Percent = 1000
 
 // An amount in cents, without its sign.
 pub spec fn magnitude(amount: Money) -> Int { max(amount.units, -amount.units) }
@@ -45,7 +43,7 @@ pub fn percent_of(percent: Percent, base: Money) -> Money {
   claim if succeeds { is_percent_of(result, percent, base) }
   claim if succeeds { result.units == rounded_percent(percent, base.units) }
   claim if percent <= safe_percent and magnitude(base) <= safe_amount.units {
-    succeeds and magnitude(result) <= 10 * magnitude(base)
+    succeeds and magnitude(result) <= overhead_multiple * magnitude(base)
   }
 
   base.mul_div(percent.units, whole, :half_up) else fail TooLarge {}

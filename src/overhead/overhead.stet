@@ -19,6 +19,7 @@ import ./account { is_by_year }
 import ./base { base_at }
 import ./billing
 import ./books { total_of }
+import ./bounds
 import ./drafts { Listing }
 import ./money
 import ./outlook { Outlook }
@@ -272,9 +273,9 @@ fn IndexedBooks.statement_at(self, stage: Stage, award: Award, expenses: [Expens
 
   claim if has_proper_cost_for_each(stage, award, @input)
       and is_modest(award, @input)
-      and books.gross_of(expenses) <= money.safe_amount.units {
+      and books.gross_of(expenses) <= bounds.safe_amount.units {
     succeeds
-      and money.magnitude(result.billing.billed) <= 11 * money.safe_amount.units
+      and money.magnitude(result.billing.billed) <= bounds.safe_bill
       and account.is_modest(result)
   }
 

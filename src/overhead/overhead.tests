@@ -223,7 +223,7 @@ test "a mistake in an expense is refused" {
   }) fails Mistake.too_large("A")
 }
 
-// Past `money.safe_amount`, the claims on `finalize` allow it to refuse any books as too large.
+// Past `bounds.safe_amount`, the claims on `finalize` allow it to refuse any books as too large.
 test "books are only too large once a total doesn't fit" {
   largest = Money.units(Int.max_value())
   var input = Books {

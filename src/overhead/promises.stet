@@ -236,14 +236,14 @@ spec fn can_settle(award: Award, input: Books) -> Bool {
     and has_proper_cost_for_each(:final, award, input)
 }
 
-// Whether an award is far too small to overflow: see `money.safe_amount` and `safe_percent`.
+// Whether an award is far too small to overflow: see bounds.stet.
 spec fn is_modest(award: Award, input: Books) -> Bool {
-  award.ceiling <= money.safe_amount
-    and books.gross_of(expenses_at(:provisional, award, input)) <= money.safe_amount.units
-    and account.gross_of(invoices_of(award, input)) <= money.safe_amount.units
-    and (if award.rate is :locked(percent) { percent <= money.safe_percent })
-    and (every rate in input.provisional_rates { rate.percent <= money.safe_percent })
-    and (every rate in input.final_rates { rate.percent <= money.safe_percent })
+  award.ceiling <= bounds.safe_amount
+    and books.gross_of(expenses_at(:provisional, award, input)) <= bounds.safe_amount.units
+    and account.gross_of(invoices_of(award, input)) <= bounds.safe_amount.units
+    and (if award.rate is :locked(percent) { percent <= bounds.safe_percent })
+    and (every rate in input.provisional_rates { rate.percent <= bounds.safe_percent })
+    and (every rate in input.final_rates { rate.percent <= bounds.safe_percent })
 }
 
 // Whether the books pass the checks that aren't made award by award.

@@ -5,7 +5,8 @@ part proofs/statement
 import time { Date }
 import ./base { Charge, Cost }
 import ./billing { Billing }
-import ./money { Limit, Money, magnitude, safe_amount }
+import ./bounds { overhead_multiple, safe_amount }
+import ./money { Limit, Money, magnitude }
 import ./rates { Applied }
 
 // All of the costs that bear one period's rate. Overhead is rounded once for each line, and not for
@@ -66,10 +67,15 @@ pub spec fn is_sound(statement: Statement, ceiling: Limit, first_portion: Limit)
     and statement.billing.ceiling == ceiling
 }
 
+// What the charges come to if refunds are counted as spending.
+pub spec fn gross_of(charges: [Charge]) -> Int {
+  charges.sum(charge => magnitude(charge.cost.amount))
+}
+
 // Whether the costs and their rates are too small for any sum or product to overflow.
 pub spec fn are_modest(costs: [Cost]) -> Bool {
   base.gross_of(costs) <= safe_amount.units
-    and every cost in costs { cost.rate.percent <= money.safe_percent }
+    and every cost in costs { cost.rate.percent <= bounds.safe_percent }
 }
 
 internal fn Statement.new(
@@ -87,7 +93,7 @@ internal fn Statement.new(
   }
 
   claim if are_modest(old costs) and ceiling <= safe_amount {
-    succeeds and magnitude(result.billing.billed) <= 11 * safe_amount.units
+    succeeds and magnitude(result.billing.billed) <= bounds.safe_bill
   }
 
   charges = base.charges_for(costs, first_portion)
@@ -113,7 +119,7 @@ fn lines_for(charges: [Charge]) -> List<Line> {
   }
 
   claim if are_modest(charges.map(charge => charge.cost)) {
-    succeeds and result.sum(line => magnitude(line.overhead)) <= 10 * safe_amount.units
+    succeeds and result.sum(line => magnitude(line.overhead)) <= bounds.safe_overhead
   }
 
   prove gross_of(charges) == base.gross_of(charges.map(charge => charge.cost))
@@ -140,7 +146,7 @@ fn lines_for(charges: [Charge]) -> List<Line> {
     .map(line => Line { ..line, overhead: money.percent_of(line.rate.percent, line.base) })
   prove if are_modest(charges.map(charge => charge.cost)) {
     priced.sum(line => magnitude(line.overhead))
-      <= 10 * lines.values().sum(line => magnitude(line.base))
+      <= overhead_multiple * lines.values().sum(line => magnitude(line.base))
   } by {
     overhead_is_bounded(lines.values(), priced)
   }

@@ -9,12 +9,10 @@ pub spec fn is_orderly(sheet: Statement) -> Bool {
     and statement.are_lines_of(sheet.lines, sheet.charges)
 }
 
-spec fn gross_in(charges: [Charge]) -> Int { charges.sum(charge => magnitude(charge.cost.amount)) }
-
 pub spec fn is_modest(sheet: Statement) -> Bool {
   sheet.billing.ceiling <= safe_amount
-    and gross_in(sheet.charges) <= safe_amount.units
-    and every charge in sheet.charges { charge.cost.rate.percent <= money.safe_percent }
+    and statement.gross_of(sheet.charges) <= safe_amount.units
+    and every charge in sheet.charges { charge.cost.rate.percent <= bounds.safe_percent }
 }
 
 spec fn is_total_of(total: Totals, charges: [Charge], lines: [Line]) -> Bool {
@@ -30,7 +28,7 @@ spec fn are_totals_of(totals: [Totals], sheet: Statement) -> Bool {
 spec fn are_small(totals: [Totals]) -> Bool {
   every total in totals {
     magnitude(total.direct) <= safe_amount.units
-      and magnitude(total.overhead) <= 11 * safe_amount.units
+      and magnitude(total.overhead) <= safe_running_overhead
   }
 }
 
@@ -88,18 +86,18 @@ proof fn one_more_charge(sheet: Statement, at: Int) {
 }
 
 proof fn step_is_small(percent: money.Percent, before: Int, step: Int) {
-  require percent <= money.safe_percent
+  require percent <= bounds.safe_percent
 
   spec change =
     money.rounded_percent(percent, before + step) - money.rounded_percent(percent, before)
-  claim max(change, -change) <= 11 * max(step, -step)
+  claim max(change, -change) <= running_multiple * max(step, -step)
 }
 
 proof fn overhead_is_small(sheet: Statement, n: Int) {
   require is_orderly(sheet), is_modest(sheet), 0 <= n <= sheet.charges.size
-  claim -11 * gross_in(sheet.charges[..n])
+  claim -running_multiple * statement.gross_of(sheet.charges[..n])
     <= overhead_on(sheet.charges[..n], sheet.lines)
-    <= 11 * gross_in(sheet.charges[..n])
+    <= running_multiple * statement.gross_of(sheet.charges[..n])
   decreases n
 
   if n > 0 {
@@ -122,14 +120,15 @@ proof fn stays_small(sheet: Statement, n: Int) {
 
   claim if is_modest(sheet) {
     -most <= done.sum(charge => charge.cost.amount.units) <= most
-      and -11 * most <= overhead_on(done, sheet.lines) <= 11 * most
+      and -safe_running_overhead <= overhead_on(done, sheet.lines) <= safe_running_overhead
       and every rate: Applied { -most <= base_at(rate, done) <= most }
   }
 
   if is_modest(sheet) {
     overhead_is_small(sheet, n)
-    prove gross_in(done) <= most
-    prove -gross_in(done) <= done.sum(charge => charge.cost.amount.units) <= gross_in(done)
-    prove every rate: Applied { -gross_in(done) <= base_at(rate, done) <= gross_in(done) }
+    spec gross = statement.gross_of(done)
+    prove gross <= most
+    prove -gross <= done.sum(charge => charge.cost.amount.units) <= gross
+    prove every rate: Applied { -gross <= base_at(rate, done) <= gross }
   }
 }

@@ -45,7 +45,7 @@ proof fn costs_are_modest(
 ) {
   require costs.map(cost => some(cost))
     == expenses.map(expense => proper_cost(expense, stage, award, input))
-  claim if is_modest(award, input) and books.gross_of(expenses) <= money.safe_amount.units {
+  claim if is_modest(award, input) and books.gross_of(expenses) <= bounds.safe_amount.units {
     statement.are_modest(costs)
   }
 
@@ -54,7 +54,7 @@ proof fn costs_are_modest(
 
 proof fn charges_are_modest(sheet: Statement, costs: [Cost]) {
   require is_permutation(sheet.charges.map(charge => charge.cost), costs)
-  claim if statement.are_modest(costs) and sheet.billing.ceiling <= money.safe_amount {
+  claim if statement.are_modest(costs) and sheet.billing.ceiling <= bounds.safe_amount {
     account.is_modest(sheet)
   }
 

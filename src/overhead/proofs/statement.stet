@@ -60,8 +60,6 @@ proof fn one_more_charge(before: [Line], after: [Line], done: [Charge], charge: 
   }
 }
 
-spec fn gross_of(charges: [Charge]) -> Int { charges.sum(charge => magnitude(charge.cost.amount)) }
-
 // Whether the lines' figures are within what the charges come to without their signs.
 spec fn are_no_larger(lines: [Line], charges: [Charge]) -> Bool {
   (every line in lines {
@@ -71,8 +69,12 @@ spec fn are_no_larger(lines: [Line], charges: [Charge]) -> Bool {
 
 proof fn overhead_is_bounded(lines: [Line], priced: [Line]) {
   require priced.size == lines.size
-  require every i, line in lines { magnitude(priced[i].overhead) <= 10 * magnitude(line.base) }
-  claim priced.sum(line => magnitude(line.overhead)) <= 10 * lines.sum(line => magnitude(line.base))
+  require every i, line in lines {
+    magnitude(priced[i].overhead) <= overhead_multiple * magnitude(line.base)
+  }
+
+  claim priced.sum(line => magnitude(line.overhead))
+    <= overhead_multiple * lines.sum(line => magnitude(line.base))
 
   if lines.size > 0 {
     overhead_is_bounded(lines[..lines.size - 1], priced[..lines.size - 1])
