@@ -21,7 +21,7 @@ data Sample { activity: Text, day: Date, percent: Percent }
 // A schedule, and each activity's peaks, which are the last days of the rates that are never
 // reached again. The latest is first, so their rates rise.
 pub type Outlook { pub readonly schedule: Schedule, peaks: Map<Text, List<Sample>> }
-  claim are_true_peaks(@peaks, @schedule)
+  claim are_peaks_for(@peaks, @schedule)
 
 pub fn Outlook.new(take schedule: Schedule) -> Outlook {
   claim identical(result.schedule, old schedule)
@@ -33,7 +33,7 @@ pub fn Outlook.new(take schedule: Schedule) -> Outlook {
   })
 
   peaks = peaks_among(samples)
-  proof peaks_are_true(peaks, samples, ends, schedule)
+  proof peaks_cover_schedule(peaks, samples, ends, schedule)
   Outlook { schedule, peaks }
 }
 

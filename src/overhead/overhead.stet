@@ -152,7 +152,9 @@ pub fn to_send(settlements: [Settlement]) -> List<Draft> fails NoAccount {
   claim never panics
   claim terminates
   claim succeeds == every settlement in settlements { settlement.account is not none }
-  claim if succeeds and are_tidy(settlements) { is_list_for(result, settlements) }
+  claim if succeeds and are_distinct_with_sorted_years(settlements) {
+    is_list_for(result, settlements)
+  }
 
   listing_for(settlements).lines
 }
@@ -163,7 +165,9 @@ pub fn held_back(settlements: [Settlement]) -> List<HeldBack> fails NoAccount {
   claim never panics
   claim terminates
   claim succeeds == every settlement in settlements { settlement.account is not none }
-  claim if succeeds and are_tidy(settlements) and to_send(settlements) returns lines {
+  claim if succeeds
+      and are_distinct_with_sorted_years(settlements)
+      and to_send(settlements) returns lines {
     is_held_list_for(result, lines, settlements)
   }
 
@@ -171,17 +175,17 @@ pub fn held_back(settlements: [Settlement]) -> List<HeldBack> fails NoAccount {
 }
 
 fn listing_for(settlements: [Settlement]) -> Listing {
+  spec is_sorted = are_distinct_with_sorted_years(settlements)
+
   claim succeeds == every settlement in settlements { settlement.account is not none }
-  claim if succeeds and are_tidy(settlements) { is_list_for(result.lines, settlements) }
-  claim if succeeds and are_tidy(settlements) {
-    is_held_list_for(result.held, result.lines, settlements)
-  }
+  claim if succeeds and is_sorted { is_list_for(result.lines, settlements) }
+  claim if succeeds and is_sorted { is_held_list_for(result.held, result.lines, settlements) }
 
   var all = Listing {}
   for at, settlement in settlements {
     // No award comes twice, so later rows leave the earlier awards' own rows as they are.
-    invariant if are_tidy(settlements) { is_list_for(all.lines, settlements[..at]) }
-    invariant if are_tidy(settlements) { is_held_list_for(all.held, all.lines, settlements[..at]) }
+    invariant if is_sorted { is_list_for(all.lines, settlements[..at]) }
+    invariant if is_sorted { is_held_list_for(all.held, all.lines, settlements[..at]) }
 
     found = settlement.account else fail NoAccount { award: settlement.award }
     own = drafts.for_account(settlement.award, found, settlement.final.billing.ceiling)

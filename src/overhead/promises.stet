@@ -376,7 +376,7 @@ spec fn lines_of(award: Str, lines: [Draft]) -> List<Draft> {
 }
 
 // Whether no award is there twice, and each one's years are in order, as `finalize` leaves them.
-spec fn are_tidy(settlements: [Settlement]) -> Bool {
+spec fn are_distinct_with_sorted_years(settlements: [Settlement]) -> Bool {
   (every j in 0..settlements.size {
     every i in 0..j { settlements[i].award != settlements[j].award }
   })
@@ -424,7 +424,7 @@ pub proof fn every_due_is_accounted_for(input: Books) {
       and is_held_list_for(held, lines, settled)
   }
 
-  if finalize(input) returns settled { settled_books_are_tidy(settled, input) }
+  if finalize(input) returns settled { settlements_are_distinct_and_sorted(settled, input) }
 }
 
 // Whether an award that's sent a bill has then been invoiced no more than its ceiling.
@@ -443,7 +443,7 @@ pub proof fn sending_keeps_ceilings(input: Books) {
       and every award in input.awards { stays_within_ceiling(award, lines, input) }
   }
 
-  if finalize(input) returns settled { settled_books_are_tidy(settled, input) }
+  if finalize(input) returns settled { settlements_are_distinct_and_sorted(settled, input) }
 }
 
 // Whether one of an award's expenses counts in this fiscal year or a later one. If none does, it's
@@ -465,7 +465,7 @@ pub proof fn advances_are_not_sent(input: Books) {
   }
 
   if finalize(input) returns settled and to_send(settled) returns lines and input.awards.size > 0 {
-    settled_books_are_tidy(settled, input)
+    settlements_are_distinct_and_sorted(settled, input)
     lines_are_reached(lines, settled, input)
   }
 }
@@ -498,8 +498,8 @@ pub proof fn sending_leaves_nothing(input: Books, billed: Books) {
       and finalize(billed) returns after {
     if input.awards.size > 0 {
       prove before[0].account is not none
-      settled_books_are_tidy(before, input)
-      settled_books_are_tidy(after, billed)
+      settlements_are_distinct_and_sorted(before, input)
+      settlements_are_distinct_and_sorted(after, billed)
       if to_send(after) returns rest { list_is_empty(rest, lines, before, after, input, billed) }
     }
   }

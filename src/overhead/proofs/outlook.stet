@@ -12,12 +12,13 @@ spec fn are_ends_of(ends: [(Text, Date)], schedule: Schedule) -> Bool {
     }
 }
 
-spec fn is_true(sample: Sample, schedule: Schedule) -> Bool {
+// Whether the sample has the rate that its activity bears on its day.
+spec fn matches_schedule(sample: Sample, schedule: Schedule) -> Bool {
   percent_on(sample.day, schedule, :activity(sample.activity)) == sample.percent
 }
 
 spec fn are_samples_of(samples: [Sample], ends: [(Text, Date)], schedule: Schedule) -> Bool {
-  (every sample in samples { is_true(sample, schedule) }) and every end in ends {
+  (every sample in samples { matches_schedule(sample, schedule) }) and every end in ends {
     if percent_on(end.1, schedule, :activity(end.0)) is some(percent) {
       samples.has(Sample { activity: end.0, day: end.1, percent })
     }
@@ -55,10 +56,13 @@ spec fn are_peaks_of(peaks: Map<Text, List<Sample>>, samples: [Sample]) -> Bool 
     }
 }
 
-spec fn are_true_peaks(peaks: Map<Text, List<Sample>>, schedule: Schedule) -> Bool {
+// Whether each peak is one of the schedule's rates, and every day's rate is topped by a peak.
+spec fn are_peaks_for(peaks: Map<Text, List<Sample>>, schedule: Schedule) -> Bool {
   (every activity: Text {
     if peaks.get(activity) is some(own) {
-      is_rising(own) and every peak in own { peak.activity == activity and is_true(peak, schedule) }
+      is_rising(own) and every peak in own {
+        peak.activity == activity and matches_schedule(peak, schedule)
+      }
     }
   })
     and every activity: Text {
@@ -118,7 +122,7 @@ proof fn rate_lasts_to_an_end(activity: Text, day: Date, ends: [(Text, Date)], s
   }
 }
 
-proof fn peaks_are_true(
+proof fn peaks_cover_schedule(
   peaks: Map<Text, List<Sample>>,
   samples: [Sample],
   ends: [(Text, Date)],
@@ -126,7 +130,7 @@ proof fn peaks_are_true(
 ) {
   require are_peaks_of(peaks, samples), are_samples_of(samples, ends, schedule)
   require are_ends_of(ends, schedule)
-  claim are_true_peaks(peaks, schedule)
+  claim are_peaks_for(peaks, schedule)
 
   prove every activity: Text {
     every day: Date {

@@ -48,7 +48,7 @@ proof fn one_more_award(all: Listing, own: Listing, settlements: [Settlement], a
 
   require every line in own.lines { line.award == next.award }
   require every rest in own.held { rest.award == next.award }
-  require if are_tidy(settlements) {
+  require if are_distinct_with_sorted_years(settlements) {
     is_list_for(all.lines, done)
       and is_held_list_for(all.held, all.lines, done)
       and next.account is some(found)
@@ -56,21 +56,21 @@ proof fn one_more_award(all: Listing, own: Listing, settlements: [Settlement], a
       and drafts.are_held_of(own.held, own.lines, found.years)
   }
 
-  claim if are_tidy(settlements) {
+  claim if are_distinct_with_sorted_years(settlements) {
     is_list_for(lines, settlements[..at + 1])
       and is_held_list_for(all.held + own.held, lines, settlements[..at + 1])
   }
 
-  if are_tidy(settlements) {
+  if are_distinct_with_sorted_years(settlements) {
     one_more_group(all.lines, own.lines, line => line.award, done, next)
     one_more_group(all.held, own.held, rest => rest.award, done, next)
   }
 }
 
-proof fn settled_books_are_tidy(settled: [Settlement], input: Books) {
+proof fn settlements_are_distinct_and_sorted(settled: [Settlement], input: Books) {
   require are_valid(input), input.invoices is not none, settled.size == input.awards.size
   require every i, award in input.awards { settles(settled[i], award, input) }
-  claim are_tidy(settled)
+  claim are_distinct_with_sorted_years(settled)
   claim every settlement in settled { settlement.account is not none }
 }
 
