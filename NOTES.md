@@ -1,6 +1,8 @@
 # Notes
 
 ## Rules that must always hold
+[promises.stet](src/overhead/promises.stet) has a heading for each of these, with the same number.
+
 1. No sponsor is billed beyond its award's ceiling. That includes the invoices to send: if an
    award's lines have a bill, they and its earlier invoices add up to no more than its ceiling.
 2. What's billed and what's absorbed add up, to the cent, to the award's expenses and overhead.

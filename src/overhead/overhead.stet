@@ -4,6 +4,7 @@
 
 pub module
 
+part definitions
 part promises
 part proofs/dues
 part proofs/earlier

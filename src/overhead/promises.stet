@@ -1,76 +1,38 @@
-// What `finalize`, `to_send` and `held_back` promise: see `settles`, `keeps_subcontracts`,
-// `years_add_up`, `are_valid`, `is_modest`, `is_list_for`, `is_held_list_for` and the public
-// proofs. The spec functions mustn't call the code that they judge, or one slip would change both.
+// What `finalize`, `to_send` and `held_back` promise. The numbered headings are the rules that must
+// always hold, as NOTES.md numbers them. The helpers that they use are in definitions.stet.
+//
+// A `pub proof fn` is a promise by itself. A `spec fn` becomes one where overhead.stet claims it,
+// directly or as a part of one in the first section. The spec functions mustn't call the code that
+// they judge, or one slip would change both.
 
 part of overhead
 
-spec fn changes_naming(id: Name, input: Books) -> List<Reclassification> {
-  input.reclassifications.filter(change => change.expense == id)
+// ---- What each call returns ----
+
+// Whether it's the settlement that the books call for. `finalize` claims this of every award.
+spec fn settles(settlement: Settlement, award: Award, input: Books) -> Bool {
+  settlement.award == award.id
+    and is_statement_for(settlement.provisional, :provisional, award, input)
+    and is_statement_for(settlement.final, :final, award, input)
+    and keeps_total(settlement, award, input)
+    and settlement.provisional.billing.billed + settlement.adjustment
+      == settlement.final.billing.billed
+    and settlement.awaits_final_rates
+      == (any charge in settlement.final.charges { charge.cost.rate.source == :provisional })
+    and has_proper_account(settlement, award, input)
+    and money.is_most_within(
+      settlement.left_for_research, settlement.latest_percent, settlement.final.billing.remaining,
+    )
+    and is_highest_ahead(settlement.latest_percent, award, input)
 }
 
-// A refund that names an expense moves with it, unless only an amount is moved.
-spec fn changes_to(expense: Expense, input: Books) -> List<Reclassification> {
-  if expense.reverses is some(id) {
-    input.reclassifications.filter(change => change.expense == id and change.amount is none)
-  } else {
-    changes_naming(expense.id, input)
-  }
-}
-
-// An award's expenses as they were booked, or at the final stage as they're reclassified.
-spec fn expenses_at(stage: Stage, award: Award, input: Books) -> List<Expense> {
-  booked = input.expenses.filter(expense => expense.award == award.id)
-  match stage {
-    :provisional => booked
-    :final => booked.flat_map(expense => reclassify.parts_of(expense, changes_to(expense, input)))
-  }
-}
-
-spec fn rate_at(stage: Stage, date: Date, award: Award, input: Books) -> Applied? {
-  rates.proper_rate(input.provisional_rates, input.final_rates, award.rate, stage, date)
-}
-
-// An expense keeps its id and amount, and bears the rate of the date that it counts on.
-spec fn proper_cost(expense: Expense, stage: Stage, award: Award, input: Books) -> Cost? {
-  treatment = try books.proper_treatment(expense, award, input.rules)
-  date = refunds.proper_date(expense, input.expenses)
-  rate = try rate_at(stage, date, award, input)
-  Cost { expense: expense.id, date, amount: expense.amount, treatment, rate }
-}
-
-// Whether there's one charge for each of an award's expenses, and no other.
-spec fn has_proper_costs(charges: [Charge], stage: Stage, award: Award, input: Books) -> Bool {
-  is_permutation(
-    charges.map(charge => some(charge.cost)),
-    expenses_at(stage, award, input).map(expense => proper_cost(expense, stage, award, input)),
-  )
-}
-
-spec fn is_excluded(expense: Expense, rules: Rules) -> Bool {
-  rules.categories.get(expense.category) == :excluded
-}
-
-// What the books show as paid to one subcontract, or to none, in categories that aren't excluded.
-spec fn eligible(expenses: [Expense], subcontract: Text?, rules: Rules) -> Int {
-  expenses.sum(
-    expense => if expense.subcontract == subcontract and not is_excluded(expense, rules) {
-      expense.amount.units
-    } else {
-      0
-    }
-  )
-}
-
-// Whether each of the books' subcontracts has just one first portion in the base, over all years,
-// and the rest of the base is just the other expenses that aren't excluded. It doesn't use
-// `proper_treatment`, so that it would catch a slip there too.
-spec fn has_fair_base(sheet: Statement, stage: Stage, award: Award, input: Books) -> Bool {
-  expenses = expenses_at(stage, award, input)
-  first_portion = award.first_portion else input.rules.first_portion
-  (every name: Text {
-    base.portion_used(sheet.charges, name)
-      == max(0, min(eligible(expenses, name, input.rules), first_portion.units))
-  }) and base.outside_subcontracts(sheet.charges) == eligible(expenses, none, input.rules)
+// Whether a statement accounts for all that an award spent, on that award's own terms.
+spec fn is_statement_for(sheet: Statement, stage: Stage, award: Award, input: Books) -> Bool {
+  has_proper_costs(sheet.charges, stage, award, input)
+    and has_fair_base(sheet, stage, award, input)
+    and rounds_whole_periods(sheet)
+    and statement.is_sound(sheet, award.ceiling, award.first_portion else input.rules.first_portion)
+    and keeps_locked_rate(sheet, award)
 }
 
 // Whether all of a rate period's base is rounded together. Then an expense that adds nothing to the
@@ -83,21 +45,6 @@ spec fn rounds_whole_periods(sheet: Statement) -> Bool {
       0
     })
   }
-}
-
-// Whether a statement accounts for all that an award spent, on that award's own terms.
-spec fn is_statement_for(sheet: Statement, stage: Stage, award: Award, input: Books) -> Bool {
-  has_proper_costs(sheet.charges, stage, award, input)
-    and has_fair_base(sheet, stage, award, input)
-    and rounds_whole_periods(sheet)
-    and statement.is_sound(sheet, award.ceiling, award.first_portion else input.rules.first_portion)
-    and (if award.rate is :locked(percent) {
-      every line in sheet.lines { line.rate == Applied { source: :locked, percent } }
-    })
-}
-
-spec fn invoices_of(award: Award, input: Books) -> List<Invoice> {
-  (input.invoices else []).filter(invoice => invoice.award == award.id)
 }
 
 // Whether it has the account that its statements and its invoices call for, or none in books that
@@ -114,117 +61,47 @@ spec fn has_proper_account(settlement: Settlement, award: Award, input: Books) -
     )
 }
 
-// Whether none of an award's expenses counts on a later day. With no expenses, that's every day.
-spec fn is_ahead(day: Date, award: Award, input: Books) -> Bool {
-  every expense in input.expenses {
-    if expense.award == award.id { refunds.proper_date(expense, input.expenses) <= day }
-  }
-}
-
-// Whether it's the highest rate that a new expense would bear, from the award's latest one on.
-spec fn is_highest_ahead(percent: Percent, award: Award, input: Books) -> Bool {
-  (every day: Date {
-    if is_ahead(day, award, input) and rate_at(:final, day, award, input) is some(rate) {
-      rate.percent <= percent
-    }
-  })
-    and any day: Date {
-      is_ahead(day, award, input)
-        and rate_at(:final, day, award, input) is some(rate)
-        and rate.percent == percent
+// Whether the list has the lines that each account calls for, in the awards' order, and no others.
+// `to_send` claims this.
+spec fn is_list_for(lines: [Draft], settlements: [Settlement]) -> Bool {
+  lines == settlements.flat_map(settlement => lines_of(settlement.award, lines))
+    and every settlement in settlements {
+      settlement.account is some(found)
+        and drafts.are_drafts_of(
+          lines_of(settlement.award, lines),
+          found,
+          settlement.final.billing.ceiling,
+        )
     }
 }
 
-spec fn settles(settlement: Settlement, award: Award, input: Books) -> Bool {
-  spent = total_of(expenses_at(:provisional, award, input))
-  settlement.award == award.id
-    and is_statement_for(settlement.provisional, :provisional, award, input)
-    and is_statement_for(settlement.final, :final, award, input)
-    and settlement.provisional.billing.direct.units == spent
-    and settlement.final.billing.direct.units == spent
-    and settlement.provisional.billing.billed + settlement.adjustment
-      == settlement.final.billing.billed
-    and settlement.awaits_final_rates
-      == (any charge in settlement.final.charges { charge.cost.rate.source == :provisional })
-    and has_proper_account(settlement, award, input)
-    and money.is_most_within(
-      settlement.left_for_research, settlement.latest_percent, settlement.final.billing.remaining,
-    )
-    and is_highest_ahead(settlement.latest_percent, award, input)
-}
-
-// On any day with a rate, from an award's latest expense on, the money for research and its
-// unrounded overhead fit in what remains.
-pub proof fn research_money_fits(input: Books, day: Date) {
-  claim if finalize(input) returns settled {
-    every i, award in input.awards {
-      if is_ahead(day, award, input) and rate_at(:final, day, award, input) is some(rate) {
-        settled[i].left_for_research.units * (money.whole + rate.percent.units)
-          <= settled[i].final.billing.remaining.units * money.whole
-      }
-    }
-  }
-}
-
-// Whether an award's years add up to its own figures, to the cent.
-spec fn years_add_up(settlement: Settlement) -> Bool {
-  found = settlement.account else return true
-  bill = settlement.final.billing
-  found.years.sum(row => row.direct.units) == bill.direct.units
-    and found.years.sum(row => row.overhead.units) == bill.overhead.units
-    and found.years.sum(row => row.absorbed.units)
-      == bill.absorbed_overhead.units + bill.absorbed_direct.units
-    and found.years.sum(row => row.billable.units) == bill.billed.units
-    and found.years.sum(row => row.adjustment.units) == settlement.adjustment.units
-    and found.years.sum(row => row.invoiced.units) == found.invoiced.units
-    and found.years.sum(row => row.due.units) == found.due.units
-}
-
-// Whether a reclassification puts this cost in a subcontract by name, or says that it leaves one.
-spec fn sends_out(change: Reclassification, expense: Expense, cost: Cost) -> Bool {
-  (change.expense == expense.id or (change.expense == expense.reverses and change.amount is none))
-    and cost.amount == (change.amount else expense.amount)
-    and if change.subcontract is some(other) {
-      cost.treatment == :subcontract(other)
-    } else {
-      change.leaves_subcontract
+// Whether `held` has what `lines` leave of each account's dues, in the awards' order, and no more.
+// `held_back` claims this.
+spec fn is_held_list_for(held: [HeldBack], lines: [Draft], settlements: [Settlement]) -> Bool {
+  held == settlements.flat_map(settlement => held_of(settlement.award, held))
+    and every settlement in settlements {
+      settlement.account is some(found)
+        and drafts.are_held_of(
+          held_of(settlement.award, held),
+          lines_of(settlement.award, lines),
+          found.years,
+        )
     }
 }
 
-// Whether no cost that was booked to a subcontract bears overhead outside it, unless one of
-// `changes` sends it out.
-spec fn keeps_subcontracts(
-  sheet: Statement,
-  expenses: [Expense],
-  changes: [Reclassification],
-) -> Bool {
-  every charge in sheet.charges {
-    every expense in expenses {
-      if expense.id == charge.cost.expense and expense.subcontract is some(name) {
-        charge.chargeable == 0
-          or charge.cost.treatment == :subcontract(name)
-          or any change in changes { sends_out(change, expense, charge.cost) }
-      }
-    }
-  }
+// ---- Which books are refused ----
+
+// Whether the books have no mistake, unless it's that their amounts are too large to add up.
+spec fn are_valid(input: Books) -> Bool {
+  are_consistent(input) and every award in input.awards { can_settle(award, input) }
 }
 
-spec fn has_proper_cost_for_each(stage: Stage, award: Award, input: Books) -> Bool {
-  every expense in expenses_at(stage, award, input) {
-    proper_cost(expense, stage, award, input) is not none
-  }
-}
-
-spec fn can_reclassify(expense: Expense, award: Award, input: Books) -> Bool {
-  changes = changes_to(expense, input)
-  reclassify.can_split(expense, changes)
-    and (every change in changes {
-      reclassify.is_well_filed(change, expense, award, input.rules)
-    })
-    and (expense.reverses is none or changes_naming(expense.id, input).size == 0)
-    and if refunds.is_named(expense.id, input.expenses) {
-      reclassify.stated_total(changes) <= refunds.net_of(expense, input.expenses)
-    }
+// Whether the books pass the checks that aren't made award by award.
+spec fn are_consistent(input: Books) -> Bool {
+  rates.are_valid(input.provisional_rates, input.final_rates)
+    and books.has_valid_ids(input)
+    and books.has_valid_invoices(input)
+    and refunds.are_valid(input.expenses)
 }
 
 spec fn can_settle(award: Award, input: Books) -> Bool {
@@ -246,37 +123,100 @@ spec fn is_modest(award: Award, input: Books) -> Bool {
     and (every rate in input.final_rates { rate.percent <= bounds.safe_percent })
 }
 
-// Whether the books pass the checks that aren't made award by award.
-spec fn are_consistent(input: Books) -> Bool {
-  rates.are_valid(input.provisional_rates, input.final_rates)
-    and books.has_valid_ids(input)
-    and books.has_valid_invoices(input)
-    and refunds.are_valid(input.expenses)
+// ---- Rule 1: No sponsor is billed beyond its ceiling ----
+
+// For a statement, this is a claim on `Billing` in billing.stet, and `statement.is_sound` says that
+// its ceiling is the award's. What follows is for the invoices to send.
+
+// Books with invoices that are settled have a list to send, and it bills nobody beyond a ceiling.
+pub proof fn sending_keeps_ceilings(input: Books) {
+  require input.invoices is not none
+  claim if finalize(input) returns settled {
+    to_send(settled) returns lines
+      and is_list_for(lines, settled)
+      and every award in input.awards { stays_within_ceiling(award, lines, input) }
+  }
+
+  if finalize(input) returns settled { settlements_are_distinct_and_sorted(settled, input) }
 }
 
-// Whether the books have no mistake, unless it's that their amounts are too large to add up.
-spec fn are_valid(input: Books) -> Bool {
-  are_consistent(input) and every award in input.awards { can_settle(award, input) }
+// Whether an award that's sent a bill has then been invoiced no more than its ceiling.
+spec fn stays_within_ceiling(award: Award, lines: [Draft], input: Books) -> Bool {
+  own = lines_of(award.id, lines)
+  invoiced = invoices_of(award, input).sum(invoice => invoice.amount.units)
+  (every line in own { line.amount < 0 }) or invoiced + drafts.total_of(own) <= award.ceiling.units
 }
 
-// Whether `netted` is the same books, with each expense and its refunds as one expense of their
-// sum.
-spec fn is_netted(netted: Books, input: Books) -> Bool {
-  originals = input.expenses.filter(expense => expense.reverses is none)
-  identical(netted, Books { ..input, expenses: netted.expenses })
-    and netted.expenses.size == originals.size
-    and every i, expense in originals {
-      refunds.is_net(netted.expenses[i], expense, input.expenses)
+// ---- Rule 2: What's billed and what's absorbed add up ----
+
+// This is a claim on `Billing` too. `statement.is_sound` says that its expenses and its overhead
+// are those of the statement's charges and lines.
+
+// ---- Rule 3: A locked rate is kept ----
+
+spec fn keeps_locked_rate(sheet: Statement, award: Award) -> Bool {
+  if award.rate is :locked(percent) {
+    every line in sheet.lines { line.rate == Applied { source: :locked, percent } }
+  }
+}
+
+// ---- Rule 4: A first portion is used only once ----
+
+// Whether each of the books' subcontracts has just one first portion in the base, over all years,
+// and the rest of the base is just the other expenses that aren't excluded. It doesn't use
+// `proper_treatment`, so that it would catch a slip there too.
+spec fn has_fair_base(sheet: Statement, stage: Stage, award: Award, input: Books) -> Bool {
+  expenses = expenses_at(stage, award, input)
+  first_portion = award.first_portion else input.rules.first_portion
+  (every name: Text {
+    base.portion_used(sheet.charges, name)
+      == max(0, min(eligible(expenses, name, input.rules), first_portion.units))
+  }) and base.outside_subcontracts(sheet.charges) == eligible(expenses, none, input.rules)
+}
+
+// ---- Rule 5: An excluded expense bears no overhead, and any other bears its date's rate ----
+
+// `has_fair_base`, above, keeps excluded expenses out of the base.
+
+// Whether there's one charge for each of an award's expenses, and no other, with the treatment and
+// the rate that `proper_cost` gives it.
+spec fn has_proper_costs(charges: [Charge], stage: Stage, award: Award, input: Books) -> Bool {
+  is_permutation(
+    charges.map(charge => some(charge.cost)),
+    expenses_at(stage, award, input).map(expense => proper_cost(expense, stage, award, input)),
+  )
+}
+
+// ---- Rule 6: A reclassification never creates or loses money ----
+
+// Whether both statements come to what the books show that the award spent.
+spec fn keeps_total(settlement: Settlement, award: Award, input: Books) -> Bool {
+  spent = total_of(expenses_at(:provisional, award, input))
+  settlement.provisional.billing.direct.units == spent
+    and settlement.final.billing.direct.units == spent
+}
+
+// ---- Rule 7: A subcontract's cost bears no overhead outside it ----
+
+// Whether no cost that was booked to a subcontract bears overhead outside it, unless one of
+// `changes` sends it out.
+spec fn keeps_subcontracts(
+  sheet: Statement,
+  expenses: [Expense],
+  changes: [Reclassification],
+) -> Bool {
+  every charge in sheet.charges {
+    every expense in expenses {
+      if expense.id == charge.cost.expense and expense.subcontract is some(name) {
+        charge.chargeable == 0
+          or charge.cost.treatment == :subcontract(name)
+          or any change in changes { sends_out(change, expense, charge.cost) }
+      }
     }
+  }
 }
 
-spec fn have_same_figures(a: Settlement, b: Settlement) -> Bool {
-  a.provisional.base == b.provisional.base
-    and a.provisional.billing == b.provisional.billing
-    and a.final.base == b.final.base
-    and a.final.billing == b.final.billing
-    and a.adjustment == b.adjustment
-}
+// ---- Rule 8: An expense and its refunds settle as their sum ----
 
 // An expense and the refunds that name it give the same base, overhead and bill as their sum does.
 pub proof fn refunds_net_out(input: Books, netted: Books) {
@@ -290,34 +230,60 @@ pub proof fn refunds_net_out(input: Books, netted: Books) {
   }
 }
 
-spec fn spent_through(year: Int, input: Books, starts: Month) -> List<Expense> {
-  input.expenses.filter(
-    expense => account.year_of(refunds.proper_date(expense, input.expenses), starts) <= year
-  )
+spec fn have_same_figures(a: Settlement, b: Settlement) -> Bool {
+  a.provisional.base == b.provisional.base
+    and a.provisional.billing == b.provisional.billing
+    and a.final.base == b.final.base
+    and a.final.billing == b.final.billing
+    and a.adjustment == b.adjustment
 }
 
-// Whether two books have the same terms, and the same expenses that count through a year, with the
-// same reclassifications. Their later spending and their invoices may differ.
-spec fn agree_through(year: Int, a: Books, b: Books, starts: Month) -> Bool {
-  a.rules.fiscal_year_starts == starts
-    and identical(b, Books {
-      ..a,
-      expenses: b.expenses,
-      reclassifications: b.reclassifications,
-      invoices: b.invoices,
-    })
-    and spent_through(year, a, starts) == spent_through(year, b, starts)
-    and every expense in spent_through(year, a, starts) {
-      changes_to(expense, a) == changes_to(expense, b)
+// ---- Rule 9: The money for research fits in what remains ----
+
+// On any day with a rate, from an award's latest expense on, the money for research and its
+// unrounded overhead fit in what remains.
+pub proof fn research_money_fits(input: Books, day: Date) {
+  claim if finalize(input) returns settled {
+    every i, award in input.awards {
+      if is_ahead(day, award, input) and rate_at(:final, day, award, input) is some(rate) {
+        settled[i].left_for_research.units * (money.whole + rate.percent.units)
+          <= settled[i].final.billing.remaining.units * money.whole
+      }
+    }
+  }
+}
+
+// Whether it's the highest rate that a new expense would bear, from the award's latest one on.
+spec fn is_highest_ahead(percent: Percent, award: Award, input: Books) -> Bool {
+  (every day: Date {
+    if is_ahead(day, award, input) and rate_at(:final, day, award, input) is some(rate) {
+      rate.percent <= percent
+    }
+  })
+    and any day: Date {
+      is_ahead(day, award, input)
+        and rate_at(:final, day, award, input) is some(rate)
+        and rate.percent == percent
     }
 }
 
-// Whether `b` has each of the rows that `a` has through a year.
-spec fn keeps_rows(year: Int, a: Settlement, b: Settlement) -> Bool {
-  a.account is some(before)
-    and b.account is some(after)
-    and every row in before.years { row.year > year or after.years.has(row) }
+// ---- Rule 10: The years add up to the award's figures ----
+
+// Whether an award's years add up to its own figures, to the cent.
+spec fn years_add_up(settlement: Settlement) -> Bool {
+  found = settlement.account else return true
+  bill = settlement.final.billing
+  found.years.sum(row => row.direct.units) == bill.direct.units
+    and found.years.sum(row => row.overhead.units) == bill.overhead.units
+    and found.years.sum(row => row.absorbed.units)
+      == bill.absorbed_overhead.units + bill.absorbed_direct.units
+    and found.years.sum(row => row.billable.units) == bill.billed.units
+    and found.years.sum(row => row.adjustment.units) == settlement.adjustment.units
+    and found.years.sum(row => row.invoiced.units) == found.invoiced.units
+    and found.years.sum(row => row.due.units) == found.due.units
 }
+
+// ---- Rule 11: Later spending changes no earlier year ----
 
 // Spending that counts in a later year never changes an earlier year's figures.
 pub proof fn earlier_years_stand(year: Int, input: Books, other: Books, starts: Month) {
@@ -333,26 +299,14 @@ pub proof fn earlier_years_stand(year: Int, input: Books, other: Books, starts: 
   }
 }
 
-// Whether each year's invoices in `after` come to those in `before`, plus that year's due. So they
-// can be in any order, and a due of 0.00 needs no invoice.
-spec fn has_dues_entered(found: Account, before: [Invoice], after: [Invoice]) -> Bool {
-  every year: Int {
-    account.invoiced_for(year, after)
-      == account.invoiced_for(year, before)
-        + found.years.sum(row => if row.year == year { row.due.units } else { 0 })
-  }
+// Whether `b` has each of the rows that `a` has through a year.
+spec fn keeps_rows(year: Int, a: Settlement, b: Settlement) -> Bool {
+  a.account is some(before)
+    and b.account is some(after)
+    and every row in before.years { row.year > year or after.years.has(row) }
 }
 
-// Whether nothing is due, and the sponsor has been invoiced just the final bill.
-spec fn is_cleared(settlement: Settlement, award: Award, input: Books) -> Bool {
-  found = settlement.account else return false
-  invoiced = invoices_of(award, input).sum(invoice => invoice.amount.units)
-  (every row in found.years { row.due == 0 })
-    and found.due == 0
-    and not found.over_ceiling
-    and invoiced == settlement.final.billing.billed.units
-    and invoiced <= award.ceiling.units
-}
+// ---- Rule 12: Entering the dues clears the account ----
 
 // Once each year's due is entered as an invoice, the award's account is cleared.
 pub proof fn dues_clear_the_account(input: Books, billed: Books) {
@@ -371,90 +325,21 @@ pub proof fn dues_clear_the_account(input: Books, billed: Books) {
   }
 }
 
-spec fn lines_of(award: Str, lines: [Draft]) -> List<Draft> {
-  lines.filter(line => line.award == award)
-}
-
-// Whether no award is there twice, and each one's years are in order, as `finalize` leaves them.
-spec fn are_distinct_with_sorted_years(settlements: [Settlement]) -> Bool {
-  (every j in 0..settlements.size {
-    every i in 0..j { settlements[i].award != settlements[j].award }
-  })
-    and every settlement in settlements {
-      if settlement.account is some(found) { is_by_year(found.years, row => row.year) }
-    }
-}
-
-// Whether the list has the lines that each account calls for, in the awards' order, and no others.
-spec fn is_list_for(lines: [Draft], settlements: [Settlement]) -> Bool {
-  lines == settlements.flat_map(settlement => lines_of(settlement.award, lines))
-    and every settlement in settlements {
-      settlement.account is some(found)
-        and drafts.are_drafts_of(
-          lines_of(settlement.award, lines),
-          found,
-          settlement.final.billing.ceiling,
-        )
-    }
-}
-
-spec fn held_of(award: Str, held: [HeldBack]) -> List<HeldBack> {
-  held.filter(rest => rest.award == award)
-}
-
-// Whether `held` has what `lines` leave of each account's dues, in the awards' order, and no more.
-spec fn is_held_list_for(held: [HeldBack], lines: [Draft], settlements: [Settlement]) -> Bool {
-  held == settlements.flat_map(settlement => held_of(settlement.award, held))
-    and every settlement in settlements {
-      settlement.account is some(found)
-        and drafts.are_held_of(
-          held_of(settlement.award, held),
-          lines_of(settlement.award, lines),
-          found.years,
-        )
-    }
-}
-
-// For every year that isn't flagged, its line and what's held back add up to its due.
-pub proof fn every_due_is_accounted_for(input: Books) {
-  require input.invoices is not none
-  claim if finalize(input) returns settled {
-    to_send(settled) returns lines
-      and held_back(settled) returns held
-      and is_held_list_for(held, lines, settled)
-  }
-
-  if finalize(input) returns settled { settlements_are_distinct_and_sorted(settled, input) }
-}
-
-// Whether an award that's sent a bill has then been invoiced no more than its ceiling.
-spec fn stays_within_ceiling(award: Award, lines: [Draft], input: Books) -> Bool {
-  own = lines_of(award.id, lines)
+// Whether nothing is due, and the sponsor has been invoiced just the final bill.
+spec fn is_cleared(settlement: Settlement, award: Award, input: Books) -> Bool {
+  found = settlement.account else return false
   invoiced = invoices_of(award, input).sum(invoice => invoice.amount.units)
-  (every line in own { line.amount < 0 }) or invoiced + drafts.total_of(own) <= award.ceiling.units
+  (every row in found.years { row.due == 0 })
+    and found.due == 0
+    and not found.over_ceiling
+    and invoiced == settlement.final.billing.billed.units
+    and invoiced <= award.ceiling.units
 }
 
-// Books with invoices that are settled have a list to send, and it bills nobody beyond a ceiling.
-pub proof fn sending_keeps_ceilings(input: Books) {
-  require input.invoices is not none
-  claim if finalize(input) returns settled {
-    to_send(settled) returns lines
-      and is_list_for(lines, settled)
-      and every award in input.awards { stays_within_ceiling(award, lines, input) }
-  }
+// ---- Rule 13: Nothing is sent for a year that awaits final rates, or for an advance year ----
 
-  if finalize(input) returns settled { settlements_are_distinct_and_sorted(settled, input) }
-}
-
-// Whether one of an award's expenses counts in this fiscal year or a later one. If none does, it's
-// an advance year.
-spec fn has_reached(year: Int, award: Award, input: Books) -> Bool {
-  starts = input.rules.fiscal_year_starts else return false
-  any expense in input.expenses {
-    expense.award == award.id
-      and account.year_of(refunds.proper_date(expense, input.expenses), starts) >= year
-  }
-}
+// `is_list_for` rules out both, by `drafts.is_due` and `drafts.is_advance`. Those go by the
+// account's rows, so the second is also stated here from the books.
 
 // Nobody is billed or credited for a year that the award's spending hasn't reached.
 pub proof fn advances_are_not_sent(input: Books) {
@@ -470,17 +355,24 @@ pub proof fn advances_are_not_sent(input: Books) {
   }
 }
 
-// Whether each award's invoices for each year in `billed` come to those in `input`, plus its line.
-// So they can have any ids, and be in any order.
-spec fn has_lines_entered(lines: [Draft], input: Books, billed: Books) -> Bool {
-  every award in input.awards {
-    every year: Int {
-      account.invoiced_for(year, invoices_of(award, billed))
-        == account.invoiced_for(year, invoices_of(award, input))
-          + drafts.sent_for(year, lines_of(award.id, lines))
-    }
+// ---- Rule 14: A year's invoice and what's held back add up to its due ----
+
+// That the invoice goes the same way as the due, and is no larger, is `drafts.is_due`, which is a
+// part of `is_list_for`.
+
+// For every year that isn't flagged, its line and what's held back add up to its due.
+pub proof fn every_due_is_accounted_for(input: Books) {
+  require input.invoices is not none
+  claim if finalize(input) returns settled {
+    to_send(settled) returns lines
+      and held_back(settled) returns held
+      and is_held_list_for(held, lines, settled)
   }
+
+  if finalize(input) returns settled { settlements_are_distinct_and_sorted(settled, input) }
 }
+
+// ---- Rule 15: Entering the invoices leaves nothing to send ----
 
 // Once the lines are entered as invoices, there's nothing left to send.
 pub proof fn sending_leaves_nothing(input: Books, billed: Books) {
