@@ -56,8 +56,8 @@
 
 ### Years and invoices
 - An invoice's year can be any whole number. It's written without a point, so 2023.0 is refused.
-- A year has a row even if its expenses or invoices come to 0.00. Any expense ends the advance
-  years up to its own, even an excluded one or one of 0.00.
+- A year has a row even if its expenses or invoices come to 0.00. Even an excluded expense, or one of
+  0.00, keeps its own year and the earlier ones from being advance years.
 - In the tables of years, only an award's own rows have a `*`, and a total never does. The `!` is
   only in the summary, and a credit for any year can clear it.
 - With `--to-send --json`, the table of what's held back counts as output, so losing standard error

@@ -821,7 +821,31 @@ test "damaged invoices don't crash the list to send" (position: u16, new_byte: u
 
 const readme: Str = embed "../README.md"
 const first_year: Str = embed "../examples/first-year.json"
+const first_year_sent: Str = embed "../examples/first-year-sent.json"
 const second_year: Str = embed "../examples/second-year.json"
+
+// Returns README.md's first example of JSON after these words.
+fn json_after(words: Str) -> Str {
+  rest = readme.cut_text(words).1 else panic("README.md has the words")
+  block = rest.cut_text("```json\n").1 else panic("an example follows them")
+  block.cut('\n').0
+}
+
+test "README.md's yearly job enters the example's rate, and then the line that's listed" {
+  expect first_year.contains(json_after("**1. "))
+  expect first_year_sent.replace(",\n    " + json_after("**3. "), "") == first_year
+
+  sent = json.decode_strict<Books>(first_year_sent).invoices?.last() else panic("it has invoices")
+  expect overhead.to_send(overhead.finalize(json.decode_strict<Books>(first_year)))
+    == [overhead.Draft { award: sent.award, fiscal_year: sent.fiscal_year, amount: sent.amount }]
+
+  table = output_for(first_year_sent.bytes, Options { to_send: true }).stdout
+  expect readme.contains("first-year-sent.json --to-send\n\n```text\n{table}```")
+}
+
+test "README.md shows the example's summary" {
+  expect readme.contains("```text\n{output_for(example.bytes, Options {}).stdout}```")
+}
 
 test "README.md shows what the two yearly runs print" {
   options = each(Options { years: true }, Options { to_send: true })
