@@ -101,10 +101,7 @@ fn room_for_bills(found: Account, ceiling: Limit, last_spent: Int?) -> i128 {
   claim result == ceiling.units - found.invoiced.units - credits_in(found.years, last_spent)
 
   var room = i128(ceiling.units) - found.invoiced.units
-  for at, row in found.years {
-    invariant room
-      == ceiling.units - found.invoiced.units - credits_in(found.years[..at], last_spent)
-
+  for row in found.years {
     if standing_of(row, last_spent) == :ready { room -= min(row.due.units, 0) }
   }
 
@@ -132,6 +129,8 @@ internal fn for_account(award: Str, found: Account, ceiling: Limit) -> Listing {
     invariant are_held_so_far(advances, award, :advance, rows[..at], last_spent)
     invariant if is_sorted { is_by_year(lines, line => line.fiscal_year) }
     invariant if is_sorted { is_by_year(cuts, rest => rest.fiscal_year) }
+
+    // Advance years are the latest, so the two lists are still in order when they're joined.
     invariant if is_sorted { is_by_year(advances, rest => rest.fiscal_year) }
     invariant if is_sorted { are_sent_while_room(lines, room, rows[..at], last_spent) }
     invariant if is_sorted { are_dues_divided(lines, cuts, advances, rows[..at]) }

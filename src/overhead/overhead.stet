@@ -127,6 +127,8 @@ pub fn finalize(input: Books) -> List<Settlement> fails Mistake | RateProblem {
       and keeps_subcontracts(settlements[i].final, input.expenses, input.reclassifications)
   } by {
     subcontracts_are_kept(settlements[i].provisional, :provisional, award, input)
+
+    // Only the final statement has the reclassifications.
     subcontracts_are_kept(settlements[i].final, :final, award, input)
   }
 
@@ -186,6 +188,8 @@ fn listing_for(settlements: [Settlement]) -> Listing {
   for at, settlement in settlements {
     // No award comes twice, so later rows leave the earlier awards' own rows as they are.
     invariant if is_sorted { is_list_for(all.lines, settlements[..at]) }
+
+    // The same goes for what's held back.
     invariant if is_sorted { is_held_list_for(all.held, all.lines, settlements[..at]) }
 
     found = settlement.account else fail NoAccount { award: settlement.award }

@@ -30,13 +30,6 @@ proof fn one_more_group<T: Exact>(
     both.filter(item => award_of(item) == earlier.award)
       == all.filter(item => award_of(item) == earlier.award)
   }
-
-  flat_map_same(
-    done,
-    earlier => both.filter(item => award_of(item) == earlier.award),
-    done,
-    earlier => all.filter(item => award_of(item) == earlier.award),
-  )
 }
 
 proof fn one_more_award(all: Listing, own: Listing, settlements: [Settlement], at: Int) {
@@ -90,7 +83,6 @@ proof fn advances_match_books(
     if charges.first_where(charge => account.year_of(charge.cost.date, starts) >= year)
         is some(charge) {
       dates_are_kept(charge.cost.date, charges, :final, award, input)
-      prove has_reached(year, award, input)
       prove found.years.map(row => row.year).has(account.year_of(charge.cost.date, starts))
       prove not drafts.is_advance(year, found.years)
     } else {
