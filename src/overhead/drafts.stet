@@ -90,11 +90,6 @@ fn standing_of(row: Year, last_spent: Int?) -> Standing {
   if last_spent is some(last) and row.year <= last { :ready } else { :advance }
 }
 
-// The credits that are sent, in cents. They're negative.
-spec fn credits_in(rows: [Year], last_spent: Int?) -> Int {
-  rows.sum(row => if standing_of(row, last_spent) == :ready { min(row.due.units, 0) } else { 0 })
-}
-
 // What's left under the ceiling, in cents, after the invoices and the credits that are sent now. A
 // flagged or advance year's credit can't be sent yet, so it makes no room.
 fn room_for_bills(found: Account, ceiling: Limit, last_spent: Int?) -> i128 {
